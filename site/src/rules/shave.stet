@@ -1,0 +1,120 @@
+// One comet's whole visit, a tick at a time. The same steering always gives the same shave.
+import math { tau }
+import ./anatomy
+import ./comet { Comet, Follicle, paces }
+import ./geometry { Point, direction, limited, point, to_the_right }
+import ./hair { Hair, Length, per_pace }
+import ./neck { Damage }
+import ./orbit { tick_seconds }
+import ./razor { Razor }
+
+// The blade cuts a lock whose stem comes within this many paces of it.
+pub const reach = 15.0
+
+// It leaves a tip shorter than this, and takes a stump shorter than this right down to the scalp.
+const least_length = 40 * per_pace
+
+// How many seconds one turn takes at the fastest spin that's safe.
+const safe_day = 40.0
+
+// How many paces a lock sinks in a second of night.
+const sinking_speed = 13.0
+
+pub type Outcome = saved | split
+
+pub type Shave {
+  pub readonly comet: Frozen<Comet>,
+  pub readonly hair: Hair,
+  pub readonly razor: Razor,
+  pub readonly tick: Int = 0,
+  // How far the comet has turned among the stars.
+  pub readonly turn: F64 = 0.0,
+  pub readonly damage: Damage = 0,
+}
+
+pub fn Shave.new(take comet: Frozen<Comet>) -> Shave {
+  locks = comet.follicles.map(follicle => follicle.first_lock)
+  Shave { comet, hair: Hair(locks), razor: Razor { position: point(0, -1330) } }
+}
+
+pub fn Shave.outcome(self) -> Outcome? {
+  if @damage == neck.breaking_point { return :split }
+  if @tick >= @comet.last_tick() { :saved } else { none }
+}
+
+pub fn Shave.seconds(self) -> F64 { F64(@tick) * tick_seconds }
+
+pub fn Shave.progress(self) -> F64 { F64(@tick) / F64(@comet.last_tick()) }
+
+pub fn Shave.warmth(self) -> F64 { orbit.warmth(@progress()) }
+
+pub fn Shave.sunward(self) -> Point { direction(orbit.sun_bearing(@progress()) - @turn) }
+
+// The spin, on a scale where the neck starts to crack beyond 1 and -1.
+pub fn Shave.dizziness(self) -> F64 { F64(@hair.spin()) / F64(neck.safe_spin) }
+
+// In radians a second.
+pub fn Shave.turning_speed(self) -> F64 { @dizziness() * tau / safe_day }
+
+pub fn Shave.is_in_cave(self) -> Bool {
+  @comet.terrain.caves.any(cave => cave.holds(@razor.position))
+}
+
+pub fn Shave.is_sheltered(self) -> Bool {
+  not anatomy.is_day(@razor.position, @sunward()) or @is_in_cave()
+}
+
+pub fn Shave.advance(edit self, steering: Point) {
+  if @outcome() is not none { return }
+
+  @razor.fly(@comet.terrain, steering, @drift())
+  @razor.bask(if @is_sheltered() { 0.0 } else { @warmth() })
+  grow(edit @hair, @comet.follicles, @sunward(), @comet.customer.vigor * @warmth())
+  if @razor.is_open { mow(edit @hair, @comet.follicles, @razor.position, @tick) }
+  @turn += @turning_speed() * tick_seconds
+  @damage = min(@damage + neck.strain(@hair.spin()), neck.breaking_point)
+  @tick += 1
+}
+
+// Out in the sun, gusts blow the razor toward the night, and the ground slips by beneath it.
+fn Shave.drift(self) -> Point {
+  if @is_sheltered() { return point(0, 0) }
+  gust = (1.0 + (@seconds() * 1.7).sin()) * @warmth() * @warmth() * 30.0
+  slip = to_the_right(@razor.position) * (@turning_speed() * -0.15)
+  limited(slip, 110) - @sunward() * gust
+}
+
+// Locks grow by day and sink by night. A cowlick never sinks, and always grows a little.
+fn grow(edit hair: Hair, follicles: [Follicle], sunward: Point, speed: F64) {
+  (by_day, by_night) = (per_tick(speed), -per_tick(sinking_speed))
+  for index, follicle in follicles {
+    is_day = anatomy.is_day(follicle.root, sunward)
+    amount = if follicle.is_cowlick { by_day / 12 } else if is_day { by_day } else { by_night }
+    hair.grow(index, amount)
+  }
+}
+
+fn per_tick(speed: F64) -> Length {
+  (speed * F64(per_pace) * tick_seconds).to_int_clamped(0, 1000)
+}
+
+fn mow(edit hair: Hair, follicles: [Follicle], blade: Point, tick: Int) {
+  for index, follicle in follicles {
+    if stump_left(follicle, hair.locks[index].length, blade) is some(stump) {
+      hair.cut(index, stump, tick)
+    }
+  }
+}
+
+// Returns none if the blade misses the lock.
+fn stump_left(follicle: Follicle, length: Length, blade: Point) -> Length? {
+  offset = blade - follicle.root
+  height = offset.dot(follicle.heading)
+  if offset.cross(follicle.heading).abs() > reach or height < -reach or height > paces(length) {
+    return none
+  }
+
+  met_at = (height * F64(per_pace)).to_int_clamped(0, length)
+  stump = if met_at < least_length { 0 } else { met_at }
+  if length - stump < least_length { none } else { stump }
+}

@@ -1,0 +1,95 @@
+import random
+import ./customers { Regular }
+import ./geometry { between }
+import ./hair { Lock }
+
+pub fn seated(regular: Regular) -> Shave {
+  Shave(Frozen.of(Comet(regular.customer(), regular.seed)))
+}
+
+// Steers low along the ground, and climbs when there's ice ahead.
+pub fn skimming(shave: Shave) -> Point {
+  up = anatomy.up(shave.razor.position)
+  ahead = shave.razor.position + to_the_right(up) * 40.0
+  if shave.comet.terrain.clearance(ahead) < 25.0 { up } else { to_the_right(up) - up * 0.5 }
+}
+
+test "the blade cuts a lock at the height where it meets it" {
+  first_lock = Lock { leverage: 1, length: 30_000, full_length: 30_000 }
+  follicle = Follicle { root: point(0, 0), heading: point(0, -1), first_lock }
+  expect stump_left(follicle, 30_000, point(10, -120)) == 12_000
+  expect stump_left(follicle, 30_000, point(-10, -30)) == 0
+  for miss in [point(16, -120), point(0, -270), point(0, -400), point(0, 100)] {
+    expect stump_left(follicle, 30_000, miss) is none
+  }
+}
+
+test "locks grow by day and sink by night" {
+  start = seated(:tuft)
+  var shave = copy start
+  shave.advance(point(0, 0))
+  for index, follicle in start.comet.follicles {
+    change = shave.hair.locks[index].length - start.hair.locks[index].length
+    expect change != 0
+    expect (change > 0) == (follicle.is_cowlick or anatomy.is_day(follicle.root, start.sunward()))
+  }
+}
+
+test "the comet turns by what its standing locks push, with nothing carried over" {
+  var shave = seated(:sleet)
+  for _ in 0..400 {
+    before = shave.turn
+    shave.advance(skimming(shave))
+    push = shave.hair.locks.sum(lock => lock.leverage * lock.length)
+
+    // A push of 3,500,000 makes a whole turn in 2,400 ticks.
+    expect (shave.turn - before).is_near(F64(push) / 3_500_000.0 * tau / 2400.0, 1e-9)
+  }
+}
+
+test "each clipping is a piece that a lock lost where the open blade was" {
+  var shave = seated(:rime)
+  for _ in 0..1200 {
+    (before, cuts) = (copy shave.hair.locks, shave.hair.tail.size)
+    shave.advance(skimming(shave))
+    fresh = shave.hair.tail[cuts..]
+    for index, lock in shave.hair.locks {
+      lost = before[index].length - lock.length
+      clipped = fresh.filter(it => it.lock == index).sum(it => it.length)
+
+      // A lock also grows or sinks by under two paces in a tick.
+      expect (lost - clipped).abs() < 2 * per_pace
+    }
+
+    for clipping in fresh {
+      stem = shave.comet.follicles[clipping.lock].stem(clipping.stump + clipping.length)
+      expect shave.razor.is_open and stem.distance(shave.razor.position) < 1.5 * reach
+    }
+  }
+
+  expect shave.hair.tail.size > 30
+}
+
+test "however it's flown, the razor stays out of the ice and under the ceiling" {
+  choice = each(0..5)
+  var shave = seated(Regular.all[choice]), rng = random.new(choice)
+  for _ in 0..60 {
+    steering = direction(between(edit rng, 0, tau)) - anatomy.up(shave.razor.position) * 0.4
+    for _ in 0..40 {
+      shave.advance(steering * 3.0)
+      expect shave.comet.terrain.clearance(shave.razor.position) > 0.0
+      expect anatomy.distance_from_spine(shave.razor.position) < razor.ceiling + 1.0
+    }
+  }
+}
+
+test "the sun folds the blade, and shelter opens it again" {
+  var blade = Razor { position: point(0, 0) }
+  for _ in 0..650 { blade.bask(1) }
+  expect blade.is_open
+  for _ in 0..20 { blade.bask(1) }
+  for _ in 0..80 { blade.bask(0) }
+  expect not blade.is_open
+  for _ in 0..20 { blade.bask(0) }
+  expect blade.is_open
+}
