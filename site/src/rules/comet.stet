@@ -6,6 +6,7 @@ import ./customers { Customer }
 import ./geometry { Point, Rod, between, direction, either_way, turned }
 import ./hair { Leverage, Lock, per_pace }
 import ./landforms { Cave }
+import ./neck
 import ./orbit
 import ./terrain { Terrain }
 
@@ -15,20 +16,19 @@ pub data Follicle { root: Point, heading: Point, is_cowlick: Bool = false, first
 pub data Comet { customer: Customer, seed: Int, terrain: Terrain, follicles: List<Follicle> }
 
 const root_spacing = 27.0
-const paces_per_leverage = 45.0
+const paces_per_leverage = 55.0
 const cowlick_length = 160 * per_pace
 const cowlick_leverage = hair.strongest_push / cowlick_length
 
 pub fn Comet.new(customer: Customer, seed: Int) -> Comet {
   var rng = random.new(seed)
   terrain = Terrain(edit rng, min(customer.cowlicks + 1, 3))
-  var follicles = List<Follicle>()
-  for lobe in anatomy.lobes { follicles.append(plant_forests(edit rng, terrain, lobe)) }
+  var follicles = plant_lopsided_forests(edit rng, terrain)
 
   // The cowlicks side with the rest of the hair, so that they make matters worse.
-  full_spin = follicles.sum(it => it.first_lock.leverage * it.first_lock.full_length)
+  turn = if full_spin(follicles) < 0 { -1 } else { 1 }
   for cave in rng.sample(terrain.caves, customer.cowlicks) {
-    follicles.push(plant_cowlick(terrain, cave, if full_spin < 0 { -1 } else { 1 }))
+    follicles.push(plant_cowlick(terrain, cave, turn, cowlick_length / 6 / customer.cowlicks))
   }
 
   Comet { customer, seed, terrain, follicles }
@@ -46,6 +46,18 @@ pub fn paces(length: Int) -> F64 { F64(length) / F64(per_pace) }
 // A lock is a rocket, so it pushes its root the opposite way to its heading.
 fn leverage_of(root: Point, heading: Point) -> Leverage {
   (root.cross(-heading) / paces_per_leverage).round().to_int_clamped(-40, 40)
+}
+
+fn full_spin(follicles: [Follicle]) -> Int {
+  follicles.sum(it => it.first_lock.leverage * it.first_lock.full_length)
+}
+
+// Replants until the hair, fully grown, would spin the comet about half again as fast as is safe.
+fn plant_lopsided_forests(edit rng: Rng, terrain: Terrain) -> List<Follicle> {
+  loop {
+    follicles = anatomy.lobes.flat_map(lobe => plant_forests(edit rng, terrain, lobe))
+    if 135 <= full_spin(follicles).abs() * 100 / neck.safe_spin <= 175 { return follicles }
+  }
 }
 
 // A forest is a run of locks that lean the same way, and are tallest in the middle.
@@ -88,19 +100,20 @@ fn plant(terrain: Terrain, lobe: Lobe, angle: F64, lean: F64, height: F64) -> Fo
   if room < 120.0 { return none }
 
   full_length = room.to_int_clamped(0, 600) * per_pace
-  first_lock = Lock { leverage: leverage_of(root, heading), length: full_length / 2, full_length }
+  first_lock = Lock {
+    leverage: leverage_of(root, heading),
+    length: full_length * 2 / 5,
+    full_length,
+  }
+
   Follicle { root, heading, first_lock }
 }
 
-fn plant_cowlick(terrain: Terrain, cave: Cave, turn: Int) -> Follicle {
+fn plant_cowlick(terrain: Terrain, cave: Cave, turn: Int, length: hair.Length) -> Follicle {
   up = anatomy.up(cave.chamber)
   heading = turned(up, -0.35 * F64(turn))
   root = cave.chamber - up * terrain.room(cave.chamber, -up, 200)
-  first_lock = Lock {
-    leverage: turn * cowlick_leverage,
-    length: cowlick_length / 3,
-    full_length: cowlick_length,
-  }
+  first_lock = Lock { leverage: turn * cowlick_leverage, length, full_length: cowlick_length }
 
   Follicle { root, heading, is_cowlick: true, first_lock }
 }

@@ -2,8 +2,8 @@ import ./customers { Regular }
 import ./geometry { point, to_the_right }
 
 // A rocket on top of the comet that blows to the left pushes the top to the right.
-expect leverage_of(point(0, -900), point(-1, 0)) == 20
-expect leverage_of(point(0, -900), point(0, -1)) == 0
+expect leverage_of(point(0, -1100), point(-1, 0)) == 20
+expect leverage_of(point(0, -1100), point(0, -1)) == 0
 
 test "every lock is rooted in the ground, and turns the comet away from its lean" {
   customer = Regular.all[each(0..5)].customer()

@@ -1,6 +1,6 @@
 // The neck cracks while the comet spins too fast, and its cracks never heal.
 
-pub const safe_spin = 3_500_000
+pub const safe_spin = 4_400_000
 
 // The damage at which the neck parts.
 pub const breaking_point = 120_000
@@ -8,7 +8,7 @@ pub type Damage = Int where 0 <= it <= breaking_point
 
 // Even the wildest spin takes 1,500 ticks to break a sound neck, which leaves time to answer it.
 const worst_strain = 80
-const spin_per_strain = 80_000
+const spin_per_strain = 100_000
 
 // The damage that one tick at this spin does.
 pub fn strain(spin: Int) -> Int {
@@ -32,5 +32,5 @@ pub fn percent_sound(damage: Damage) -> Int {
   ((breaking_point - damage) * 100).ceil_div(breaking_point)
 }
 
-expect strain(-safe_spin - 1) == 1 and strain(safe_spin + 800_000) == 10
+expect strain(-safe_spin - 1) == 1 and strain(safe_spin + 1_000_000) == 10
 expect percent_sound(0) == 100 and percent_sound(30_000) == 75

@@ -15,10 +15,10 @@ pub const reach = 15.0
 const least_length = 40 * per_pace
 
 // How many seconds one turn takes at the fastest spin that's safe.
-const safe_day = 40.0
+const safe_day = 32.0
 
 // How many paces a lock sinks in a second of night.
-const sinking_speed = 13.0
+const sinking_speed = 17.0
 
 pub type Outcome = saved | split
 
@@ -84,12 +84,13 @@ fn Shave.drift(self) -> Point {
   limited(slip, 110) - @sunward() * gust
 }
 
-// Locks grow by day and sink by night. A cowlick never sinks, and always grows a little.
+// Locks grow by day and sink by night. The cowlicks share a slow growth that never stops.
 fn grow(edit hair: Hair, follicles: [Follicle], sunward: Point, speed: F64) {
   (by_day, by_night) = (per_tick(speed), -per_tick(sinking_speed))
+  in_cave = by_day / (8 + 12 * follicles.count(it => it.is_cowlick))
   for index, follicle in follicles {
     is_day = anatomy.is_day(follicle.root, sunward)
-    amount = if follicle.is_cowlick { by_day / 12 } else if is_day { by_day } else { by_night }
+    amount = if follicle.is_cowlick { in_cave } else if is_day { by_day } else { by_night }
     hair.grow(index, amount)
   }
 }

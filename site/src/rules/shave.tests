@@ -42,8 +42,8 @@ test "the comet turns by what its standing locks push, with nothing carried over
     shave.advance(skimming(shave))
     push = shave.hair.locks.sum(lock => lock.leverage * lock.length)
 
-    // A push of 3,500,000 makes a whole turn in 2,400 ticks.
-    expect (shave.turn - before).is_near(F64(push) / 3_500_000.0 * tau / 2400.0, 1e-9)
+    // A push of 4,400,000 makes a whole turn in 1,920 ticks.
+    expect (shave.turn - before).is_near(F64(push) / 4_400_000.0 * tau / 1920.0, 1e-9)
   }
 }
 

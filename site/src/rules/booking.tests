@@ -1,0 +1,21 @@
+import ./customers { Regular }
+
+test "each regular passes at the first try, and the master cuts a cowlick to save them" {
+  regular = Regular.all[each(0..5)]
+  ending = rehearse(book(regular.customer()))
+  expect ending.comet.seed == regular.seed
+  expect ending.outcome() == :saved and ending.tick == regular.seconds * 60
+  expect ending.hair.tail.any(clipping => ending.comet.follicles[clipping.lock].is_cowlick)
+}
+
+test "a comet that the master loses is turned away" {
+  customer = Customer { ..Regular.grazer.customer(), seed: 542 }
+  expect rehearse(Shave(Frozen.of(Comet(customer, 542)))).outcome() == :split
+  expect book(customer).comet.seed == 543
+}
+
+test "a comet is found for every stranger" {
+  set_time_limit(10m)
+  customer = customers.walk_in(each(1..100))
+  expect book(customer).comet.seed - customer.seed < 20
+}
