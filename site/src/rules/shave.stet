@@ -65,6 +65,18 @@ pub fn Shave.is_sheltered(self) -> Bool {
 }
 
 pub fn Shave.advance(edit self, steering: Point) {
+  spec cuts = old @hair.tail.size
+
+  // The tail only grows at its end, by what an open blade cut on this tick.
+  claim @hair.tail.size >= cuts and @hair.tail[..cuts] == old @hair.tail
+  claim every i in cuts..@hair.tail.size { @hair.tail[i].tick == old @tick and @razor.is_open }
+
+  // The neck is only hurt while the locks that still stand spin the comet too fast.
+  claim if @hair.spin().abs() <= neck.safe_spin { @damage == old @damage }
+
+  // Once the shave is over, nothing more happens.
+  claim if old @outcome() is not none { identical(self, old self) }
+
   if @outcome() is not none { return }
 
   @razor.fly(@comet.terrain, steering, @drift())
@@ -86,6 +98,8 @@ fn Shave.drift(self) -> Point {
 
 // Locks grow by day and sink by night. The cowlicks share a slow growth that never stops.
 fn grow(edit hair: Hair, follicles: [Follicle], sunward: Point, speed: F64) {
+  claim hair.tail == old hair.tail
+
   (by_day, by_night) = (per_tick(speed), -per_tick(sinking_speed))
   in_cave = by_day / (8 + 12 * follicles.count(it => it.is_cowlick))
   for index, follicle in follicles {
@@ -100,6 +114,10 @@ fn per_tick(speed: F64) -> Length {
 }
 
 fn mow(edit hair: Hair, follicles: [Follicle], blade: Point, tick: Int) {
+  spec cuts = old hair.tail.size
+  claim hair.tail.size >= cuts and hair.tail[..cuts] == old hair.tail
+  claim every i in cuts..hair.tail.size { hair.tail[i].tick == tick }
+
   for index, follicle in follicles {
     if stump_left(follicle, hair.locks[index].length, blade) is some(stump) {
       hair.cut(index, stump, tick)
