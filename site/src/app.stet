@@ -1,17 +1,21 @@
 import browser
+import ./paint/camera
 import ./paint/ink
 import ./paint/land
+import ./paint/scene { Scene }
 import ./rules/booking
 import ./rules/customers { Regular }
 import ./rules/geometry { point }
+import ./rules/master { Master }
 
 fn show_comet(canvas: HTMLCanvasElement) {
   pen = canvas.get_context("2d") else return
-  sheet = land.prepare(booking.book(Regular.tuft.customer()).comet.terrain) else return
-  ink.fresh_sheet(pen, point(1280, 800))
-  pen.translate(640, 700)
-  pen.scale(0.55, 0.55)
-  land.paint(pen, sheet)
+  var shave = booking.book(Regular.tuft.customer()), barber = Master()
+  ice = land.prepare(shave.comet.terrain) else return
+  for _ in 0..2400 { shave.advance(barber.steer(shave)) }
+  picture = Scene { camera: camera.chasing(shave.razor.position, 0, 0), window: point(1280, 800) }
+  ink.fresh_sheet(pen, picture.window)
+  picture.paint(pen, shave, ice)
 }
 
 view Page() {

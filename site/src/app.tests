@@ -1,7 +1,7 @@
 import test_tabs { css, open_tab }
 
-test "the comet is painted, and the sky is left bare" with test_tabs {
+test "the ice is painted solid, below a thin sky" with test_tabs {
   tab = open_tab("/")
-  expect tab.color_at(css("canvas"), 640, 500).a == 255
-  expect tab.color_at(css("canvas"), 20, 20).a == 0
+  expect tab.color_at(css("canvas"), 640, 790).a == 255
+  expect tab.color_at(css("canvas"), 640, 5).a < 255
 }

@@ -1,0 +1,64 @@
+// Puts together the picture that fills the window.
+import browser
+import ../rules/geometry { Point, ease, point, turned }
+import ../rules/shave { Shave }
+import ./barber
+import ./camera { Camera }
+import ./ink { Pen }
+import ./land
+import ./locks
+import ./sky
+
+// What a picture needs besides the shave itself. None of it affects the rules.
+pub data Scene {
+  camera: Camera,
+  window: Point,
+  // Seconds since the page opened, which keep the hair swaying while the shave is stopped.
+  clock: F64 = 0.0,
+  // Seconds since the shave's last tick.
+  since_tick: F64 = 0.0,
+  // The barber faces right at 1 and left at -1, and is turning round in between.
+  facing: F64 = 1.0,
+}
+
+// The razor is drawn between ticks, so that it moves smoothly at any frame rate.
+pub fn Scene.rider(self, shave: Shave) -> Point {
+  shave.razor.position + shave.razor.velocity * min(@since_tick, 0.02)
+}
+
+pub fn Scene.turn_barber(edit self, velocity: Point, seconds: F64) {
+  sideways = turned(velocity, -@camera.angle).x
+  way = if sideways.abs() > 120.0 { sideways } else { @facing }
+  @facing = (@facing + (seconds * 12.0).copysign(way)).clamp(-1.0, 1.0)
+}
+
+pub fn Scene.paint(self, pen: Pen, shave: Shave, ice: HTMLCanvasElement) {
+  zoom = @camera.zoom(@window)
+  @paint_sun(pen, shave)
+  ink.placed(pen, @window / 2.0, -@camera.angle, () => {
+    pen.scale(zoom, zoom)
+    pen.translate(-@camera.center.x, -@camera.center.y)
+    sky.paint_night(pen, shave.sunward())
+    sky.paint_stars(pen, shave.sunward(), shave.turn, shave.turning_speed())
+    land.paint(pen, ice)
+    sight = @window.length() / 2.0 / zoom + 300.0
+    locks.paint_standing(pen, shave, @clock, root => (root - @camera.center).length() < sight)
+    locks.paint_clippings(pen, shave, shave.seconds() + @since_tick)
+    @paint_barber(pen, shave)
+  })
+}
+
+// The sun is too far off to have a place in the comet's frame, so it keeps to the window's edge.
+fn Scene.paint_sun(self, pen: Pen, shave: Shave) {
+  toward = turned(shave.sunward(), -@camera.angle)
+  at = @window / 2.0 + toward.times(@window) * 0.42
+  sky.paint_sun(pen, at, min(@window.x, @window.y) * (0.02 + 0.1 * shave.warmth()))
+}
+
+fn Scene.paint_barber(self, pen: Pen, shave: Shave) {
+  dive = turned(shave.razor.velocity, -@camera.angle).y / 1100.0
+  ink.placed(pen, @rider(shave), @camera.angle + dive * @facing, () => {
+    pen.scale(max(@facing.abs(), 0.2).copysign(@facing), 1)
+    barber.paint(pen, shave.razor, @clock)
+  })
+}
