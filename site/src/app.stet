@@ -13,7 +13,7 @@ fn show_comet(canvas: HTMLCanvasElement) {
   var shave = booking.book(Regular.tuft.customer()), barber = Master()
   ice = land.prepare(shave.comet.terrain) else return
   for _ in 0..2400 { shave.advance(barber.steer(shave)) }
-  picture = Scene { camera: camera.chasing(shave.razor.position, 0, 0), window: point(1280, 800) }
+  picture = Scene { camera: camera.whole_comet(point(1280, 800)), window: point(1280, 800) }
   ink.fresh_sheet(pen, picture.window)
   picture.paint(pen, shave, ice)
 }

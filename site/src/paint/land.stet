@@ -5,6 +5,7 @@ import ../rules/geometry { Point, angle_of, direction, point, turned }
 import ../rules/landforms { Cave }
 import ../rules/terrain { Terrain }
 import ./brush { scatter }
+import ./collar
 import ./contours
 import ./ink { Pen, black }
 
@@ -21,6 +22,7 @@ pub fn prepare(ground: Terrain) -> HTMLCanvasElement? {
   outline = contours.at_depth(ground, 0)
   for lobe in anatomy.lobes { paint_far_peaks(pen, lobe) }
   for cave in ground.caves { paint_cave_wall(pen, cave) }
+  paint_frost(pen, outline)
   paint_ice(pen, ground, outline)
   for path in outline { paint_edge(pen, ground, path) }
   sheet
@@ -67,6 +69,17 @@ fn paint_cave_wall(pen: Pen, cave: Cave) {
   brush.bloom(pen, cave.chamber, 110, ink.white, 0.8)
 }
 
+// A pale rim sets the black skyline off from the night.
+fn paint_frost(pen: Pen, outline: [List<Point>]) {
+  pen.begin_path()
+  for path in outline { brush.follow(pen, path) }
+  pen.stroke_style = ink.paper.at(0.16)
+  for width in [12, 26, 46, 76] {
+    pen.line_width = width
+    pen.stroke()
+  }
+}
+
 fn paint_ice(pen: Pen, ground: Terrain, outline: [List<Point>]) {
   pen.save()
   pen.begin_path()
@@ -81,6 +94,7 @@ fn paint_ice(pen: Pen, ground: Terrain, outline: [List<Point>]) {
 
   for path in outline { paint_axe_cuts(pen, ground, path) }
   paint_pockmarks(pen, ground)
+  collar.paint_bib(pen)
   pen.restore()
 }
 

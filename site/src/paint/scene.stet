@@ -1,11 +1,11 @@
 // Puts together the picture that fills the window.
 import browser
-import ../rules/geometry { Point, ease, point, turned }
+import ../rules/geometry { Point, ease, ease, point, turned }
 import ../rules/shave { Shave }
 import ./barber
 import ./camera { Camera }
 import ./ink { Pen }
-import ./land
+import ./figure
 import ./locks
 import ./sky
 
@@ -40,12 +40,19 @@ pub fn Scene.paint(self, pen: Pen, shave: Shave, ice: HTMLCanvasElement) {
     pen.translate(-@camera.center.x, -@camera.center.y)
     sky.paint_night(pen, shave.sunward())
     sky.paint_stars(pen, shave.sunward(), shave.turn, shave.turning_speed())
-    land.paint(pen, ice)
-    sight = @window.length() / 2.0 / zoom + 300.0
-    locks.paint_standing(pen, shave, @clock, root => (root - @camera.center).length() < sight)
+    @paint_customer(pen, shave, ice)
     locks.paint_clippings(pen, shave, shave.seconds() + @since_tick)
     @paint_barber(pen, shave)
   })
+}
+
+fn Scene.paint_customer(self, pen: Pen, shave: Shave, ice: HTMLCanvasElement) {
+  if shave.outcome() == :split {
+    figure.paint_split(pen, shave, ice, @clock, ease(0, 3, @since_tick))
+  } else {
+    sight = @window.length() / 2.0 / @camera.zoom(@window) + 300.0
+    figure.paint(pen, shave, ice, @clock, root => (root - @camera.center).length() < sight)
+  }
 }
 
 // The sun is too far off to have a place in the comet's frame, so it keeps to the window's edge.

@@ -1,11 +1,11 @@
 // Paints the sun, the stars, and the night that trails behind the comet.
 import browser
 import ../rules/anatomy { belly, head }
-import ../rules/geometry { Point, angle_of, direction, point, turned }
+import ../rules/geometry { Point, angle_of, direction, mix, point, turned }
 import ./brush { scatter }
 import ./ink { Pen }
 
-const night_length = 5200.0
+const night_length = 3800.0
 const twilight = 90.0
 
 pub fn paint_sun(pen: Pen, at: Point, radius: F64) {
@@ -46,7 +46,31 @@ pub fn paint_night(pen: Pen, sunward: Point) {
     pen.fill()
     paint_dusk(pen, point(upper.x, top + twilight), 1)
     paint_dusk(pen, point(lower.x, bottom - twilight), 2)
+    paint_water_marks(pen, top + 260.0, bottom - 260.0)
+    thin_out(pen, top, bottom)
   })
+}
+
+fn paint_water_marks(pen: Pen, top: F64, bottom: F64) {
+  pen.save()
+  pen.scale(3, 1)
+  for i in 0..18 {
+    at = point(330.0 + 600.0 * scatter(i, 7), mix(top, bottom, F64(i) / 17.0))
+    color = if i % 2 == 0 { ink.paper.at(0.04) } else { ink.midnight.at(0.2) }
+    brush.blot(pen, at, 60.0 + 110.0 * scatter(i, 8), color, i)
+  }
+
+  pen.restore()
+}
+
+// The brush runs out of ink, but only well beyond where the razor can go.
+fn thin_out(pen: Pen, top: F64, bottom: F64) {
+  fade = pen.create_linear_gradient(2000, 0, night_length - 50.0, 0)
+  fade.add_color_stop(0, ink.black.at(0))
+  fade.add_color_stop(1, ink.black.at(1))
+  pen.global_composite_operation = :destination_out
+  pen.fill_style = fade
+  pen.fill_rect(2000, top - 50.0, night_length, bottom - top + 100.0)
 }
 
 // The wash's edges show the bristles of the wide brush that laid it.

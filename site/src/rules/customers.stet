@@ -1,8 +1,11 @@
 // The comets that come to the shop.
 
+pub type Looks = freckles | lashes | spectacles | pearls | whiskers
+
 pub data Customer {
   name: Text,
   remark: Text,
+  looks: Looks,
   seed: Int,
   seconds: Int where 10 <= it <= 600,
   cowlicks: Int where 1 <= it <= 3,
@@ -23,6 +26,7 @@ pub fn Regular.customer(self) -> Customer {
   Customer {
     name: @title,
     remark: @remark,
+    looks: Looks.all[Int(self)],
     seed: @seed,
     seconds: @seconds,
     cowlicks: @cowlicks,
@@ -37,6 +41,7 @@ pub fn walk_in(ticket: Ticket) -> Customer {
   Customer {
     name: "Stranger No. {ticket}",
     remark: "I was just passing. Can you fit me in?",
+    looks: Looks.all[ticket % Looks.all.size],
     seed: ticket * 1000,
     seconds: 80 + ticket % 3 * 10,
     cowlicks: 1 + ticket % 2,

@@ -32,5 +32,7 @@ pub fn percent_sound(damage: Damage) -> Int {
   ((breaking_point - damage) * 100).ceil_div(breaking_point)
 }
 
+pub fn share_cracked(damage: Damage) -> F64 { F64(damage) / F64(breaking_point) }
+
 expect strain(-safe_spin - 1) == 1 and strain(safe_spin + 1_000_000) == 10
 expect percent_sound(0) == 100 and percent_sound(30_000) == 75
