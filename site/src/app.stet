@@ -1,23 +1,29 @@
-import browser
-import ./paint/camera
-import ./paint/ink
-import ./paint/land
-import ./paint/scene { Scene }
-import ./rules/booking
-import ./rules/customers { Regular }
-import ./rules/geometry { point }
-import ./rules/master { Master }
+// A game in which a barber flies a razor over a comet, to keep its hair from spinning it apart.
+import ./state/controls
+import ./state/game
+import ./views/pause { Briefing, PauseMenu }
+import ./views/shop { Shop }
+import ./views/stage { Stage }
 
-fn show_comet(canvas: HTMLCanvasElement) {
-  pen = canvas.get_context("2d") else return
-  var shave = booking.book(Regular.tuft.customer()), barber = Master()
-  ice = land.prepare(shave.comet.terrain) else return
-  for _ in 0..2400 { shave.advance(barber.steer(shave)) }
-  picture = Scene { camera: camera.whole_comet(point(1280, 800)), window: point(1280, 800) }
-  ink.fresh_sheet(pen, picture.window)
-  picture.paint(pen, shave, ice)
+fn press_key(event: KeyEvent) {
+  if game.phase is not :ready | :flying { return }
+  if event.key == "Escape" {
+    // Otherwise the same press would close the dialog that it opens.
+    event.prevent_default()
+    game.pause()
+  } else {
+    controls.hold_key(event)
+  }
 }
 
 view Page() {
-  <canvas role="img" aria-label="A comet" on.mount={show_comet(element)}></canvas>
+  <main class="light" on.keydown={press_key(event)} on.keyup={controls.release_key(event)}>
+    <Stage/>
+    match game.phase {
+      :shop => <Shop/>
+      :ready => <Briefing/>
+      :paused => <PauseMenu/>
+      :flying | :farewell => {}
+    }
+  </main>
 }

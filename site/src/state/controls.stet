@@ -1,0 +1,55 @@
+// The keys and the pointer that are being held.
+import ../rules/geometry { Point, point }
+
+// The razor eases off once it's within this many pixels of the pointer.
+const slowing_distance = 110.0
+
+data Press { id: Int, at: Point }
+
+var held_keys = Set<Text>()
+var press: Press? = none
+
+// These are places on the keyboard, so the letters are in the same spot in any layout.
+table way_of(code: Str) -> Point? {
+  "ArrowLeft" or "KeyA"  => point(-1, 0)
+  "ArrowRight" or "KeyD" => point(1, 0)
+  "ArrowUp" or "KeyW"    => point(0, -1)
+  "ArrowDown" or "KeyS"  => point(0, 1)
+  else                   => none
+}
+
+pub fn hold_key(event: KeyEvent) {
+  if way_of(event.code) is none or event.ctrl or event.meta or event.alt { return }
+  event.prevent_default()
+  @held_keys.add(event.code)
+}
+
+pub fn release_key(event: KeyEvent) { @held_keys.swap_remove(event.code) }
+
+pub fn hold_pointer(event: PointerEvent) {
+  if event.button == 0 { @press = Press { id: event.id, at: point(event.x, event.y) } }
+}
+
+pub fn move_pointer(event: PointerEvent) {
+  if @press?.id == event.id { @press = Press { id: event.id, at: point(event.x, event.y) } }
+}
+
+pub fn release_pointer(event: PointerEvent) {
+  if @press?.id == event.id { @press = none }
+}
+
+pub fn release_all() {
+  @held_keys = Set<Text>()
+  @press = none
+}
+
+// The way that the player is steering on the screen, given where the razor is on it.
+pub fn steering(razor: Point) -> Point {
+  if @held_keys.is_empty() and @press is some(press) {
+    return (press.at - razor) / slowing_distance
+  }
+
+  var way = point(0, 0)
+  for code in @held_keys { way += way_of(code) else point(0, 0) }
+  way
+}

@@ -1,0 +1,120 @@
+// The shave that's under way, and who is flying it.
+import browser
+import ../paint/camera { Camera }
+import ../paint/land
+import ../paint/scene { Scene }
+import ../rules/booking
+import ../rules/customers { Customer, Regular }
+import ../rules/geometry { Point, point, turned }
+import ../rules/master { Master }
+import ../rules/orbit { tick_seconds }
+import ./controls
+
+// In the shop, the master is at work behind the menu. A shave is ready until the player first
+// steers, and its farewell is a last look at the whole comet.
+pub type Phase = shop | ready | flying | paused | farewell
+
+pub var phase = Phase.shop
+var booked = booking.book(Regular.tuft.customer())
+pub var shave = @booked
+pub var ice = land.prepare(@booked.comet.terrain)
+pub var picture = Scene { camera: camera.beside_menu(window_size()), window: window_size() }
+
+// This is none when the player is flying.
+var stand_in: Master? = Master()
+pub live is_lesson = @stand_in is not none
+
+pub fn seat(customer: Customer) {
+  if customer != @booked.comet.customer {
+    @booked = booking.book(customer)
+    @ice = land.prepare(@booked.comet.terrain)
+  }
+
+  start_over()
+}
+
+pub fn start_over() { begin(:ready, none) }
+
+pub fn watch_master() { begin(:flying, Master()) }
+
+pub fn return_to_shop() { begin(:shop, Master()) }
+
+fn begin(first: Phase, take flier: Master?) {
+  @phase = first
+  @stand_in = flier
+  @shave = @booked
+  @picture.since_tick = 0.0
+  controls.release_all()
+}
+
+// A key that's let go during a pause might never be reported, so they're all let go here.
+pub fn pause() {
+  controls.release_all()
+  if @phase is :ready | :flying { @phase = :paused }
+}
+
+pub fn resume() {
+  if @phase == :paused {
+    @phase = if @shave.tick == 0 and not @is_lesson { :ready } else { :flying }
+  }
+}
+
+task pause_when_away {
+  loop {
+    await Window.wait_for(["blur", "visibilitychange"])
+    pause()
+  }
+}
+
+pub fn advance(seconds: F64) {
+  @picture.window = window_size()
+  @picture.clock += seconds
+  if @phase == :ready and player_steering() != point(0, 0) { @phase = :flying }
+  if @phase is :flying | :farewell or (@phase == :shop and not wants_calm()) { run_ticks(seconds) }
+  if @shave.outcome() is not none { wind_up() }
+
+  @picture.turn_barber(@shave.razor.velocity, seconds)
+  lag = if @phase is :flying | :paused { 0.16 } else { 0.4 }
+  @picture.camera.ease_toward(wanted_camera(), seconds / lag)
+}
+
+fn run_ticks(seconds: F64) {
+  @picture.since_tick += seconds
+  by_hand = player_steering()
+  while @picture.since_tick >= tick_seconds and @shave.outcome() is none {
+    steering = if edit @stand_in is some(flier) { flier.steer(@shave) } else { by_hand }
+    @shave.advance(steering)
+    @picture.since_tick -= tick_seconds
+  }
+}
+
+const farewell_seconds = 4.0
+
+fn wind_up() {
+  match @phase {
+    :flying => @phase = :farewell
+    :shop | :farewell if @picture.since_tick > farewell_seconds => return_to_shop()
+    else => return
+  }
+}
+
+fn player_steering() -> Point {
+  lens = @picture.camera
+  turned(controls.steering(lens.on_screen(@shave.razor.position, @picture.window)), lens.angle)
+}
+
+fn wanted_camera() -> Camera {
+  dizziness = if wants_calm() or @phase == :paused { 0.0 } else { @shave.dizziness() }
+  match @phase {
+    :shop => camera.beside_menu(@picture.window)
+    :ready | :flying | :paused => camera.chasing(@picture.rider(@shave), dizziness, @picture.clock)
+    :farewell => camera.whole_comet(@picture.window)
+  }
+}
+
+pub fn wants_calm() -> Bool { Window.matches_media("(prefers-reduced-motion: reduce)") }
+
+fn window_size() -> Point {
+  (width, height) = Window.size()
+  point(F64(max(width, 1)), F64(max(height, 1)))
+}

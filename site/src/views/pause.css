@@ -1,0 +1,17 @@
+.briefing {
+  position: absolute;
+  bottom: 1rem;
+  left: 50%;
+  translate: -50% 0;
+  width: min(40rem, 100% - 1.5rem);
+  padding: 0.9rem 1.4rem;
+  pointer-events: none;
+}
+
+h2 { font-size: 1.35rem }
+ul { margin: 0.5rem 0; padding: 0; list-style: none }
+li { margin: 0.2rem 0 }
+.red { color: var(--vermilion) }
+.blue { color: var(--indigo) }
+.cue { margin: 0; font-style: italic; color: var(--soft-ink) }
+.row { display: grid; grid-template-columns: 1fr 1fr; margin-top: 1rem }

@@ -1,0 +1,37 @@
+// The instructions, which are shown before a shave and whenever it's paused.
+import widgets/dialog
+import ../state/game
+
+pub view Briefing() {
+  <section class="briefing sheet">
+    <h2>"{game.shave.comet.customer.name} is in the chair"</h2>
+    <Advice/>
+    <p class="cue">"The fall begins when you move."</p>
+  </section>
+}
+
+pub view PauseMenu() {
+  <dialog.Dialog class="sheet" aria-label="Paused" on.close={game.resume()}>
+    <h2>"Paused"</h2>
+    <Advice/>
+    <div class="row">
+      <button class="primary" autofocus on.click={game.resume()}>"Carry on"</button>
+      <button on.click={game.start_over()}>"Start over"</button>
+      <button on.click={game.watch_master()}>"Watch the master"</button>
+      <button on.click={game.return_to_shop()}>"Back to the shop"</button>
+    </div>
+  </dialog.Dialog>
+}
+
+view Advice() {
+  <ul>
+    <li><b>"Fly"</b> " with the arrow keys or WASD, or press and hold where you want to go."</li>
+    <li>
+      <b class="red">"Mow the red locks,"</b> " which drive the spin. "
+      <b class="blue">"Spare the blue,"</b> " which brake it. Gray hair is even."
+    </li>
+    <li>
+      <b>"Cool your blade"</b> " in the night, and " <b>"search the caves"</b> " for cowlicks."
+    </li>
+  </ul>
+}
