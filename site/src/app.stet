@@ -1,6 +1,7 @@
 // A game in which a barber flies a razor over a comet, to keep its hair from spinning it apart.
 import ./state/controls
 import ./state/game
+import ./views/gauges { Gauges }
 import ./views/pause { Briefing, PauseMenu }
 import ./views/shop { Shop }
 import ./views/stage { Stage }
@@ -19,6 +20,7 @@ fn press_key(event: KeyEvent) {
 view Page() {
   <main class="light" on.keydown={press_key(event)} on.keyup={controls.release_key(event)}>
     <Stage/>
+    if game.phase != :shop { <Gauges/> }
     match game.phase {
       :shop => <Shop/>
       :ready => <Briefing/>

@@ -1,4 +1,4 @@
-import test_tabs { BrowserTab, open_blank_tab, wait }
+import test_tabs { BrowserTab, css, open_blank_tab, wait }
 
 with test_tabs
 
@@ -18,6 +18,7 @@ pub fn hold(tab: BrowserTab, key: Str, time: Duration) {
 }
 
 test "the instructions stay until the player steers, even after a pause" {
+  set_time_limit(120s)
   tab = open_shop()
   tab.click("Auntie Sleet")
   tab.press("escape")
@@ -27,4 +28,42 @@ test "the instructions stay until the player steers, even after a pause" {
   expect tab.is_visible("Auntie Sleet is in the chair")
   hold(tab, "d", 1s)
   expect not tab.is_visible("Auntie Sleet is in the chair")
+}
+
+pub fn reading(tab: BrowserTab, gauge: Str) -> Text {
+  tab.texts(css("[data-name={gauge}] dd")).join("")
+}
+
+test "the fall waits for the player, and stops for a pause or a hidden tab" {
+  set_time_limit(120s)
+  tab = open_shop()
+  tab.click("Little Tuft")
+  wait(2s)
+  expect reading(tab, "Orbit") == "70 s to go"
+  hold(tab, "up", 2500ms)
+  expect reading(tab, "Orbit") == "68 s to go"
+
+  tab.click("Pause")
+  wait(3s)
+  tab.press("escape")
+  expect not tab.is_visible("Paused") and reading(tab, "Orbit") == "68 s to go"
+  wait(1s)
+  tab.hide()
+  tab.show()
+  wait(2s)
+  expect tab.is_visible("Paused")
+  tab.click("Carry on")
+  expect reading(tab, "Orbit") == "67 s to go"
+}
+
+test "a key that's held into a pause doesn't start the next shave" {
+  set_time_limit(120s)
+  tab = open_shop()
+  tab.click("Little Tuft")
+  tab.key_down("left")
+  wait(2s)
+  tab.click("Pause")
+  tab.click("Start over")
+  wait(2s)
+  expect reading(tab, "Orbit") == "70 s to go" and tab.is_visible("Little Tuft is in the chair")
 }

@@ -14,7 +14,7 @@ pub data Wisp { length: F64, color: Ink, seed: Int, is_cowlick: Bool, phase: F64
 
 pub fn Wisp.paint(self, pen: Pen) {
   (core, stray) = (@strand(1, 0), @strand(0.78, 2.2))
-  width = if @is_cowlick { 20.0 } else { min(8.0 + @length * 0.07, 30.0) }
+  width = if @is_cowlick { 4.0 + @length * 0.11 } else { min(8.0 + @length * 0.07, 30.0) }
   vapour = ink.white.toward(@color, 0.42).at(0.34)
   brush.ribbon(pen, core, vapour, along => 1.5 * width * billow(along))
   brush.ribbon(pen, stray, vapour, along => 0.8 * width * billow(along))

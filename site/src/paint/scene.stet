@@ -34,7 +34,6 @@ pub fn Scene.turn_barber(edit self, velocity: Point, seconds: F64) {
 
 pub fn Scene.paint(self, pen: Pen, shave: Shave, ice: HTMLCanvasElement) {
   zoom = @camera.zoom(@window)
-  @paint_sun(pen, shave)
   ink.placed(pen, @window / 2.0, -@camera.angle, () => {
     pen.scale(zoom, zoom)
     pen.translate(-@camera.center.x, -@camera.center.y)
@@ -44,6 +43,11 @@ pub fn Scene.paint(self, pen: Pen, shave: Shave, ice: HTMLCanvasElement) {
     locks.paint_clippings(pen, shave, shave.seconds() + @since_tick)
     @paint_barber(pen, shave)
   })
+
+  // The sun goes behind everything, but comes last so that the night can't rub it out.
+  pen.global_composite_operation = :destination_over
+  @paint_sun(pen, shave)
+  pen.global_composite_operation = :source_over
 }
 
 fn Scene.paint_customer(self, pen: Pen, shave: Shave, ice: HTMLCanvasElement) {
@@ -58,7 +62,9 @@ fn Scene.paint_customer(self, pen: Pen, shave: Shave, ice: HTMLCanvasElement) {
 // The sun is too far off to have a place in the comet's frame, so it keeps to the window's edge.
 fn Scene.paint_sun(self, pen: Pen, shave: Shave) {
   toward = turned(shave.sunward(), -@camera.angle)
-  at = @window / 2.0 + toward.times(@window) * 0.42
+  comet = @camera.on_screen(point(0, 0), @window)
+  middle = (@window / 2.0).mix(comet, ease(2000, 3000, @camera.span))
+  at = middle + toward * (0.44 / toward.over(@window).length())
   sky.paint_sun(pen, at, min(@window.x, @window.y) * (0.02 + 0.1 * shave.warmth()))
 }
 

@@ -47,6 +47,11 @@ pub fn paint_night(pen: Pen, sunward: Point) {
     paint_dusk(pen, point(upper.x, top + twilight), 1)
     paint_dusk(pen, point(lower.x, bottom - twilight), 2)
     paint_water_marks(pen, top + 260.0, bottom - 260.0)
+
+    // Some ink is lifted off again, so that the wash has no hard edge at either end.
+    pen.global_composite_operation = :destination_out
+    brush.bloom(pen, point(upper.x, top + 1.5 * twilight), 230, ink.black, 1)
+    brush.bloom(pen, point(lower.x, bottom - 1.5 * twilight), 230, ink.black, 1)
     thin_out(pen, top, bottom)
   })
 }
@@ -54,10 +59,9 @@ pub fn paint_night(pen: Pen, sunward: Point) {
 fn paint_water_marks(pen: Pen, top: F64, bottom: F64) {
   pen.save()
   pen.scale(3, 1)
-  for i in 0..18 {
-    at = point(330.0 + 600.0 * scatter(i, 7), mix(top, bottom, F64(i) / 17.0))
-    color = if i % 2 == 0 { ink.paper.at(0.04) } else { ink.midnight.at(0.2) }
-    brush.blot(pen, at, 60.0 + 110.0 * scatter(i, 8), color, i)
+  for i in 0..8 {
+    at = point(330.0 + 600.0 * scatter(i, 7), mix(top, bottom, F64(i) / 7.0))
+    brush.bloom(pen, at, 90.0 + 130.0 * scatter(i, 8), ink.white.toward(ink.indigo, 0.45), 0.16)
   }
 
   pen.restore()
@@ -68,7 +72,6 @@ fn thin_out(pen: Pen, top: F64, bottom: F64) {
   fade = pen.create_linear_gradient(2000, 0, night_length - 50.0, 0)
   fade.add_color_stop(0, ink.black.at(0))
   fade.add_color_stop(1, ink.black.at(1))
-  pen.global_composite_operation = :destination_out
   pen.fill_style = fade
   pen.fill_rect(2000, top - 50.0, night_length, bottom - top + 100.0)
 }

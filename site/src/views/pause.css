@@ -3,7 +3,7 @@
   bottom: 1rem;
   left: 50%;
   translate: -50% 0;
-  width: min(40rem, 100% - 1.5rem);
+  width: min(44rem, 100% - 1.5rem);
   padding: 0.9rem 1.4rem;
   pointer-events: none;
 }

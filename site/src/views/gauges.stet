@@ -1,0 +1,115 @@
+// What's shown round the edges of the window during a shave.
+import browser
+import icons { Icon }
+import ../paint/insets
+import ../rules/hair
+import ../rules/neck
+import ../rules/orbit
+import ../rules/words
+import ../state/game
+
+pub view Gauges() {
+  live soundness = neck.percent_sound(game.shave.damage)
+
+  <div class="overlay">
+    <Customer/>
+    <dl class="sheet">
+      <SpinGauge/>
+      <Gauge name="Neck" reading="{@soundness}% whole" is_urgent={@soundness < 35}>
+        <Bar percent={F64(@soundness)}/>
+      </Gauge>
+      <Gauge
+        name="Blade"
+        reading={words.blade_state(game.shave)}
+        is_urgent={not game.shave.razor.is_open}
+      >
+        <Bar percent={game.shave.razor.heat * 100.0}/>
+      </Gauge>
+      <Gauge name="Orbit" reading="{words.seconds_left(game.shave)} s to go" is_urgent={false}>
+        <i class="sun" style.left="{orbit.perihelion * 100.0}%"></i>
+        <Bar percent={game.shave.progress() * 100.0}/>
+      </Gauge>
+    </dl>
+    <canvas
+      class="chart"
+      role="img"
+      aria-label="A chart of the haircut"
+      on.mount={await keep_chart(element)}
+    ></canvas>
+    <div class="buttons row">
+      if game.is_lesson { <button on.click={game.start_over()}>"My turn"</button> }
+      <button
+        class="icon"
+        aria-label="Pause"
+        disabled={game.phase == :farewell}
+        on.click={game.pause()}
+      >
+        <Icon name={icons.pause}/>
+      </button>
+    </div>
+  </div>
+}
+
+view Gauge(name: Str, reading: Str, is_urgent: Bool, children: view()) {
+  <div class="gauge" class.urgent={is_urgent} data-name={name}>
+    <dt>{name}</dt>
+    <dd>{reading}<span class="track">children()</span></dd>
+  </div>
+}
+
+view Bar(percent: F64) {
+  <i class="bar" style.width="{percent.round()}%"></i>
+}
+
+// The needle is in the middle when the comet is still, and the middle two fifths are safe.
+view SpinGauge() {
+  live dizziness = game.shave.dizziness()
+
+  <Gauge
+    name="Spin"
+    reading={words.day_length(game.shave.turning_speed())}
+    is_urgent={@dizziness.abs() > 1.0}
+  >
+    <i class="limits"></i>
+    <i class="needle" style.left="{(50.0 + 20.0 * @dizziness).clamp(0.0, 100.0).round()}%"></i>
+  </Gauge>
+}
+
+view Customer() {
+  var remark = words.remark(game.shave)
+
+  // A remark stays up long enough to be read.
+  task chat {
+    restart on game.phase
+
+    loop {
+      @remark = words.remark(game.shave)
+      await sleep(1500ms)
+    }
+  }
+
+  <div class="customer">
+    <canvas
+      role="img"
+      aria-label="The face of {game.shave.comet.customer.name}"
+      on.mount={await keep_portrait(element)}
+    ></canvas>
+    <p role="status">{@remark}</p>
+  </div>
+}
+
+fn keep_portrait(canvas: HTMLCanvasElement) {
+  pen = canvas.get_context("2d") else return
+  loop {
+    insets.paint_portrait(pen, game.shave, game.picture)
+    _ = await Window.next_frame()
+  }
+}
+
+fn keep_chart(canvas: HTMLCanvasElement) {
+  pen = canvas.get_context("2d") else return
+  loop {
+    if game.ice is some(ice) { insets.paint_chart(pen, game.shave, game.picture, ice) }
+    _ = await Window.next_frame()
+  }
+}
