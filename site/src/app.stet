@@ -2,6 +2,7 @@
 import ./state/controls
 import ./state/game
 import ./views/gauges { Gauges }
+import ./views/mirror { Mirror }
 import ./views/pause { Briefing, PauseMenu }
 import ./views/shop { Shop }
 import ./views/stage { Stage }
@@ -20,11 +21,12 @@ fn press_key(event: KeyEvent) {
 view Page() {
   <main class="light" on.keydown={press_key(event)} on.keyup={controls.release_key(event)}>
     <Stage/>
-    if game.phase != :shop { <Gauges/> }
+    if game.phase is not :shop | :mirror { <Gauges/> }
     match game.phase {
       :shop => <Shop/>
       :ready => <Briefing/>
       :paused => <PauseMenu/>
+      :mirror => <Mirror/>
       :flying | :farewell => {}
     }
   </main>

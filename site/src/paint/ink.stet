@@ -16,6 +16,8 @@ pub const indigo = Ink { red: 34, green: 92, blue: 164 }
 pub const midnight = Ink { red: 22, green: 27, blue: 44 }
 pub const gold = Ink { red: 232, green: 164, blue: 48 }
 
+pub const typeface = `"Iowan Old Style", Palatino, Georgia, "Liberation Serif", serif`
+
 pub table ink_for(role: Role) -> Ink {
   :driving => vermilion
   :braking => indigo

@@ -27,6 +27,17 @@ pub fn Wisp.paint(self, pen: Pen) {
   )
 }
 
+// These are too slow to paint on every frame, so only the scroll has them.
+pub fn Wisp.paint_bristles(self, pen: Pen) {
+  brush.dry(
+    pen,
+    @strand(1, 0)[..12].reversed(),
+    6.0 + @length * 0.06,
+    @color.toward(ink.black, 0.5).at(0.45),
+    @seed,
+  )
+}
+
 // Vapour leaves the ground in a thin jet, and swells before it thins away.
 fn billow(along: F64) -> F64 { 0.12 + 2.2 * along * (1.0 - along).sqrt() }
 

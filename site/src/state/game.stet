@@ -12,7 +12,7 @@ import ./controls
 
 // In the shop, the master is at work behind the menu. A shave is ready until the player first
 // steers, and its farewell is a last look at the whole comet.
-pub type Phase = shop | ready | flying | paused | farewell
+pub type Phase = shop | ready | flying | paused | farewell | mirror
 
 pub var phase = Phase.shop
 var booked = booking.book(Regular.tuft.customer())
@@ -93,7 +93,8 @@ const farewell_seconds = 4.0
 fn wind_up() {
   match @phase {
     :flying => @phase = :farewell
-    :shop | :farewell if @picture.since_tick > farewell_seconds => return_to_shop()
+    :farewell if @picture.since_tick > farewell_seconds => @phase = :mirror
+    :shop if @picture.since_tick > farewell_seconds => return_to_shop()
     else => return
   }
 }
@@ -108,7 +109,7 @@ fn wanted_camera() -> Camera {
   match @phase {
     :shop => camera.beside_menu(@picture.window)
     :ready | :flying | :paused => camera.chasing(@picture.rider(@shave), dizziness, @picture.clock)
-    :farewell => camera.whole_comet(@picture.window)
+    :farewell | :mirror => camera.whole_comet(@picture.window)
   }
 }
 

@@ -17,7 +17,7 @@ fn run(canvas: HTMLCanvasElement) {
     now = await Window.next_frame()
     game.advance(min(now - last_frame, longest_frame_ms) / 1000.0)
     last_frame = now
-    paint(pen)
+    if game.phase != :mirror { paint(pen) }
   }
 }
 

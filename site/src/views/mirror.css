@@ -1,0 +1,39 @@
+.mirror {
+  position: absolute;
+  inset: 0;
+  display: grid;
+  grid-template: auto minmax(9rem, 1fr) auto auto / minmax(0, 1fr);
+  gap: 2vh;
+  padding: 4vh 1rem;
+  overflow-y: auto;
+  color: var(--paper);
+  background: radial-gradient(#2c3044, #15161f);
+  text-align: center;
+  animation: appear 0.8s;
+}
+
+@keyframes appear { from { opacity: 0 } }
+
+h1 { font-size: clamp(1.6rem, 6vmin, 3rem); color: inherit }
+p { margin: 0.3rem 0 0; font-style: italic }
+.painting { position: relative; min-height: 0 }
+.painting :global(.zoomable-frame) { background: none; border: 0 }
+canvas { display: block; max-width: 100%; max-height: 100% }
+.row, ul { justify-content: center }
+.primary { background: var(--vermilion); border-color: var(--vermilion) }
+
+ul { display: flex; flex-wrap: wrap; gap: 0 1.5rem; margin: 0.4rem 0 0; padding: 0; list-style: none }
+li { margin: 0 }
+
+li::before {
+  content: "";
+  display: inline-block;
+  width: 1.4rem;
+  height: 0.55rem;
+  margin-right: 0.4rem;
+  border-radius: 100% 0;
+  background: #9a9a9f;
+}
+
+.role-driving::before { background: #e0553a }
+.role-braking::before { background: #5b92d8 }

@@ -1,0 +1,129 @@
+// The last screen, where the barber holds up the mirror.
+import browser
+import extra/zoomable { Zoom, Zoomable }
+import ../paint/tail
+import ../rules/geometry { ease, mix }
+import ../rules/hair { Role }
+import ../rules/neck
+import ../state/game
+
+const most_zoom = 8.0
+
+table caption(role: Role) -> Str {
+  :driving => "red, which slowed the spin"
+  :braking => "blue, which sped it up"
+  :resting => "gray, from an even head"
+}
+
+pub view Mirror() {
+  live name = game.shave.comet.customer.name
+  live is_saved = game.shave.outcome() == :saved
+
+  <section class="mirror">
+    <header>
+      if @is_saved {
+        <h1>
+          if game.is_lesson { "The master saved {@name}" } else { "You saved {@name}" }
+        </h1>
+        <p>"Past the sun, with the neck {neck.percent_sound(game.shave.damage)}% whole."</p>
+      } else {
+        <h1>"{@name} came apart"</h1>
+        <p>"Every comet can be saved. The master will show you how, if you like."</p>
+      }
+    </header>
+    <Painting/>
+    <Legend/>
+    <div class="row">
+      <button
+        class="primary"
+        autofocus
+        on.click={if @is_saved { game.return_to_shop() } else { game.start_over() }}
+      >
+        if @is_saved { "Next customer" } else { "Try again" }
+      </button>
+      if @is_saved {
+        <button on.click={game.start_over()}>
+          if game.is_lesson { "My turn" } else { "Shave again" }
+        </button>
+      } else {
+        <button on.click={game.watch_master()}>"Watch the master"</button>
+        <button on.click={game.return_to_shop()}>"Back to the shop"</button>
+      }
+      <button on.click={await save_painting()}>"Save the scroll"</button>
+    </div>
+  </section>
+}
+
+view Legend() {
+  <div class="legend">
+    if game.shave.hair.tail.is_empty() {
+      <p>"Not one lock was cut, so there's no tail to see."</p>
+    } else {
+      <p>"Each stroke is a lock that was cut, from the first on the left to the last."</p>
+      <ul>
+        for role in Role.all {
+          <li class="role-{role.name}">
+            "{game.shave.hair.tail.count(it => it.role == role)} {caption(role)}"
+          </li>
+        }
+      </ul>
+    }
+  </div>
+}
+
+view Painting() {
+  var zoom = Zoom()
+  var is_touring = not game.wants_calm()
+
+  // The view travels the length of the scroll, and then draws back to show it all.
+  task tour {
+    run while @is_touring
+
+    (size, frame) = (tail.size_for(game.shave), game.picture.window)
+    closest = (size.x / size.y * frame.y * 0.52 / frame.x).clamp(1.0, most_zoom)
+    start = await Window.next_frame()
+    var seconds = 0.0
+    while seconds < 10.0 {
+      @zoom = tour_stop(closest, seconds)
+      seconds = (await Window.next_frame() - start) / 1000.0
+    }
+
+    @zoom = Zoom()
+  }
+
+  <div
+    class="painting"
+    on.pointerdown={@is_touring = false}
+    on.wheel={@is_touring = false}
+    on.focusin={@is_touring = false}
+  >
+    <Zoomable label="The scroll" zoom={edit @zoom} most={most_zoom} fills={true} wheel_zooms={true}>
+      <canvas
+        id="scroll"
+        role="img"
+        aria-label="A tail of {game.shave.hair.tail.size.with_noun("stroke", "strokes")}"
+        on.mount={paint(element)}
+      ></canvas>
+    </Zoomable>
+  </div>
+}
+
+fn tour_stop(closest: F64, seconds: F64) -> Zoom {
+  scale = mix(closest, 1, ease(8, 10, seconds))
+  edge = 0.5 / scale
+  Zoom(scale: scale, x: mix(edge, 1.0 - edge, ease(0.5, 7.5, seconds)))
+}
+
+fn paint(canvas: HTMLCanvasElement) {
+  if canvas.get_context("2d") is some(pen) and game.ice is some(ice) {
+    tail.paint(pen, game.shave, ice)
+  }
+}
+
+fn save_painting() {
+  canvas = document.element("canvas#scroll")
+  name = "The tail of {game.shave.comet.customer.name}.png"
+  duplicate = OffscreenCanvas(canvas.width, canvas.height)
+  duplicate.get_context("2d")?.draw_image(canvas, 0, 0)
+  Files.download(File([await duplicate.convert_to_blob()], name))
+}
