@@ -8,9 +8,10 @@ test "each regular passes at the first try, and the master cuts a cowlick to sav
   expect ending.hair.tail.any(clipping => ending.comet.follicles[clipping.lock].is_cowlick)
 }
 
-test "a comet that the master loses is turned away" {
-  customer = Customer { ..Regular.grazer.customer(), seed: 542 }
-  expect rehearse(Shave(Frozen.of(Comet(customer, 542)))).outcome() == :split
+test "a comet that the master loses, or barely saves, is turned away" {
+  customer = Customer { ..Regular.grazer.customer(), seed: 541 }
+  expect rehearse(Shave(Frozen.of(Comet(customer, 541)))).outcome() == :split
+  expect rehearse(Shave(Frozen.of(Comet(customer, 542)))).outcome() == :saved
   expect book(customer).comet.seed == 543
 }
 

@@ -90,7 +90,7 @@ fn plant_forests(edit rng: Rng, terrain: Terrain, lobe: Lobe) -> List<Follicle> 
 fn plant(terrain: Terrain, lobe: Lobe, angle: F64, lean: F64, height: F64) -> Follicle? {
   (sky, down) = (lobe.at(angle, 230), -direction(angle))
   root = sky + down * terrain.room(sky, down, 600)
-  if terrain.clearance(sky) < 0.0 or terrain.caves.any(cave => cave.holds(root)) { return none }
+  if terrain.clearance(sky) < 0.0 or terrain.is_in_cave(root) { return none }
 
   // Hair that leans left always turns the comet clockwise, so a barber can judge it by eye.
   up = anatomy.up(root)

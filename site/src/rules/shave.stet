@@ -56,12 +56,8 @@ pub fn Shave.dizziness(self) -> F64 { F64(@hair.spin()) / F64(neck.safe_spin) }
 // In radians a second.
 pub fn Shave.turning_speed(self) -> F64 { @dizziness() * tau / safe_day }
 
-pub fn Shave.is_in_cave(self) -> Bool {
-  @comet.terrain.caves.any(cave => cave.holds(@razor.position))
-}
-
 pub fn Shave.is_sheltered(self) -> Bool {
-  not anatomy.is_day(@razor.position, @sunward()) or @is_in_cave()
+  not anatomy.is_day(@razor.position, @sunward()) or @comet.terrain.is_in_cave(@razor.position)
 }
 
 pub fn Shave.advance(edit self, steering: Point) {

@@ -93,3 +93,24 @@ test "the sun folds the blade, and shelter opens it again" {
   for _ in 0..20 { blade.bask(0) }
   expect blade.is_open
 }
+
+test "level flight keeps its height" {
+  shave = seated(:tuft)
+  var blade = copy shave.razor
+  for _ in 0..120 {
+    blade.fly(shave.comet.terrain, to_the_right(anatomy.up(blade.position)), point(0, 0))
+  }
+
+  expect blade.position.x > 700.0 and anatomy.altitude(blade.position).is_near(375, 10)
+}
+
+test "a razor that's pressed to the ground rides over the cliffs, from the crown to the belly" {
+  shave = seated(:tuft)
+  var blade = copy shave.razor
+  for _ in 0..900 {
+    up = anatomy.up(blade.position)
+    blade.fly(shave.comet.terrain, to_the_right(up) - up, point(0, 0))
+  }
+
+  expect blade.position.y > anatomy.neck_y
+}

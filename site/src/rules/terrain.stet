@@ -46,6 +46,8 @@ pub fn Terrain.clearance(self, at: Point) -> F64 {
   mix(upper, lower, cell.y - F64(row))
 }
 
+pub fn Terrain.is_in_cave(self, at: Point) -> Bool { @caves.any(cave => cave.holds(at)) }
+
 // The direction that leads out of the ice most quickly.
 pub fn Terrain.outward(self, at: Point) -> Point {
   (across, down) = (point(6, 0), point(0, 6))

@@ -43,13 +43,14 @@ pub fn release_all() {
   @press = none
 }
 
-// The way that the player is steering on the screen, given where the razor is on it.
-pub fn steering(razor: Point) -> Point {
-  if @held_keys.is_empty() and @press is some(press) {
-    return (press.at - razor) / slowing_distance
-  }
-
+// The way that the keys point, where x is along the horizon and y is toward the ground.
+pub fn along_keys() -> Point {
   var way = point(0, 0)
   for code in @held_keys { way += way_of(code) else point(0, 0) }
   way
+}
+
+// The way to the pointer from the razor's place on the screen, or none if it isn't pressed.
+pub fn toward_pointer(razor: Point) -> Point? {
+  @press.map(it => (it.at - razor) / slowing_distance)
 }

@@ -3,9 +3,10 @@ import browser
 import ../paint/camera { Camera }
 import ../paint/land
 import ../paint/scene { Scene }
+import ../rules/anatomy
 import ../rules/booking
 import ../rules/customers { Customer, Regular }
-import ../rules/geometry { Point, point, turned }
+import ../rules/geometry { Point, point, to_the_right, turned }
 import ../rules/master { Master }
 import ../rules/orbit { tick_seconds }
 import ./controls
@@ -80,9 +81,8 @@ pub fn advance(seconds: F64) {
 
 fn run_ticks(seconds: F64) {
   @picture.since_tick += seconds
-  by_hand = player_steering()
   while @picture.since_tick >= tick_seconds and @shave.outcome() is none {
-    steering = if edit @stand_in is some(flier) { flier.steer(@shave) } else { by_hand }
+    steering = if edit @stand_in is some(flier) { flier.steer(@shave) } else { player_steering() }
     @shave.advance(steering)
     @picture.since_tick -= tick_seconds
   }
@@ -100,8 +100,13 @@ fn wind_up() {
 }
 
 fn player_steering() -> Point {
-  lens = @picture.camera
-  turned(controls.steering(lens.on_screen(@shave.razor.position, @picture.window)), lens.angle)
+  (lens, razor) = (@picture.camera, @shave.razor.position)
+  if controls.toward_pointer(lens.on_screen(razor, @picture.window)) is some(way) {
+    return turned(way, lens.angle)
+  }
+
+  // The keys go by the true horizon, since the camera lags and lurches.
+  controls.along_keys().rotate(to_the_right(anatomy.up(razor)))
 }
 
 fn wanted_camera() -> Camera {
