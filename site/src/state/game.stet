@@ -8,8 +8,10 @@ import ../rules/booking
 import ../rules/customers { Customer, Regular }
 import ../rules/geometry { Point, point, to_the_right, turned }
 import ../rules/master { Master }
+import ../rules/neck
 import ../rules/orbit { tick_seconds }
 import ./controls
+import ./records
 
 // In the shop, the master is at work behind the menu. A shave is ready until the player first
 // steers, and its farewell is a last look at the whole comet.
@@ -92,10 +94,17 @@ const farewell_seconds = 4.0
 
 fn wind_up() {
   match @phase {
-    :flying => @phase = :farewell
+    :flying => finish()
     :farewell if @picture.since_tick > farewell_seconds => @phase = :mirror
     :shop if @picture.since_tick > farewell_seconds => return_to_shop()
     else => return
+  }
+}
+
+fn finish() {
+  @phase = :farewell
+  if @shave.outcome() == :saved and not @is_lesson {
+    records.note_saved(@shave.comet.customer.name, neck.percent_sound(@shave.damage))
   }
 }
 

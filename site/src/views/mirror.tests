@@ -78,7 +78,9 @@ test "the master saves a comet, and the scroll shows his cuts in order" {
   expect tab.downloads().map(file => file.name) == ["The tail of Little Tuft.png"]
   expect tab.downloads()[0].body[1..4] == "PNG".bytes
   tab.click("Next customer")
-  expect tab.is_visible("A stranger")
+
+  // The player gets no credit for his work.
+  expect tab.is_visible("A stranger") and tab.count(css(".seal")) == 0
 }
 
 test "a neglected comet comes apart, and can be tried again" {
@@ -92,5 +94,5 @@ test "a neglected comet comes apart, and can be tried again" {
   expect tab.is_visible("Not one lock was cut, so there's no tail to see.")
   tab.click("Try again")
   expect reading(tab, "Neck") == "100% whole" and reading(tab, "Orbit") == "70 s to go"
-  expect tab.count(css(".urgent")) == 0
+  expect tab.count(css(".urgent")) == 0 and tab.stored(:local, "best-shaves") is none
 }

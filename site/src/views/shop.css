@@ -31,6 +31,18 @@ button:hover { background: rgb(208 56 32 / 0.09) }
 strong { font-size: 1.15rem }
 small { grid-area: 2 / 1; font-style: italic; font-size: 0.92rem; color: var(--soft-ink) }
 
+.seal {
+  grid-area: 1 / 2 / 3;
+  align-self: center;
+  padding: 0.45rem 0.35rem;
+  border-radius: 4px;
+  rotate: -5deg;
+  color: var(--paper);
+  background: var(--vermilion);
+  font-size: 0.85rem;
+  font-weight: 700;
+}
+
 @media (orientation: portrait) {
   .shop { inset: auto 0.75rem 0.75rem; translate: none; width: auto; max-height: 58%; padding: 1rem }
   h1 span { display: inline }

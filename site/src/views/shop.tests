@@ -1,0 +1,32 @@
+import test_tabs { css }
+import ../app { hold, open_shop, reading }
+
+with test_tabs
+
+test "saving a customer earns a seal, which outlasts a reload, and only a better shave replaces" {
+  set_time_limit(10m)
+  (earlier, seal) = each((3, "17%"), (90, "90%"))
+  tab = open_shop()
+  expect tab.count(css(".seal")) == 0
+  tab.store(:local, "best-shaves", "\{\"Little Tuft\": {earlier}}")
+
+  // Flying round and round at one height is just enough for the first customer.
+  tab.click("Little Tuft")
+  hold(tab, "right", 76s)
+  expect tab.is_visible("You saved Little Tuft")
+  expect tab.is_visible("Past the sun, with the neck 17% whole.")
+  tab.reload()
+  expect tab.texts(css("li:first-child .seal")) == [seal] and tab.count(css(".seal")) == 1
+}
+
+test "a stranger takes the chair, and a regular can follow" {
+  set_time_limit(120s)
+  tab = open_shop()
+  tab.click("A stranger")
+  expect test_tabs.becomes_true(2s, () => tab.has_text(css("h2"), "Stranger No."))
+  hold(tab, "down", 1s)
+  tab.click("Pause")
+  tab.click("Back to the shop")
+  tab.click("Old Sungrazer")
+  expect reading(tab, "Orbit") == "120 s to go" and tab.is_visible("Closer. I said closer.")
+}
