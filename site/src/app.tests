@@ -67,3 +67,14 @@ test "a key that's held into a pause doesn't start the next shave" {
   wait(2s)
   expect reading(tab, "Orbit") == "70 s to go" and tab.is_visible("Little Tuft is in the chair")
 }
+
+test "the sound stays off after a reload" {
+  set_time_limit(120s)
+  tab = open_shop()
+  tab.click("Little Tuft")
+  tab.click("Turn the sound off")
+  tab.reload()
+  tab.click("Little Tuft")
+  tab.click("Turn the sound on")
+  expect tab.is_visible("Turn the sound off")
+}

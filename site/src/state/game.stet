@@ -12,6 +12,7 @@ import ../rules/neck
 import ../rules/orbit { tick_seconds }
 import ./controls
 import ./records
+import ./sound
 
 // In the shop, the master is at work behind the menu. A shave is ready until the player first
 // steers, and its farewell is a last look at the whole comet.
@@ -33,6 +34,7 @@ pub fn seat(customer: Customer) {
     @ice = land.prepare(@booked.comet.terrain)
   }
 
+  sound.wake()
   start_over()
 }
 
@@ -84,10 +86,20 @@ pub fn advance(seconds: F64) {
 fn run_ticks(seconds: F64) {
   @picture.since_tick += seconds
   while @picture.since_tick >= tick_seconds and @shave.outcome() is none {
-    steering = if edit @stand_in is some(flier) { flier.steer(@shave) } else { player_steering() }
-    @shave.advance(steering)
+    run_tick()
     @picture.since_tick -= tick_seconds
   }
+}
+
+fn run_tick() {
+  (cuts, soundness) = (@shave.hair.tail.size, neck.percent_sound(@shave.damage))
+  steering = if edit @stand_in is some(flier) { flier.steer(@shave) } else { player_steering() }
+  @shave.advance(steering)
+  if @phase == :shop { return }
+
+  for clipping in @shave.hair.tail[cuts..] { sound.snip(clipping) }
+  if neck.percent_sound(@shave.damage) < soundness { sound.crack() }
+  if @shave.outcome() is some(outcome) { sound.farewell(outcome) }
 }
 
 const farewell_seconds = 4.0

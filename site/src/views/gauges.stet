@@ -7,6 +7,7 @@ import ../rules/neck
 import ../rules/orbit
 import ../rules/words
 import ../state/game
+import ../state/sound
 
 pub view Gauges() {
   live soundness = neck.percent_sound(game.shave.damage)
@@ -36,17 +37,19 @@ pub view Gauges() {
       aria-label="A chart of the haircut"
       on.mount={await keep_chart(element)}
     ></canvas>
-    <div class="buttons row">
-      if game.is_lesson { <button on.click={game.start_over()}>"My turn"</button> }
-      <button
-        class="icon"
-        aria-label="Pause"
-        disabled={game.phase == :farewell}
-        on.click={game.pause()}
-      >
-        <Icon name={icons.pause}/>
-      </button>
-    </div>
+    <Buttons/>
+  </div>
+}
+
+view Buttons() {
+  <div class="buttons row">
+    if game.is_lesson { <button on.click={game.start_over()}>"My turn"</button> }
+    <button class="icon" aria-label={if sound.is_muted { "Turn the sound on" } else { "Turn the sound off" }} on.click={sound.toggle()}>
+      <Icon name={if sound.is_muted { icons.volume_x } else { icons.volume_2 }}/>
+    </button>
+    <button class="icon" aria-label="Pause" disabled={game.phase == :farewell} on.click={game.pause()}>
+      <Icon name={icons.pause}/>
+    </button>
   </div>
 }
 
