@@ -8,7 +8,7 @@ test "saving a customer earns a seal, which outlasts a reload, and only a better
   (earlier, seal) = each((3, "17%"), (90, "90%"))
   tab = open_shop()
   expect tab.count(css(".seal")) == 0
-  tab.store(:local, "best-shaves", "\{\"Little Tuft\": {earlier}}")
+  tab.store(:local, "best-shaves", "\{\"percents\": \{\"Little Tuft\": {earlier}}}")
 
   // Flying round and round at one height is just enough for the first customer.
   tab.click("Little Tuft")
