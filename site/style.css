@@ -36,3 +36,6 @@ main {
   background: #f9f4e7 url(/paper.svg);
   box-shadow: 0 6px 28px rgb(22 20 24 / 0.25);
 }
+
+button:not(.plain, .primary) { border: 1px solid var(--ink); background: #f9f4e7 }
+button:not(.plain, .primary):hover { background: #eadfc4 }

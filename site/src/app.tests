@@ -78,3 +78,14 @@ test "the sound stays off after a reload" {
   tab.click("Turn the sound on")
   expect tab.is_visible("Turn the sound off")
 }
+
+test "on a phone, every customer is in view, and the instructions leave the buttons clear" {
+  set_time_limit(120s)
+  tab = open_shop()
+  tab.resize(390, 800)
+  last = tab.bounding_box("A stranger")
+  expect last.y + last.height < 800.0 and last.x + last.width < 390.0
+  tab.click("Little Tuft")
+  briefing = tab.bounding_box(css(".briefing"))
+  expect briefing.y + briefing.height < tab.bounding_box("Pause").y
+}

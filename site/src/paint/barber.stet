@@ -8,7 +8,7 @@ import ./ink { Pen, black }
 
 pub fn paint(pen: Pen, blade: Razor, clock: F64) {
   // A glow keeps him in sight against the night and the black cliffs.
-  brush.bloom(pen, point(-10, -22), 105, ink.white, 0.85)
+  brush.bloom(pen, point(-10, -22), 115, ink.white, 0.85)
   brush.bloom(pen, point(10, 0), 75, ink.gold, ease(0.5, 1, blade.heat))
   ink.placed(
     pen,

@@ -58,10 +58,10 @@ fn Wisp.strand(self, share: F64, lag: F64) -> List<Point> {
   }
 
   eye = path[11] + point(0, side * curl)
-  turns = if @is_cowlick { 22 } else { 11 }
-  for i in 1..=turns {
-    radius = curl * (1.0 - 0.7 * F64(i) / F64(turns))
-    path.push(eye + direction(side * (F64(i) * 0.58 - 1.57)) * radius)
+  steps = if @is_cowlick { 32 } else { 16 }
+  for i in 1..=steps {
+    radius = curl * (1.0 - 0.7 * F64(i) / F64(steps))
+    path.push(eye + direction(side * (F64(i) * 0.4 - 1.57)) * radius)
   }
 
   path

@@ -37,7 +37,9 @@ pub fn Scene.paint(self, pen: Pen, shave: Shave, ice: HTMLCanvasElement) {
   ink.placed(pen, @window / 2.0, -@camera.angle, () => {
     pen.scale(zoom, zoom)
     pen.translate(-@camera.center.x, -@camera.center.y)
+    pen.global_alpha = 1.0 - @apart(shave)
     sky.paint_night(pen, shave.sunward())
+    pen.global_alpha = 1
     sky.paint_stars(pen, shave.sunward(), shave.turn, shave.turning_speed())
     @paint_customer(pen, shave, ice)
     locks.paint_clippings(pen, shave, shave.seconds() + @since_tick)
@@ -50,9 +52,14 @@ pub fn Scene.paint(self, pen: Pen, shave: Shave, ice: HTMLCanvasElement) {
   pen.global_composite_operation = :source_over
 }
 
+// How far a broken comet's halves have drifted, from 0 to 1.
+fn Scene.apart(self, shave: Shave) -> F64 {
+  if shave.outcome() == :split { ease(0, 3, @since_tick) } else { 0.0 }
+}
+
 fn Scene.paint_customer(self, pen: Pen, shave: Shave, ice: HTMLCanvasElement) {
   if shave.outcome() == :split {
-    figure.paint_split(pen, shave, ice, @clock, ease(0, 3, @since_tick))
+    figure.paint_split(pen, shave, ice, @clock, @apart(shave))
   } else {
     sight = @window.length() / 2.0 / @camera.zoom(@window) + 300.0
     figure.paint(pen, shave, ice, @clock, root => (root - @camera.center).length() < sight)

@@ -19,6 +19,7 @@ canvas {
 .customer { display: flex; align-items: start; gap: 0.75rem }
 .customer canvas { flex: none; width: clamp(4.5rem, 18vmin, 10rem) }
 .chart { align-self: end; width: clamp(7.5rem, 26vmin, 14rem) }
+.chart.waiting { visibility: hidden }
 .buttons { place-self: end; pointer-events: auto }
 
 .customer p {
@@ -40,6 +41,7 @@ dd { margin: 0; text-align: end }
 .track { position: relative; display: block; height: 6px; margin-top: 3px; background: var(--pale-ink) }
 i { position: absolute; top: 0; bottom: 0 }
 .bar { left: 0; background: currentColor }
+[data-name="Blade"] .bar { background: linear-gradient(90deg, var(--gold), var(--vermilion) 12rem) }
 .sun { top: -4px; bottom: -4px; width: 14px; translate: -50%; border-radius: 50%; background: var(--gold) }
 .limits { inset: 0; background: linear-gradient(90deg, var(--vermilion) 30%, transparent 0 70%, var(--vermilion) 0) }
 .needle { top: -4px; bottom: -4px; width: 5px; translate: -50%; background: var(--ink); transition: left 0.15s }

@@ -33,6 +33,7 @@ pub view Gauges() {
     </dl>
     <canvas
       class="chart"
+      class.waiting={game.phase == :ready}
       role="img"
       aria-label="A chart of the haircut"
       on.mount={await keep_chart(element)}

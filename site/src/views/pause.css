@@ -3,9 +3,13 @@
   bottom: 1rem;
   left: 50%;
   translate: -50% 0;
-  width: min(44rem, 100% - 1.5rem);
+  width: min(39rem, 100% - 1.5rem);
   padding: 0.9rem 1.4rem;
   pointer-events: none;
+}
+
+@media (max-width: 900px) {
+  .briefing { bottom: 3.6rem; padding: 0.6rem 1rem; font-size: 0.92rem }
 }
 
 h2 { font-size: 1.35rem }

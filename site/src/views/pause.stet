@@ -28,8 +28,9 @@ view Advice() {
     <li><b>"Fly"</b> " with the arrow keys or WASD, or press and hold where you want to go."</li>
     <li>
       <b class="red">"Mow the red locks,"</b> " which drive the spin. "
-      <b class="blue">"Spare the blue,"</b> " which brake it. Gray hair is even."
+      <b class="blue">"Spare the blue,"</b> " which brake it."
     </li>
+    <li><b>"Stop when it all turns gray."</b> " Then the haircut is even, until more of it grows."</li>
     <li>
       <b>"Cool your blade"</b> " in the night, and " <b>"search the caves"</b> " for cowlicks."
     </li>

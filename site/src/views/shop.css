@@ -49,3 +49,12 @@ small { grid-area: 2 / 1; font-style: italic; font-size: 0.92rem; color: var(--s
   h1 { font-size: clamp(1.5rem, 7vw, 3rem) }
   p { margin: 0.6rem 0 0.9rem }
 }
+
+@media (max-width: 600px), (max-height: 660px) {
+  ul { display: grid; grid-template-columns: 1fr 1fr }
+  button { grid-template-columns: auto 1fr; gap: 0 0.3rem }
+  button { min-height: 3rem; align-content: center; padding: 0.25rem }
+  strong { align-self: center; font-size: 1rem }
+  .seal { grid-row: 1; justify-self: start; padding: 0.2rem }
+  small, button::after { display: none }
+}
