@@ -11,6 +11,13 @@ pub fn open_shop() -> BrowserTab {
   tab
 }
 
+pub fn choose(tab: BrowserTab, name: Str) {
+  tab.click(name)
+  expect tab.is_visible("Showing them in…")
+  wait(250ms)
+  expect tab.is_visible("{name} is in the chair")
+}
+
 pub fn hold(tab: BrowserTab, key: Str, time: Duration) {
   tab.key_down(key)
   wait(time)
@@ -20,7 +27,7 @@ pub fn hold(tab: BrowserTab, key: Str, time: Duration) {
 test "the instructions stay until the player steers, even after a pause" {
   set_time_limit(120s)
   tab = open_shop()
-  tab.click("Auntie Sleet")
+  choose(tab, "Auntie Sleet")
   tab.press("escape")
   expect tab.is_visible("Paused")
   tab.click("Carry on")
@@ -37,7 +44,7 @@ pub fn reading(tab: BrowserTab, gauge: Str) -> Text {
 test "the fall waits for the player, and stops for a pause or a hidden tab" {
   set_time_limit(120s)
   tab = open_shop()
-  tab.click("Little Tuft")
+  choose(tab, "Little Tuft")
   wait(2s)
   expect reading(tab, "Orbit") == "70 s to go"
   hold(tab, "up", 2500ms)
@@ -59,7 +66,7 @@ test "the fall waits for the player, and stops for a pause or a hidden tab" {
 test "a key that's held into a pause doesn't start the next shave" {
   set_time_limit(120s)
   tab = open_shop()
-  tab.click("Little Tuft")
+  choose(tab, "Little Tuft")
   tab.key_down("left")
   wait(2s)
   tab.click("Pause")
@@ -71,10 +78,10 @@ test "a key that's held into a pause doesn't start the next shave" {
 test "the sound stays off after a reload" {
   set_time_limit(120s)
   tab = open_shop()
-  tab.click("Little Tuft")
+  choose(tab, "Little Tuft")
   tab.click("Turn the sound off")
   tab.reload()
-  tab.click("Little Tuft")
+  choose(tab, "Little Tuft")
   tab.click("Turn the sound on")
   expect tab.is_visible("Turn the sound off")
 }
@@ -85,7 +92,7 @@ test "on a phone, every customer is in view, and the instructions leave the butt
   tab.resize(390, 800)
   last = tab.bounding_box("A stranger")
   expect last.y + last.height < 800.0 and last.x + last.width < 390.0
-  tab.click("Little Tuft")
+  choose(tab, "Little Tuft")
   briefing = tab.bounding_box(css(".briefing"))
   expect briefing.y + briefing.height < tab.bounding_box("Pause").y
 }

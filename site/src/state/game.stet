@@ -34,7 +34,6 @@ pub fn seat(customer: Customer) {
     @ice = land.prepare(@booked.comet.terrain)
   }
 
-  sound.wake()
   start_over()
 }
 

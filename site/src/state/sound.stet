@@ -34,7 +34,9 @@ pub fn farewell(outcome: Outcome) {
 const semitones = [0, 2, 4, 7, 9]
 
 // The frequency that's this many steps up the scale from a low G.
-fn pentatonic(step: Int) -> F64 { 196.0 * (F64(step / 5 * 12 + semitones[step % 5]) / 12.0).exp2() }
+fn pentatonic(step: Int) -> F64 {
+  196.0 * (F64(step / 5 * 12 + semitones[step % 5]) / 12.0).exp2()
+}
 
 expect pentatonic(5) == 392.0 and pentatonic(6).is_near(440, 0.1)
 

@@ -45,10 +45,19 @@ pub view Gauges() {
 view Buttons() {
   <div class="buttons row">
     if game.is_lesson { <button on.click={game.start_over()}>"My turn"</button> }
-    <button class="icon" aria-label={if sound.is_muted { "Turn the sound on" } else { "Turn the sound off" }} on.click={sound.toggle()}>
+    <button
+      class="icon"
+      aria-label={if sound.is_muted { "Turn the sound on" } else { "Turn the sound off" }}
+      on.click={sound.toggle()}
+    >
       <Icon name={if sound.is_muted { icons.volume_x } else { icons.volume_2 }}/>
     </button>
-    <button class="icon" aria-label="Pause" disabled={game.phase == :farewell} on.click={game.pause()}>
+    <button
+      class="icon"
+      aria-label="Pause"
+      disabled={game.phase == :farewell}
+      on.click={game.pause()}
+    >
       <Icon name={icons.pause}/>
     </button>
   </div>

@@ -1,5 +1,5 @@
 import test_tabs { BrowserTab, TestColor, css, wait }
-import ../app { hold, open_shop, reading }
+import ../app { choose, hold, open_shop, reading }
 import ../rules/booking
 import ../rules/customers { Regular }
 import ../rules/geometry { Rod, direction }
@@ -52,7 +52,7 @@ test "the master saves a comet, and the scroll shows his cuts in order" {
   ending = booking.rehearse(booking.book(Regular.tuft.customer()))
   cuts = ending.hair.tail
   tab = open_shop()
-  tab.click("Little Tuft")
+  choose(tab, "Little Tuft")
   tab.click("Pause")
   tab.click("Watch the master")
 
@@ -86,7 +86,7 @@ test "the master saves a comet, and the scroll shows his cuts in order" {
 test "a neglected comet comes apart, and can be tried again" {
   set_time_limit(5m)
   tab = open_shop()
-  tab.click("Little Tuft")
+  choose(tab, "Little Tuft")
   hold(tab, "up", 55s)
   expect tab.count(css(".urgent[data-name=Spin]")) == 1 and reading(tab, "Neck") != "100% whole"
   hold(tab, "up", 15s)

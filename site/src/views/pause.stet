@@ -30,7 +30,9 @@ view Advice() {
       <b class="red">"Mow the red locks,"</b> " which drive the spin. "
       <b class="blue">"Spare the blue,"</b> " which brake it."
     </li>
-    <li><b>"Stop when it all turns gray."</b> " Then the haircut is even, until more of it grows."</li>
+    <li>
+      <b>"Stop when it all turns gray."</b> " Then the haircut is even, until more of it grows."
+    </li>
     <li>
       <b>"Cool your blade"</b> " in the night, and " <b>"search the caves"</b> " for cowlicks."
     </li>

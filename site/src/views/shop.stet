@@ -1,7 +1,17 @@
 // The first screen, where the player chooses a customer.
-import ../rules/customers { Regular }
+import ../rules/customers { Customer, Regular }
 import ../state/game
 import ../state/records
+import ../state/sound
+
+// Rehearsing and painting a comet can take a second or two, so the page says so before it starts.
+action show_in(customer: Customer) {
+  skip if running
+
+  sound.wake()
+  await sleep(30ms)
+  game.seat(customer)
+}
 
 pub view Shop() {
   <section class="shop sheet">
@@ -10,7 +20,9 @@ pub view Shop() {
       "Sunlight makes a comet's hair grow, and every lock pushes like a rocket. "
       "Ride the razor and keep the haircut even, or your customer will spin apart."
     </p>
-    <h2>"Who's next?"</h2>
+    <h2>
+      if show_in.running { "Showing them in…" } else { "Who's next?" }
+    </h2>
     <ul>
       for regular in Regular.all { <li><RegularButton regular={regular}/></li> }
       <li><StrangerButton/></li>
@@ -19,7 +31,7 @@ pub view Shop() {
 }
 
 view RegularButton(regular: Regular) {
-  <button class="plain" aria-label={regular.title} on.click={game.seat(regular.customer())}>
+  <button class="plain" aria-label={regular.title} on.click={show_in(regular.customer())}>
     <strong>{regular.title}</strong>
     <small>"“{regular.remark}”"</small>
     if records.best_percent(regular.title) is some(percent) {
@@ -29,18 +41,12 @@ view RegularButton(regular: Regular) {
 }
 
 view StrangerButton() {
-  // A stranger may need several rehearsals, so the button says so before the page stops for them.
-  action show_in() {
-    skip if running
-
-    await sleep(50ms)
-    game.seat(customers.walk_in(1 + Random.below(99)))
-  }
-
-  <button class="plain" aria-label="A stranger" on.click={show_in()}>
+  <button
+    class="plain"
+    aria-label="A stranger"
+    on.click={show_in(customers.walk_in(1 + Random.below(99)))}
+  >
     <strong>"A stranger"</strong>
-    <small>
-      if show_in.running { "Showing them in…" } else { "One of ninety-nine, in from the cold." }
-    </small>
+    <small>"One of ninety-nine, in from the cold."</small>
   </button>
 }

@@ -1,5 +1,5 @@
 import test_tabs { css }
-import ../app { hold, open_shop, reading }
+import ../app { choose, hold, open_shop, reading }
 
 with test_tabs
 
@@ -11,7 +11,7 @@ test "saving a customer earns a seal, which outlasts a reload, and only a better
   tab.store(:local, "best-shaves", "\{\"percents\": \{\"Little Tuft\": {earlier}}}")
 
   // Flying round and round at one height is just enough for the first customer.
-  tab.click("Little Tuft")
+  choose(tab, "Little Tuft")
   hold(tab, "right", 76s)
   expect tab.is_visible("You saved Little Tuft")
   expect tab.is_visible("Past the sun, with the neck 17% whole.")
@@ -27,6 +27,6 @@ test "a stranger takes the chair, and a regular can follow" {
   hold(tab, "down", 1s)
   tab.click("Pause")
   tab.click("Back to the shop")
-  tab.click("Old Sungrazer")
+  choose(tab, "Old Sungrazer")
   expect reading(tab, "Orbit") == "120 s to go" and tab.is_visible("Closer. I said closer.")
 }

@@ -1,6 +1,6 @@
 import math { pi }
 import test_tabs { BrowserTab, TestColor, becomes_true, css, wait }
-import ../app { hold, open_shop, reading }
+import ../app { choose, hold, open_shop, reading }
 import ../paint/camera
 import ../rules/booking
 import ../rules/customers { Regular }
@@ -14,7 +14,7 @@ fn color_at(tab: BrowserTab, at: Point) -> TestColor { tab.color_at(css("#stage"
 // Little Tuft turns clockwise, so the night comes to meet a razor that flies to the right.
 fn seat_tuft() -> BrowserTab {
   tab = open_shop()
-  tab.click("Little Tuft")
+  choose(tab, "Little Tuft")
   wait(8s)
   tab
 }
