@@ -11,7 +11,15 @@ import ./orbit
 import ./terrain { Terrain }
 
 // Where a lock grows from and which way, with the lock as it is when the customer sits down.
-pub data Follicle { root: Point, heading: Point, is_cowlick: Bool = false, first_lock: Lock }
+pub type Follicle {
+  pub readonly root: Point,
+  pub readonly heading: Point,
+  pub readonly is_cowlick: Bool = false,
+  pub readonly first_lock: Lock,
+}
+  // Whichever way a lock turns the comet, a rocket with its root and heading would too.
+  claim if @first_lock.leverage > 0 { @root.cross(-@heading) > 0.0 }
+  claim if @first_lock.leverage < 0 { @root.cross(-@heading) < 0.0 }
 
 pub data Comet { customer: Customer, seed: Int, terrain: Terrain, follicles: List<Follicle> }
 
@@ -36,6 +44,13 @@ pub fn Comet.new(customer: Customer, seed: Int) -> Comet {
 
 pub fn Comet.last_tick(self) -> Int { @customer.seconds * orbit.ticks_per_second }
 
+// One of a forest's locks, which is partly grown when the customer sits down.
+pub fn Follicle.new(root: Point, heading: Point, full_length: hair.Length) -> Follicle {
+  leverage = leverage_of(root, heading)
+  first_lock = Lock { leverage, length: full_length * 2 / 5, full_length }
+  Follicle { root, heading, first_lock }
+}
+
 // The line that a lock of this length stands along.
 pub fn Follicle.stem(self, length: Int) -> Rod {
   Rod { from: @root, to: @root + @heading * paces(length) }
@@ -45,7 +60,11 @@ pub fn paces(length: Int) -> F64 { F64(length) / F64(per_pace) }
 
 // A lock is a rocket, so it pushes its root the opposite way to its heading.
 fn leverage_of(root: Point, heading: Point) -> Leverage {
-  (root.cross(-heading) / paces_per_leverage).round().to_int_clamped(-40, 40)
+  claim if result > 0 { root.cross(-heading) > 0.0 }
+  claim if result < 0 { root.cross(-heading) < 0.0 }
+
+  leverage = (root.cross(-heading) / paces_per_leverage).round()
+  leverage.to_int(low: -40, high: 40) else panic("every root is on the comet")
 }
 
 fn full_spin(follicles: [Follicle]) -> Int {
@@ -99,21 +118,21 @@ fn plant(terrain: Terrain, lobe: Lobe, angle: F64, lean: F64, height: F64) -> Fo
   room = terrain.room(root, heading, height)
   if room < 120.0 { return none }
 
-  full_length = room.to_int_clamped(0, 600) * per_pace
-  first_lock = Lock {
-    leverage: leverage_of(root, heading),
-    length: full_length * 2 / 5,
-    full_length,
-  }
-
-  Follicle { root, heading, first_lock }
+  Follicle(root, heading, room.to_int_clamped(0, 600) * per_pace)
 }
 
+// A cowlick is far stronger than its place would make it, but it pushes the way a rocket would. So
+// if one on the chamber's floor wouldn't help the turn, it's moved up the wall until it does.
 fn plant_cowlick(terrain: Terrain, cave: Cave, turn: Int, length: hair.Length) -> Follicle {
-  up = anatomy.up(cave.chamber)
-  heading = turned(up, -0.35 * F64(turn))
-  root = cave.chamber - up * terrain.room(cave.chamber, -up, 200)
   first_lock = Lock { leverage: turn * cowlick_leverage, length, full_length: cowlick_length }
+  var inward = anatomy.up(cave.chamber)
+  loop {
+    heading = turned(inward, -0.35 * F64(turn))
+    root = cave.chamber - inward * terrain.room(cave.chamber, -inward, 200)
+    if leverage_of(root, heading) * turn > 0 {
+      return Follicle { root, heading, is_cowlick: true, first_lock }
+    }
 
-  Follicle { root, heading, is_cowlick: true, first_lock }
+    inward = turned(inward, -0.1 * F64(turn))
+  }
 }

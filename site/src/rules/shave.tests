@@ -1,7 +1,6 @@
 import random
 import ./customers { Regular }
 import ./geometry { between }
-import ./hair { Lock }
 
 pub fn seated(regular: Regular) -> Shave {
   Shave(Frozen.of(Comet(regular.customer(), regular.seed)))
@@ -15,8 +14,7 @@ pub fn skimming(shave: Shave) -> Point {
 }
 
 test "the blade cuts a lock at the height where it meets it" {
-  first_lock = Lock { leverage: 1, length: 30_000, full_length: 30_000 }
-  follicle = Follicle { root: point(0, 0), heading: point(0, -1), first_lock }
+  follicle = Follicle(point(0, 0), point(0, -1), 30_000)
   expect stump_left(follicle, 30_000, point(10, -120)) == 12_000
   expect stump_left(follicle, 30_000, point(-10, -30)) == 0
   for miss in [point(16, -120), point(0, -270), point(0, -400), point(0, 100)] {
