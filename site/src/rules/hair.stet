@@ -20,6 +20,10 @@ pub data Lock { leverage: Leverage, length: Length, full_length: Length }
 
 pub fn Lock.push(self) -> Int { @leverage * @length }
 
+pub spec fn Lock.length_after(self, growth: Int) -> Int {
+  min(max(@length + growth, 0), @full_length)
+}
+
 // What a lock is doing to the spin. The page paints these red, blue and gray.
 pub type Role = driving | braking | resting
 
@@ -33,6 +37,14 @@ pub data Clipping { lock: Int, length: Length, stump: Length, role: Role, tick: 
 
 pub type Hair { pub readonly locks: List<Lock>, pub readonly tail: List<Clipping> }
   claim every clipping in @tail { 0 <= clipping.lock < @locks.size and clipping.length > 0 }
+  claim every method { are_same_locks(old @locks, @locks) }
+
+// Only their lengths may differ.
+pub spec fn are_same_locks(before: [Lock], after: [Lock]) -> Bool {
+  after.size == before.size and every i, lock in after {
+    lock.leverage == before[i].leverage and lock.full_length == before[i].full_length
+  }
+}
 
 pub fn Hair.new(take locks: List<Lock>) -> Hair {
   claim result.locks == locks and result.tail.is_empty()
@@ -50,7 +62,12 @@ pub fn Hair.spin(self) -> Int {
 // Grows a lock, or lets it sink if the amount is negative. Neither adds to the tail.
 pub fn Hair.grow(edit self, index: Int, amount: Int) {
   require 0 <= index < @locks.size
+  spec before = old @locks[index]
   claim @tail == old @tail and @locks.size == old @locks.size
+
+  // That lock alone changes, by that amount, as far as it has room to.
+  claim @locks[index].length == before.length_after(amount)
+  claim every other in 0..@locks.size { other == index or @locks[other] == (old @locks)[other] }
 
   lock = @locks[index]
   @locks[index].length = (lock.length + amount).clamp(0, lock.full_length)

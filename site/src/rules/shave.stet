@@ -3,7 +3,7 @@ import math { tau }
 import ./anatomy
 import ./comet { Comet, Follicle, paces }
 import ./geometry { Point, direction, limited, point, to_the_right }
-import ./hair { Hair, Length, per_pace }
+import ./hair { Hair, Length, are_same_locks, per_pace }
 import ./neck { Damage }
 import ./orbit { tick_seconds }
 import ./razor { Razor }
@@ -31,6 +31,9 @@ pub type Shave {
   pub readonly turn: F64 = 0.0,
   pub readonly damage: Damage = 0,
 }
+  // Each follicle has its lock, which keeps the leverage that it was planted with.
+  claim @hair.locks.size == @comet.follicles.size
+  claim every i, lock in @hair.locks { lock.leverage == @comet.follicles[i].first_lock.leverage }
 
 pub fn Shave.new(take comet: Frozen<Comet>) -> Shave {
   locks = comet.follicles.map(follicle => follicle.first_lock)
@@ -67,6 +70,21 @@ pub fn Shave.advance(edit self, steering: Point) {
   claim @hair.tail.size >= cuts and @hair.tail[..cuts] == old @hair.tail
   claim every i in cuts..@hair.tail.size { @hair.tail[i].tick == old @tick and @razor.is_open }
 
+  // Each new clipping is just what its lock lost on this tick, down to the stump that stands.
+  claim every i in cuts..@hair.tail.size {
+    clipping = @hair.tail[i]
+    uncut = (old self).uncut_length(clipping.lock)
+    clipping.stump == @hair.locks[clipping.lock].length
+      and clipping.length == uncut - clipping.stump
+  }
+
+  // No lock loses hair without a clipping, except by sinking, and no loss is counted twice.
+  claim every index, lock in @hair.locks {
+    lock.length == (old self).uncut_length(index) or has_clipping(@hair, cuts, index)
+  }
+
+  claim every i in cuts + 1..@hair.tail.size { @hair.tail[i - 1].lock < @hair.tail[i].lock }
+
   // The neck is only hurt while the locks that still stand spin the comet too fast.
   claim if @hair.spin().abs() <= neck.safe_spin { @damage == old @damage }
 
@@ -84,6 +102,23 @@ pub fn Shave.advance(edit self, steering: Point) {
   @tick += 1
 }
 
+// How long a lock will be after the next tick, if the blade misses it.
+spec fn Shave.uncut_length(self, index: Int) -> Int {
+  require 0 <= index < @hair.locks.size
+
+  // Sinking can't pass for a cut, since it takes less than a pace.
+  claim result > @hair.locks[index].length - 100
+
+  if @outcome() is not none { return @hair.locks[index].length }
+  speed = @comet.customer.vigor * @warmth()
+  @hair.locks[index].length_after(growth(@comet.follicles, index, @sunward(), speed))
+}
+
+// Whether the lock has a clipping among those that come after the first `cuts`.
+spec fn has_clipping(hair: Hair, cuts: Size, index: Int) -> Bool {
+  any i in cuts..hair.tail.size { hair.tail[i].lock == index }
+}
+
 // Out in the sun, gusts blow the razor toward the night, and the ground slips by beneath it.
 fn Shave.drift(self) -> Point {
   if @is_sheltered() { return point(0, 0) }
@@ -94,7 +129,12 @@ fn Shave.drift(self) -> Point {
 
 // Locks grow by day and sink by night. The cowlicks share a slow growth that never stops.
 fn grow(edit hair: Hair, follicles: [Follicle], sunward: Point, speed: F64) {
-  claim hair.tail == old hair.tail
+  proved require hair.locks.size == follicles.size
+  spec before = old hair.locks
+  claim hair.tail == old hair.tail and are_same_locks(before, hair.locks)
+  claim every i, lock in hair.locks {
+    lock.length == before[i].length_after(growth(follicles, i, sunward, speed))
+  }
 
   (by_day, by_night) = (per_tick(speed), -per_tick(sinking_speed))
   in_cave = by_day / (8 + 12 * follicles.count(it => it.is_cowlick))
@@ -105,14 +145,39 @@ fn grow(edit hair: Hair, follicles: [Follicle], sunward: Point, speed: F64) {
   }
 }
 
+spec fn growth(follicles: [Follicle], index: Int, sunward: Point, speed: F64) -> Int {
+  require 0 <= index < follicles.size
+
+  if follicles[index].is_cowlick {
+    return per_tick(speed) / (8 + 12 * follicles.count(it => it.is_cowlick))
+  }
+
+  if anatomy.is_day(follicles[index].root, sunward) {
+    per_tick(speed)
+  } else {
+    -per_tick(sinking_speed)
+  }
+}
+
 fn per_tick(speed: F64) -> Length {
   (speed * F64(per_pace) * tick_seconds).to_int_clamped(0, 1000)
 }
 
 fn mow(edit hair: Hair, follicles: [Follicle], blade: Point, tick: Int) {
+  proved require hair.locks.size == follicles.size
   spec cuts = old hair.tail.size
+  spec before = old hair.locks
+  claim are_same_locks(before, hair.locks)
   claim hair.tail.size >= cuts and hair.tail[..cuts] == old hair.tail
   claim every i in cuts..hair.tail.size { hair.tail[i].tick == tick }
+  claim every i in cuts..hair.tail.size {
+    clipping = hair.tail[i]
+    clipping.stump == hair.locks[clipping.lock].length
+      and clipping.length == before[clipping.lock].length - clipping.stump
+  }
+
+  claim every index, lock in hair.locks { lock == before[index] or has_clipping(hair, cuts, index) }
+  claim every i in cuts + 1..hair.tail.size { hair.tail[i - 1].lock < hair.tail[i].lock }
 
   for index, follicle in follicles {
     if stump_left(follicle, hair.locks[index].length, blade) is some(stump) {
