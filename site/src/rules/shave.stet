@@ -85,6 +85,9 @@ pub fn Shave.advance(edit self, steering: Point) {
 
   claim every i in cuts + 1..@hair.tail.size { @hair.tail[i - 1].lock < @hair.tail[i].lock }
 
+  // The comet turns by the push of the locks that are left standing, with nothing carried over.
+  claim if old @outcome() is none { identical(@turn, old @turn + turn_in_a_tick(@hair.spin())) }
+
   // The neck is only hurt while the locks that still stand spin the comet too fast.
   claim if @hair.spin().abs() <= neck.safe_spin { @damage == old @damage }
 
@@ -100,6 +103,24 @@ pub fn Shave.advance(edit self, steering: Point) {
   @turn += @turning_speed() * tick_seconds
   @damage = min(@damage + neck.strain(@hair.spin()), neck.breaking_point)
   @tick += 1
+}
+
+// How far a spin turns the comet in a tick, in radians.
+spec fn turn_in_a_tick(spin: Int) -> F64 {
+  F64(spin) / F64(neck.safe_spin) * tau / safe_day * tick_seconds
+}
+
+// The comet stops when its locks balance, and otherwise turns the way that they push.
+pub proof fn turns_with_the_push(hair: Hair) {
+  claim if hair.spin() == 0 { turn_in_a_tick(hair.spin()) == 0.0 }
+  claim if hair.spin() > 0 { turn_in_a_tick(hair.spin()) > 0.0 }
+  claim if hair.spin() < 0 { turn_in_a_tick(hair.spin()) < 0.0 }
+}
+
+// The gauge and the stars read this speed, and nothing in a shave's past has a say in it.
+pub proof fn same_locks_give_the_same_speed(one: Shave, other: Shave) {
+  require one.hair.locks == other.hair.locks
+  claim identical(one.turning_speed(), other.turning_speed())
 }
 
 // How long a lock will be after the next tick, if the blade misses it.

@@ -1,6 +1,6 @@
 import random
 import ./customers { Regular }
-import ./geometry { between }
+import ./geometry { angle_of, between, shortest_turn }
 
 pub fn seated(regular: Regular) -> Shave {
   Shave(Frozen.of(Comet(regular.customer(), regular.seed)))
@@ -43,6 +43,22 @@ test "the comet turns by what its standing locks push, with nothing carried over
     // A push of 4,400,000 makes a whole turn in 1,920 ticks.
     expect (shave.turn - before).is_near(F64(push) / 4_400_000.0 * tau / 1920.0, 1e-9)
   }
+}
+
+test "the sun crosses the sky against the spin, whichever way that is" {
+  (customer, way) = each((Regular.tuft.customer(), 1.0), (customers.walk_in(3), -1.0))
+  var shave = Shave(Frozen.of(Comet(customer, customer.seed))), crossed = 0.0, pushed = 0
+  while shave.outcome() is none {
+    before = angle_of(shave.sunward())
+    shave.advance(anatomy.up(shave.razor.position))
+    crossed += shortest_turn(angle_of(shave.sunward()) - before)
+    pushed += shave.hair.locks.sum(lock => lock.leverage * lock.length)
+  }
+
+  turns = F64(pushed) / 4_400_000.0 / 1920.0
+  by_orbit = orbit.sun_bearing(shave.progress()) - orbit.sun_bearing(0)
+  expect turns * way > 1.0
+  expect crossed.is_near(by_orbit - turns * tau, 1e-6)
 }
 
 test "each clipping is a piece that a lock lost where the open blade was" {
