@@ -13,6 +13,7 @@ const margin_percent = 70
 pub fn book(customer: Customer) -> Shave {
   claim rehearse(result).outcome() == :saved
   claim neck.percent_sound(rehearse(result).damage) >= 70
+  claim identical(result.comet.customer, customer) and result.is_untouched()
 
   var seed = customer.seed
   loop {
@@ -26,6 +27,8 @@ pub fn book(customer: Customer) -> Shave {
 
 // How the shave ends if the master flies it.
 pub fn rehearse(start: Shave) -> Shave {
+  claim identical(result.comet, start.comet) and result.outcome() is not none
+
   var shave = start, barber = Master()
   while shave.outcome() is none { shave.advance(barber.steer(shave)) }
   shave

@@ -29,6 +29,8 @@ const cowlick_length = 160 * per_pace
 const cowlick_leverage = hair.strongest_push / cowlick_length
 
 pub fn Comet.new(customer: Customer, seed: Int) -> Comet {
+  claim identical(result.customer, customer)
+
   var rng = random.new(seed)
   terrain = Terrain(edit rng, min(customer.cowlicks + 1, 3))
   var follicles = plant_lopsided_forests(edit rng, terrain)

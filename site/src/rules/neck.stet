@@ -24,10 +24,11 @@ pub proof fn slower_is_never_worse(slower: Int, faster: Int) {
   claim strain(slower) <= strain(faster)
 }
 
-// How much of the neck is still whole.
+// How much of the neck is still whole, rounded up.
 pub fn percent_sound(damage: Damage) -> Int {
   claim 0 <= result <= 100
   claim (result == 0) == (damage == breaking_point)
+  claim result == 100 - damage * 100 / breaking_point
 
   ((breaking_point - damage) * 100).ceil_div(breaking_point)
 }

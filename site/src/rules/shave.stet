@@ -34,6 +34,12 @@ pub type Shave {
   // Each follicle has its lock, which keeps the leverage that it was planted with.
   claim @hair.locks.size == @comet.follicles.size
   claim every i, lock in @hair.locks { lock.leverage == @comet.follicles[i].first_lock.leverage }
+  // The customer is never swapped for another, and cracks never heal.
+  claim every method { identical(@comet, old @comet) and @damage >= old @damage }
+
+pub spec fn Shave.is_untouched(self) -> Bool {
+  @tick == 0 and @damage == 0 and @hair.tail.is_empty()
+}
 
 pub fn Shave.new(take comet: Frozen<Comet>) -> Shave {
   locks = comet.follicles.map(follicle => follicle.first_lock)
@@ -41,6 +47,9 @@ pub fn Shave.new(take comet: Frozen<Comet>) -> Shave {
 }
 
 pub fn Shave.outcome(self) -> Outcome? {
+  claim (result == :split) == (neck.percent_sound(@damage) == 0)
+  claim (result == :saved) == (result != :split and @tick >= 60 * @comet.customer.seconds)
+
   if @damage == neck.breaking_point { return :split }
   if @tick >= @comet.last_tick() { :saved } else { none }
 }
@@ -90,6 +99,12 @@ pub fn Shave.advance(edit self, steering: Point) {
 
   // The neck is only hurt while the locks that still stand spin the comet too fast.
   claim if @hair.spin().abs() <= neck.safe_spin { @damage == old @damage }
+
+  // Nor is it ever let off, and the fall can't be hurried, so a comet is only saved by its haircut.
+  claim if old @outcome() is none {
+    @tick == old @tick + 1
+      and @damage == min(old @damage + neck.strain(@hair.spin()), neck.breaking_point)
+  }
 
   // Once the shave is over, nothing more happens.
   claim if old @outcome() is not none { identical(self, old self) }

@@ -4,7 +4,7 @@ import ../paint/camera { Camera }
 import ../paint/land
 import ../paint/scene { Scene }
 import ../rules/anatomy
-import ../rules/booking
+import ../rules/chair { Chair }
 import ../rules/customers { Customer, Regular }
 import ../rules/geometry { Point, point, to_the_right, turned }
 import ../rules/master { Master }
@@ -19,9 +19,8 @@ import ./sound
 pub type Phase = shop | ready | flying | paused | farewell | mirror
 
 pub var phase = Phase.shop
-var booked = booking.book(Regular.tuft.customer())
-pub var shave = @booked
-pub var ice = land.prepare(@booked.comet.terrain)
+pub var chair = Chair(Regular.tuft.customer())
+pub var ice = land.prepare(@chair.shave.comet.terrain)
 pub var picture = Scene { camera: camera.beside_menu(window_size()), window: window_size() }
 
 // This is none when the player is flying.
@@ -29,9 +28,9 @@ var stand_in: Master? = Master()
 pub live is_lesson = @stand_in is not none
 
 pub fn seat(customer: Customer) {
-  if customer != @booked.comet.customer {
-    @booked = booking.book(customer)
-    @ice = land.prepare(@booked.comet.terrain)
+  if customer != @chair.shave.comet.customer {
+    @chair = Chair(customer)
+    @ice = land.prepare(@chair.shave.comet.terrain)
   }
 
   start_over()
@@ -46,7 +45,7 @@ pub fn return_to_shop() { begin(:shop, Master()) }
 fn begin(first: Phase, take flier: Master?) {
   @phase = first
   @stand_in = flier
-  @shave = @booked
+  @chair.start_over()
   @picture.since_tick = 0.0
   controls.release_all()
 }
@@ -59,7 +58,7 @@ pub fn pause() {
 
 pub fn resume() {
   if @phase == :paused {
-    @phase = if @shave.tick == 0 and not @is_lesson { :ready } else { :flying }
+    @phase = if @chair.shave.tick == 0 and not @is_lesson { :ready } else { :flying }
   }
 }
 
@@ -75,30 +74,35 @@ pub fn advance(seconds: F64) {
   @picture.clock += seconds
   if @phase == :ready and player_steering() != point(0, 0) { @phase = :flying }
   if @phase is :flying | :farewell or (@phase == :shop and not wants_calm()) { run_ticks(seconds) }
-  if @shave.outcome() is not none { wind_up() }
+  if @chair.shave.outcome() is not none { wind_up() }
 
-  @picture.turn_barber(@shave.razor.velocity, seconds)
+  @picture.turn_barber(@chair.shave.razor.velocity, seconds)
   lag = if @phase is :flying | :paused { 0.16 } else { 0.4 }
   @picture.camera.ease_toward(wanted_camera(), seconds / lag)
 }
 
 fn run_ticks(seconds: F64) {
   @picture.since_tick += seconds
-  while @picture.since_tick >= tick_seconds and @shave.outcome() is none {
+  while @picture.since_tick >= tick_seconds and @chair.shave.outcome() is none {
     run_tick()
     @picture.since_tick -= tick_seconds
   }
 }
 
 fn run_tick() {
-  (cuts, soundness) = (@shave.hair.tail.size, neck.percent_sound(@shave.damage))
-  steering = if edit @stand_in is some(flier) { flier.steer(@shave) } else { player_steering() }
-  @shave.advance(steering)
+  (cuts, soundness) = (@chair.shave.hair.tail.size, neck.percent_sound(@chair.shave.damage))
+  steering = if edit @stand_in is some(flier) {
+    flier.steer(@chair.shave)
+  } else {
+    player_steering()
+  }
+
+  @chair.advance(steering)
   if @phase == :shop { return }
 
-  for clipping in @shave.hair.tail[cuts..] { sound.snip(clipping) }
-  if neck.percent_sound(@shave.damage) < soundness { sound.crack() }
-  if @shave.outcome() is some(outcome) { sound.farewell(outcome) }
+  for clipping in @chair.shave.hair.tail[cuts..] { sound.snip(clipping) }
+  if neck.percent_sound(@chair.shave.damage) < soundness { sound.crack() }
+  if @chair.shave.outcome() is some(outcome) { sound.farewell(outcome) }
 }
 
 const farewell_seconds = 4.0
@@ -114,13 +118,13 @@ fn wind_up() {
 
 fn finish() {
   @phase = :farewell
-  if @shave.outcome() == :saved and not @is_lesson {
-    records.note_saved(@shave.comet.customer.name, neck.percent_sound(@shave.damage))
+  if @chair.shave.outcome() == :saved and not @is_lesson {
+    records.note_saved(@chair.shave.comet.customer.name, neck.percent_sound(@chair.shave.damage))
   }
 }
 
 fn player_steering() -> Point {
-  (lens, razor) = (@picture.camera, @shave.razor.position)
+  (lens, razor) = (@picture.camera, @chair.shave.razor.position)
   if controls.toward_pointer(lens.on_screen(razor, @picture.window)) is some(way) {
     return turned(way, lens.angle)
   }
@@ -130,10 +134,11 @@ fn player_steering() -> Point {
 }
 
 fn wanted_camera() -> Camera {
-  dizziness = if wants_calm() or @phase == :paused { 0.0 } else { @shave.dizziness() }
+  dizziness = if wants_calm() or @phase == :paused { 0.0 } else { @chair.shave.dizziness() }
   match @phase {
     :shop => camera.beside_menu(@picture.window)
-    :ready | :flying | :paused => camera.chasing(@picture.rider(@shave), dizziness, @picture.clock)
+    :ready | :flying | :paused =>
+      camera.chasing(@picture.rider(@chair.shave), dizziness, @picture.clock)
     :farewell | :mirror => camera.whole_comet(@picture.window)
   }
 }

@@ -10,7 +10,7 @@ import ../state/game
 import ../state/sound
 
 pub view Gauges() {
-  live soundness = neck.percent_sound(game.shave.damage)
+  live soundness = neck.percent_sound(game.chair.shave.damage)
 
   <div class="overlay">
     <Customer/>
@@ -21,14 +21,18 @@ pub view Gauges() {
       </Gauge>
       <Gauge
         name="Blade"
-        reading={words.blade_state(game.shave)}
-        is_urgent={not game.shave.razor.is_open}
+        reading={words.blade_state(game.chair.shave)}
+        is_urgent={not game.chair.shave.razor.is_open}
       >
-        <Bar percent={game.shave.razor.heat * 100.0}/>
+        <Bar percent={game.chair.shave.razor.heat * 100.0}/>
       </Gauge>
-      <Gauge name="Orbit" reading="{words.seconds_left(game.shave)} s to go" is_urgent={false}>
+      <Gauge
+        name="Orbit"
+        reading="{words.seconds_left(game.chair.shave)} s to go"
+        is_urgent={false}
+      >
         <i class="sun" style.left="{orbit.perihelion * 100.0}%"></i>
-        <Bar percent={game.shave.progress() * 100.0}/>
+        <Bar percent={game.chair.shave.progress() * 100.0}/>
       </Gauge>
     </dl>
     <canvas
@@ -76,11 +80,11 @@ view Bar(percent: F64) {
 
 // The needle is in the middle when the comet is still, and the middle two fifths are safe.
 view SpinGauge() {
-  live dizziness = game.shave.dizziness()
+  live dizziness = game.chair.shave.dizziness()
 
   <Gauge
     name="Spin"
-    reading={words.day_length(game.shave.turning_speed())}
+    reading={words.day_length(game.chair.shave.turning_speed())}
     is_urgent={@dizziness.abs() > 1.0}
   >
     <i class="limits"></i>
@@ -89,14 +93,14 @@ view SpinGauge() {
 }
 
 view Customer() {
-  var remark = words.remark(game.shave)
+  var remark = words.remark(game.chair.shave)
 
   // A remark stays up long enough to be read.
   task chat {
     restart on game.phase
 
     loop {
-      @remark = words.remark(game.shave)
+      @remark = words.remark(game.chair.shave)
       await sleep(1500ms)
     }
   }
@@ -104,7 +108,7 @@ view Customer() {
   <div class="customer">
     <canvas
       role="img"
-      aria-label="The face of {game.shave.comet.customer.name}"
+      aria-label="The face of {game.chair.shave.comet.customer.name}"
       on.mount={await keep_portrait(element)}
     ></canvas>
     <p role="status">{@remark}</p>
@@ -114,7 +118,7 @@ view Customer() {
 fn keep_portrait(canvas: HTMLCanvasElement) {
   pen = canvas.get_context("2d") else return
   loop {
-    insets.paint_portrait(pen, game.shave, game.picture)
+    insets.paint_portrait(pen, game.chair.shave, game.picture)
     _ = await Window.next_frame()
   }
 }
@@ -122,7 +126,7 @@ fn keep_portrait(canvas: HTMLCanvasElement) {
 fn keep_chart(canvas: HTMLCanvasElement) {
   pen = canvas.get_context("2d") else return
   loop {
-    if game.ice is some(ice) { insets.paint_chart(pen, game.shave, game.picture, ice) }
+    if game.ice is some(ice) { insets.paint_chart(pen, game.chair.shave, game.picture, ice) }
     _ = await Window.next_frame()
   }
 }

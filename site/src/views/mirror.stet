@@ -16,8 +16,8 @@ table caption(role: Role) -> Str {
 }
 
 pub view Mirror() {
-  live name = game.shave.comet.customer.name
-  live is_saved = game.shave.outcome() == :saved
+  live name = game.chair.shave.comet.customer.name
+  live is_saved = game.chair.shave.outcome() == :saved
 
   <section class="mirror">
     <header>
@@ -25,7 +25,7 @@ pub view Mirror() {
         <h1>
           if game.is_lesson { "The master saved {@name}" } else { "You saved {@name}" }
         </h1>
-        <p>"Past the sun, with the neck {neck.percent_sound(game.shave.damage)}% whole."</p>
+        <p>"Past the sun, with the neck {neck.percent_sound(game.chair.shave.damage)}% whole."</p>
       } else {
         <h1>"{@name} came apart"</h1>
         <p>"Every comet can be saved. The master will show you how, if you like."</p>
@@ -56,14 +56,14 @@ pub view Mirror() {
 
 view Legend() {
   <div class="legend">
-    if game.shave.hair.tail.is_empty() {
+    if game.chair.shave.hair.tail.is_empty() {
       <p>"Not one lock was cut, so there's no tail to see."</p>
     } else {
       <p>"Each stroke is a lock that was cut, from the first on the left to the last."</p>
       <ul>
         for role in Role.all {
           <li class="role-{role.name}">
-            "{game.shave.hair.tail.count(it => it.role == role)} {caption(role)}"
+            "{game.chair.shave.hair.tail.count(it => it.role == role)} {caption(role)}"
           </li>
         }
       </ul>
@@ -79,7 +79,7 @@ view Painting() {
   task tour {
     run while @is_touring
 
-    (size, frame) = (tail.size_for(game.shave), game.picture.window)
+    (size, frame) = (tail.size_for(game.chair.shave), game.picture.window)
     closest = (size.x / size.y * frame.y * 0.52 / frame.x).clamp(1.0, most_zoom)
     start = await Window.next_frame()
     var seconds = 0.0
@@ -101,7 +101,7 @@ view Painting() {
       <canvas
         id="scroll"
         role="img"
-        aria-label="A tail of {game.shave.hair.tail.size.with_noun("stroke", "strokes")}"
+        aria-label="A tail of {game.chair.shave.hair.tail.size.with_noun("stroke", "strokes")}"
         on.mount={paint(element)}
       ></canvas>
     </Zoomable>
@@ -116,13 +116,13 @@ fn tour_stop(closest: F64, seconds: F64) -> Zoom {
 
 fn paint(canvas: HTMLCanvasElement) {
   if canvas.get_context("2d") is some(pen) and game.ice is some(ice) {
-    tail.paint(pen, game.shave, ice)
+    tail.paint(pen, game.chair.shave, ice)
   }
 }
 
 fn save_painting() {
   canvas = document.element("canvas#scroll")
-  name = "The tail of {game.shave.comet.customer.name}.png"
+  name = "The tail of {game.chair.shave.comet.customer.name}.png"
   duplicate = OffscreenCanvas(canvas.width, canvas.height)
   duplicate.get_context("2d")?.draw_image(canvas, 0, 0)
   Files.download(File([await duplicate.convert_to_blob()], name))

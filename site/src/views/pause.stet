@@ -4,7 +4,7 @@ import ../state/game
 
 pub view Briefing() {
   <section class="briefing sheet">
-    <h2>"{game.shave.comet.customer.name} is in the chair"</h2>
+    <h2>"{game.chair.shave.comet.customer.name} is in the chair"</h2>
     <Advice/>
     <p class="cue">"The fall begins when you move."</p>
   </section>
