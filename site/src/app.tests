@@ -1,4 +1,6 @@
 import test_tabs { BrowserTab, css, open_blank_tab, wait }
+import ./rules/apprentice { Key }
+import ./rules/shave { Shave }
 
 with test_tabs
 
@@ -22,6 +24,15 @@ pub fn hold(tab: BrowserTab, key: Str, time: Duration) {
   tab.key_down(key)
   wait(time)
   tab.key_up(key)
+}
+
+// Holds the keys on the page, and flies the test's own shave as the apprentice would with them.
+pub fn fly(tab: BrowserTab, edit shave: Shave, keys: [Key], seconds: Int) {
+  start = shave.tick
+  for _ in 0..seconds * 60 { shave.advance(apprentice.steering(keys, shave)) }
+  for key in keys { tab.key_down(key.name) }
+  wait(1s * (shave.tick - start).ceil_div(60))
+  for key in keys { tab.key_up(key.name) }
 }
 
 test "the instructions stay until the player steers, even after a pause" {

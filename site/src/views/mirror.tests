@@ -1,8 +1,10 @@
 import test_tabs { BrowserTab, TestColor, css, wait }
-import ../app { choose, hold, open_shop, reading }
+import ../app { choose, fly, hold, open_shop, reading }
+import ../rules/apprentice { Key }
 import ../rules/booking
 import ../rules/customers { Regular }
 import ../rules/geometry { Rod, direction }
+import ../rules/hair { Clipping }
 import ../rules/scroll { Scroll, Stroke }
 
 with test_tabs
@@ -47,6 +49,14 @@ fn check_strokes(tab: BrowserTab, layout: Scroll) -> Int {
   checked
 }
 
+fn check_legend(tab: BrowserTab, cuts: [Clipping]) {
+  expect tab.texts(css("li")) == [
+    "{cuts.count(it => it.role == :driving)} red, which slowed the spin",
+    "{cuts.count(it => it.role == :braking)} blue, which sped it up",
+    "{cuts.count(it => it.role == :resting)} gray, from an even head",
+  ]
+}
+
 test "the master saves a comet, and the scroll shows his cuts in order" {
   set_time_limit(5m)
   ending = booking.rehearse(booking.book(Regular.tuft.customer()))
@@ -62,11 +72,7 @@ test "the master saves a comet, and the scroll shows his cuts in order" {
   wait(14s)
   expect tab.is_visible("The master saved Little Tuft")
   expect tab.is_visible("Past the sun, with the neck {100 - ending.damage / 1200}% whole.")
-  expect tab.texts(css("li")) == [
-    "{cuts.count(it => it.role == :driving)} red, which slowed the spin",
-    "{cuts.count(it => it.role == :braking)} blue, which sped it up",
-    "{cuts.count(it => it.role == :resting)} gray, from an even head",
-  ]
+  check_legend(tab, cuts)
 
   // After the tour, the entire scroll is in the window.
   box = tab.bounding_box(css("#scroll"))
@@ -81,6 +87,29 @@ test "the master saves a comet, and the scroll shows his cuts in order" {
 
   // The player gets no credit for his work.
   expect tab.is_visible("A stranger") and tab.count(css(".seal")) == 0
+}
+
+test "the page's keys fly all eight ways just as the apprentice's do" {
+  set_time_limit(10m)
+  var shave = booking.book(Regular.grazer.customer())
+  tab = open_shop()
+  choose(tab, "Old Sungrazer")
+  ways: List<List<Key>> = [
+    [:down],
+    [:right],
+    [:down, :right],
+    [:up, :right],
+    [],
+    [:down, :left],
+    [:up, :left],
+    [:left],
+    [:up],
+  ]
+  for keys in ways { fly(tab, edit shave, keys, 1) }
+  fly(tab, edit shave, [:down, :right], 120)
+  wait(16s)
+  expect tab.name_of(css("#scroll")) == "A tail of {shave.hair.tail.size} strokes"
+  check_legend(tab, shave.hair.tail)
 }
 
 test "a neglected comet comes apart, and can be tried again" {
