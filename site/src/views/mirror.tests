@@ -6,6 +6,7 @@ import ../rules/customers { Regular }
 import ../rules/geometry { Rod, direction }
 import ../rules/hair { Clipping }
 import ../rules/scroll { Scroll, Stroke }
+import ./picture { Picture }
 
 with test_tabs
 
@@ -49,6 +50,26 @@ fn check_strokes(tab: BrowserTab, layout: Scroll) -> Int {
   checked
 }
 
+// Saves the scroll, and checks at 200 places that the file has the very pixels that are on show.
+fn save_scroll(tab: BrowserTab) -> Picture {
+  (canvas, earlier) = (css("#scroll"), tab.downloads().size)
+  tab.click("Save the scroll")
+  wait(1s)
+  saved = Picture(tab.downloads()[earlier].body)
+  expect tab.attribute(canvas, "width") == "{saved.width}"
+  expect tab.attribute(canvas, "height") == "{saved.height}"
+
+  box = tab.bounding_box(canvas)
+  (across, down) = (box.width / F64(saved.width), box.height / F64(saved.height))
+  for i in 1..=200 {
+    (x, y) = (i * saved.width / 201, i * 77 % 201 * saved.height / 201)
+    expect saved.color_at(x, y)
+      == tab.color_at(canvas, (F64(x) + 0.5) * across, (F64(y) + 0.5) * down)
+  }
+
+  saved
+}
+
 fn check_legend(tab: BrowserTab, cuts: [Clipping]) {
   expect tab.texts(css("li")) == [
     "{cuts.count(it => it.role == :driving)} red, which slowed the spin",
@@ -79,10 +100,8 @@ test "the master saves a comet, and the scroll shows his cuts in order" {
   expect box.x >= 0.0 and box.x + box.width <= 800.0
   expect check_strokes(tab, Scroll(cuts)) >= 5
 
-  tab.click("Save the scroll")
-  wait(1s)
+  _ = save_scroll(tab)
   expect tab.downloads().map(file => file.name) == ["The tail of Little Tuft.png"]
-  expect tab.downloads()[0].body[1..4] == "PNG".bytes
   tab.click("Next customer")
 
   // The player gets no credit for his work.
