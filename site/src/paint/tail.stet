@@ -28,6 +28,12 @@ pub fn size_for(shave: Shave) -> Point {
 const sharpness = 1.5
 
 pub fn paint(pen: Pen, shave: Shave, ice: HTMLCanvasElement) {
+  // The brush makes one stroke for each clipping, in the order of cutting, and no other.
+  claim paint_stroke.calls.size == shave.hair.tail.size
+  claim before paint_stroke(_, _, _, stroke) {
+    shave.hair.tail.get(paint_stroke.calls.size) == stroke.clipping
+  }
+
   (layout, size) = (Scroll(shave.hair.tail), size_for(shave))
   ink.fresh_sheet(pen, size * sharpness)
   pen.scale(sharpness, sharpness)
