@@ -1,54 +1,13 @@
-import test_tabs { BrowserTab, TestColor, css, wait }
+import test_tabs { BrowserTab, css, wait }
 import ../app { choose, fly, hold, open_shop, reading }
 import ../rules/apprentice { Key }
 import ../rules/booking
 import ../rules/customers { Regular }
-import ../rules/geometry { Rod, direction }
 import ../rules/hair { Clipping }
-import ../rules/scroll { Scroll, Stroke }
+import ../rules/shave { Shave }
 import ./picture { Picture }
 
 with test_tabs
-
-pub fn role_shown(color: TestColor) -> Role {
-  if color.r - color.b > 45 {
-    :driving
-  } else if color.b - color.r > 25 {
-    :braking
-  } else {
-    :resting
-  }
-}
-
-fn line_of(layout: Scroll, stroke: Stroke) -> Rod {
-  (from, angle) = tail.pose_of(layout, stroke)
-  Rod { from, to: from + direction(angle) * (F64(stroke.clipping.length) / 80.0) }
-}
-
-// Looks at each long stroke that has no other color over it, and returns how many there were.
-fn check_strokes(tab: BrowserTab, layout: Scroll) -> Int {
-  scale = tab.bounding_box(css("#scroll")).width / (1340.0 + 19.0 * F64(layout.strokes.size))
-  var checked = 0
-  for i, stroke in layout.strokes {
-    line = line_of(layout, stroke)
-    expect line.from.x == 800.0 + 19.0 * F64(i)
-    spot = line.from.mix(line.to, 0.06)
-    is_covered = layout.strokes[i + 1..].any(
-      later => later.clipping.role != stroke.clipping.role
-        and line_of(layout, later).distance(spot) < 35.0
-    )
-    if is_covered or stroke.clipping.length < 12_000 { continue }
-
-    near = [-1.0, 0.0, 1.0].map(
-      dy => tab.color_at(css("#scroll"), spot.x * scale, (spot.y + dy) * scale)
-    )
-    darkest = near.min_by(color => color.g) else panic("three pixels were read")
-    expect darkest.g < 150 and role_shown(darkest) == stroke.clipping.role
-    checked += 1
-  }
-
-  checked
-}
 
 // Saves the scroll, and checks at 200 places that the file has the very pixels that are on show.
 fn save_scroll(tab: BrowserTab) -> Picture {
@@ -78,10 +37,24 @@ fn check_legend(tab: BrowserTab, cuts: [Clipping]) {
   ]
 }
 
+// The mirror shows this shave's tail and nothing else, in words and in the picture.
+fn check_mirror(tab: BrowserTab, shave: Shave) {
+  expect tab.name_of(css("#scroll")) == "A tail of {shave.hair.tail.size} strokes"
+  check_legend(tab, shave.hair.tail)
+  saved = save_scroll(tab)
+  tail.check_strokes(saved, shave)
+  tail.check_no_stray_ink(saved, shave)
+}
+
+// Holds the keys until the shave is over, and then waits out the farewell and the scroll's tour.
+fn finish(tab: BrowserTab, edit shave: Shave, keys: [Key]) {
+  fly(tab, edit shave, keys, shave.comet.customer.seconds)
+  wait(16s)
+}
+
 test "the master saves a comet, and the scroll shows his cuts in order" {
   set_time_limit(5m)
   ending = booking.rehearse(booking.book(Regular.tuft.customer()))
-  cuts = ending.hair.tail
   tab = open_shop()
   choose(tab, "Little Tuft")
   tab.click("Pause")
@@ -93,14 +66,12 @@ test "the master saves a comet, and the scroll shows his cuts in order" {
   wait(14s)
   expect tab.is_visible("The master saved Little Tuft")
   expect tab.is_visible("Past the sun, with the neck {100 - ending.damage / 1200}% whole.")
-  check_legend(tab, cuts)
 
   // After the tour, the entire scroll is in the window.
   box = tab.bounding_box(css("#scroll"))
   expect box.x >= 0.0 and box.x + box.width <= 800.0
-  expect check_strokes(tab, Scroll(cuts)) >= 5
 
-  _ = save_scroll(tab)
+  check_mirror(tab, ending)
   expect tab.downloads().map(file => file.name) == ["The tail of Little Tuft.png"]
   tab.click("Next customer")
 
@@ -125,10 +96,41 @@ test "the page's keys fly all eight ways just as the apprentice's do" {
     [:up],
   ]
   for keys in ways { fly(tab, edit shave, keys, 1) }
-  fly(tab, edit shave, [:down, :right], 120)
-  wait(16s)
-  expect tab.name_of(css("#scroll")) == "A tail of {shave.hair.tail.size} strokes"
-  check_legend(tab, shave.hair.tail)
+  finish(tab, edit shave, [:down, :right])
+  check_mirror(tab, shave)
+}
+
+test "a comet that comes apart keeps its tail, which is packed, and the next try starts afresh" {
+  set_time_limit(10m)
+  booked = booking.book(Regular.hoarfrost.customer())
+  var first = copy booked, second = copy booked
+  tab = open_shop()
+  choose(tab, "Lady Hoarfrost")
+  finish(tab, edit first, [:down, :left])
+  expect tab.is_visible("Lady Hoarfrost came apart") and first.hair.tail.size > 250
+  check_mirror(tab, first)
+
+  tab.click("Try again")
+  finish(tab, edit second, [:down, :right])
+  expect 10 < second.hair.tail.size < 50
+  check_mirror(tab, second)
+}
+
+test "on the player's turn, during a lesson or after it, the tail has none of the master's cuts" {
+  set_time_limit(10m)
+  (lesson, is_over) = each((20s, false), (76s, true))
+  var shave = booking.book(Regular.tuft.customer())
+  tab = open_shop()
+  choose(tab, "Little Tuft")
+  tab.click("Pause")
+  tab.click("Watch the master")
+  wait(lesson)
+  expect tab.is_visible("The master saved Little Tuft") == is_over
+
+  tab.click("My turn")
+  finish(tab, edit shave, [:right])
+  expect tab.is_visible("You saved Little Tuft")
+  check_mirror(tab, shave)
 }
 
 test "a neglected comet comes apart, and can be tried again" {

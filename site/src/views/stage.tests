@@ -2,10 +2,10 @@ import math { pi }
 import test_tabs { BrowserTab, TestColor, becomes_true, css, wait }
 import ../app { choose, hold, open_shop, reading }
 import ../paint/camera
+import ../paint/tail { role_shown }
 import ../rules/booking
 import ../rules/customers { Regular }
 import ../rules/geometry { Point, direction, point }
-import ./mirror { role_shown }
 
 with test_tabs
 
