@@ -21,20 +21,25 @@ It's written in Stet, whose pages are experimental. It has only been tried in Ch
 
 **The spin comes only from the locks still standing, so a thoughtful cut always helps.** The comet has no momentum, so a cut takes effect at once.
 
-- Proved: the spin is the sum of the standing locks' pushes, and a cut takes away exactly the push of the piece that came off. Any cut of a lock that's driving the spin slows it, and any cut of one that's braking it speeds it up. An uneven haircut always has a driving lock standing. The neck is only hurt while the spin is too fast, and a slower spin never strains it more.
-- Only tested: that the comet turns at the rate of that sum, that driving locks are painted red and braking ones blue, and that each lock on the five regulars turns the comet away from its lean.
+- Proved: the spin is the sum of the standing locks' pushes, and each tick turns the comet by that sum alone. A cut takes away exactly the push of the piece that came off. Any cut of a lock that's driving the spin slows it, and any cut of one that's braking it speeds it up. An uneven haircut always has a driving lock standing. The neck is hurt just while the spin is too fast, and a slower spin never strains it more.
+- Proved: no lock, not even a cowlick, turns the comet against the way that a rocket with its root and heading would. Only a lock's length ever changes. A cowlick is far stronger than such a rocket, on purpose.
+- Only tested, on all 104 customers: that every lock does push, that it turns the comet away from its lean, and that a forest's lock pushes as hard as a rocket would.
+- Only tested, on one or two: that the sun crosses the sky as the comet turns, and that driving locks are painted red and braking ones blue.
 
-**Every stroke in the tail is a lock you really cut, in the order you cut it.** A lock that's cut twice makes two strokes.
+**Every stroke in the tail is a lock you really cut, in the order you cut it.** A lock that's cut twice makes two strokes. A later stroke may cover an earlier one, and where they're crowded, a few are hidden altogether.
 
-- Proved: a cut adds just the piece that came off to the end of the tail. Growing and sinking add nothing, a folded blade adds nothing, and play never changes what's already there. The scroll's layout has one stroke for each piece and no other, from left to right in that order.
-- Only tested: that a lock is cut where the blade meets it, and that the canvas shows the layout, which a test samples from the pixels of one whole game.
+- Proved: every shave starts with no tail, even on a second try. Each piece that a tick adds is just what its lock lost after that tick's growth. No lock gets shorter without leaving a piece, except by sinking less than a pace, and no loss is counted twice. A folded blade adds nothing, and play never changes what's already there.
+- Proved: the scroll's layout has one stroke for each piece and no other, from left to right in that order, and the painter is called once for each, in that order. The proof stops at that call.
+- Only tested: that a lock is cut where the blade meets it, and what the ink looks like. Tests read the saved picture after a lesson, a player's save, a split, a packed tail, "Try again" and "My turn". They look for each stroke's color wherever no other color covers it, and for ink where no stroke belongs, and compare the file with the canvas at 200 pixels. They take a stroke's lane, slant and curl from the painter's own code.
 
 **Every comet can be saved.** That's from the moment it sits down. Cracks never heal, so a neglected comet can get past saving.
 
-- Checked on every call: before a comet is seated, the master flies the whole shave with the player's razor, only by steering. The comet is turned away unless he brings it past the sun with at least 70% of its neck. It's proved that booking returns no comet that fails this check.
-- Only tested: that such a comet is found for each of the 104 customers. That a person can match the master is neither proved nor tested, though a test saves the first customer from the keyboard.
+- Checked on every call: before a comet is seated, the master flies the whole shave with the player's razor, only by steering. The comet is turned away unless he brings it past the sun with at least 70% of its neck.
+- Proved: booking returns no comet that fails this check, and every shave in the chair starts as the very one that passed it, for the customer who was asked for. The compiler lets only booking make a shave (package.stet). A comet counts as saved only once its whole time has run with some of its neck left.
+- Only tested, on all 104 customers: that booking finds a comet, and that the arrow keys are enough to save it with half of its neck. A scripted apprentice does that with four moves a second, in up to ten tries. He flies the rules and not the page, so a page test checks that the real keys steer as his do in all eight directions.
+- Neither proved nor tested: that a person can match either of them, or that the pointer alone is enough.
 
-The razor's handling, the controls, pausing, the gauges and the records are only tested. The face, the cracks and the chart have only been looked at, and no test listens to the sound.
+The razor's handling, the controls, pausing, the gauges and the records are only tested. The face, the cracks and the chart have only been looked at, and no test listens to the sound. The proofs say nothing of a call that panics or never ends.
 
 ## The code
 
