@@ -39,8 +39,9 @@ fn laid(strand: [Point], start: Point, angle: F64) -> List<Point> {
 }
 
 fn passes(strand: [Point], at: Point, gap: F64) -> Bool {
-  at.x < strand[0].x + gap
-    and any i in 1..strand.size { Rod { from: strand[i - 1], to: strand[i] }.distance(at) < gap }
+  at.x < strand[0].x + gap and any i in 1..strand.size {
+    Rod { from: strand[i - 1], to: strand[i] }.distance(at) < gap
+  }
 }
 
 // The vapour round a strand is never wider than this.
