@@ -52,6 +52,14 @@ test "the night is painted on the side away from the sun" {
   expect day.r > 200 and day.b < 100
 }
 
+test "the head's shadow falls across the neck when the sun is nearly overhead" {
+  set_time_limit(120s)
+  tab = open_shop()
+  wait(3500ms)
+  beside_neck = camera.beside_menu(point(800, 600)).on_screen(point(340, 200), point(800, 600))
+  expect color_at(tab, beside_neck).a > 150
+}
+
 test "the keys fly right into the night, or left with the day" {
   set_time_limit(120s)
   (key, light) = each(("right", "In the shade"), ("d", "In the shade"), ("left", "In the sun"))
