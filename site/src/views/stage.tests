@@ -3,9 +3,11 @@ import test_tabs { BrowserTab, TestColor, becomes_true, css, wait }
 import ../app { choose, hold, open_shop, reading }
 import ../paint/camera
 import ../paint/tail { role_shown }
+import ../rules/anatomy
 import ../rules/booking
 import ../rules/customers { Regular }
-import ../rules/geometry { Point, direction, point }
+import ../rules/geometry { Point, angle_of, direction, point, to_the_right }
+import ../rules/master { Master }
 
 with test_tabs
 
@@ -58,6 +60,44 @@ test "the head's shadow falls across the neck when the sun is nearly overhead" {
   wait(3500ms)
   beside_neck = camera.beside_menu(point(800, 600)).on_screen(point(340, 200), point(800, 600))
   expect color_at(tab, beside_neck).a > 150
+}
+
+// Whether it's day, if that's so for 100 paces on either side, which is clear of the twilight.
+fn is_plainly_day(at: Point, sunward: Point) -> Bool? {
+  (is_day, across) = (anatomy.is_day(at, sunward), to_the_right(sunward) * 100.0)
+  is_plain = [at - across, at + across].all(it => anatomy.is_day(it, sunward) == is_day)
+  if is_plain { is_day } else { none }
+}
+
+test "wherever the sun stands, the sky is dark where it's night and not where it's day" {
+  set_time_limit(5m)
+  tab = open_shop()
+  choose(tab, "Lady Hoarfrost")
+
+  // With reduced motion the master waits, which gives the camera time to settle.
+  tab.set_reduced_motion(true)
+  tab.click("Pause")
+  tab.click("Back to the shop")
+  wait(6s)
+  tab.set_reduced_motion(false)
+
+  lens = camera.beside_menu(point(800, 600))
+  by_neck = [point(-340, 200), point(340, 200), point(-480, 200), point(480, 200)]
+  far_out = List.filled_by(8, i => direction(F64(i) * pi / 4.0).times(point(1150, 1450)))
+  var shave = booking.book(Regular.hoarfrost.customer()), barber = Master(), bearings = Set<Int>()
+  while bearings.size < 48 {
+    wait(250ms)
+    for _ in 0..15 { shave.advance(barber.steer(shave)) }
+    expect shave.outcome() is none
+    bearing = (angle_of(shave.sunward()) * 24.0 / pi).floor().to_int_clamped(-24, 23)
+    if bearings.has(bearing) { continue }
+    bearings.add(bearing)
+    for at in by_neck + far_out {
+      is_day = is_plainly_day(at, shave.sunward()) else continue
+      color = color_at(tab, lens.on_screen(at, point(800, 600)))
+      if is_day { expect color.a < 150 or color.r + color.b > 150 } else { expect color.a > 150 }
+    }
+  }
 }
 
 test "the keys fly right into the night, or left with the day" {
