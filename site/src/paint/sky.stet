@@ -41,7 +41,12 @@ pub fn paint_night(pen: Pen, sunward: Point) {
       lower,
       upper,
     ])
-    pen.rect(second.x, second.y - belly.radius, night_length - second.x, 2.0 * belly.radius)
+
+    // Either lobe's shadow may fall across the neck, short of where that wash begins.
+    for (center, radius) in [(first, head.radius), (second, belly.radius)] {
+      pen.rect(center.x, center.y - radius, night_length - center.x, 2.0 * radius)
+    }
+
     pen.fill_style = wash
     pen.fill()
     paint_dusk(pen, point(upper.x, top + twilight), 1)
