@@ -63,6 +63,12 @@ fn has_ink(saved: Picture, at: Point, role: Role) -> Bool {
   color_at(saved, at).g < 150 and role_shown(color_at(saved, at)) == role
 }
 
+// No stroke is lost under the others.
+pub fn check_all_seen(saved: Picture, shave: Shave) {
+  lost = marks_for(shave).count(mark => not mark.core.any(at => is_open_paper(saved, at) and has_ink(saved, at, mark.role)))
+  expect lost == 0
+}
+
 // Each stroke has its own color at eight places along it, unless another color was laid over them.
 pub fn check_strokes(saved: Picture, shave: Shave) {
   marks = marks_for(shave)

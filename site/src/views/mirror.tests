@@ -42,6 +42,7 @@ fn check_mirror(tab: BrowserTab, shave: Shave) {
   expect tab.name_of(css("#scroll")) == "A tail of {shave.hair.tail.size} strokes"
   check_legend(tab, shave.hair.tail)
   saved = save_scroll(tab)
+  tail.check_all_seen(saved, shave)
   tail.check_strokes(saved, shave)
   tail.check_no_stray_ink(saved, shave)
 }
