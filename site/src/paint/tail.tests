@@ -47,6 +47,9 @@ fn passes(strand: [Point], at: Point, gap: F64) -> Bool {
 // The vapour round a strand is never wider than this.
 fn Mark.covers(self, at: Point) -> Bool { passes(@core, at, 30) or passes(@flyaway, at, 18) }
 
+// The strands themselves are never wider than this.
+fn Mark.crosses(self, at: Point) -> Bool { passes(@core, at, 9) or passes(@flyaway, at, 3.5) }
+
 // The picture has this many pixels across each of the scroll's.
 const scale = 1.5
 
@@ -69,7 +72,8 @@ pub fn check_all_seen(saved: Picture, shave: Shave) {
   expect lost == 0
 }
 
-// Each stroke has its own color at eight places along it, unless another color was laid over them.
+// Each stroke has its own color at eight places along it, except just where a later strand of
+// another color crosses it.
 pub fn check_strokes(saved: Picture, shave: Shave) {
   marks = marks_for(shave)
   var seen = 0
@@ -77,13 +81,13 @@ pub fn check_strokes(saved: Picture, shave: Shave) {
     spots = mark.core[1..9].filter(at => is_open_paper(saved, at))
     hidden = spots.filter(at => not has_ink(saved, at, mark.role))
     for at in hidden {
-      expect marks[i + 1..].any(later => later.role != mark.role and later.covers(at))
+      expect marks[i + 1..].any(later => later.role != mark.role and later.crosses(at))
     }
 
     if hidden.size < spots.size { seen += 1 }
   }
 
-  expect seen * 100 >= marks.size * 85
+  expect seen * 100 >= marks.size * 97
 }
 
 // The sun and the bleeding are soft, so a sharp change in the red is always the edge of a stroke.
