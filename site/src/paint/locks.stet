@@ -13,18 +13,28 @@ import ./ink { Ink, Pen }
 pub data Wisp { length: F64, color: Ink, seed: Int, is_cowlick: Bool, phase: F64 = 0.0 }
 
 pub fn Wisp.paint(self, pen: Pen) {
-  (core, stray) = (@strand(1, 0), @strand(0.78, 2.2))
-  width = if @is_cowlick { 4.0 + @length * 0.11 } else { min(8.0 + @length * 0.07, 30.0) }
-  vapour = ink.white.toward(@color, 0.42).at(0.34)
-  brush.ribbon(pen, core, vapour, along => 1.5 * width * billow(along))
-  brush.ribbon(pen, stray, vapour, along => 0.8 * width * billow(along))
-  brush.wet(pen, stray, width * 0.11, @color.at(0.6))
+  @paint_vapour(pen)
+  @paint_strands(pen)
+}
+
+pub fn Wisp.paint_vapour(self, pen: Pen) {
+  (width, vapour) = (@width(), ink.white.toward(@color, 0.42).at(0.34))
+  brush.ribbon(pen, @strand(1, 0), vapour, along => 1.5 * width * billow(along))
+  brush.ribbon(pen, @strand(0.78, 2.2), vapour, along => 0.8 * width * billow(along))
+}
+
+pub fn Wisp.paint_strands(self, pen: Pen) {
+  brush.wet(pen, @strand(0.78, 2.2), @width() * 0.11, @color.at(0.6))
   brush.wet(
     pen,
-    core,
-    width * (if @is_cowlick { 0.6 } else { 0.14 + 0.2 * scatter(@seed, 1) }),
+    @strand(1, 0),
+    @width() * (if @is_cowlick { 0.6 } else { 0.14 + 0.2 * scatter(@seed, 1) }),
     @color.toward(ink.black, 0.25 * scatter(@seed, 6)).at(0.85),
   )
+}
+
+fn Wisp.width(self) -> F64 {
+  if @is_cowlick { 4.0 + @length * 0.11 } else { min(8.0 + @length * 0.07, 30.0) }
 }
 
 // These are too slow to paint on every frame, so only the scroll has them.

@@ -34,12 +34,19 @@ pub fn paint(pen: Pen, shave: Shave, ice: HTMLCanvasElement) {
     shave.hair.tail.get(paint_stroke.calls.size) == stroke.clipping
   }
 
+  // So it does with their vapour, which is all laid first, so that it can't wash a stroke out.
+  claim paint_vapour.calls.size == shave.hair.tail.size
+  claim before paint_vapour(_, _, _, stroke) {
+    shave.hair.tail.get(paint_vapour.calls.size) == stroke.clipping and paint_stroke never called
+  }
+
   (layout, size) = (Scroll(shave.hair.tail), size_for(shave))
   ink.fresh_sheet(pen, size * sharpness)
   pen.scale(sharpness, sharpness)
   paint_paper(pen, size)
   paint_sun(pen, shave, layout)
   for stroke in layout.strokes { paint_bleed(pen, layout, stroke) }
+  for stroke in layout.strokes { paint_vapour(pen, shave, layout, stroke) }
   for stroke in layout.strokes { paint_stroke(pen, shave, layout, stroke) }
   ink.placed(pen, point(size.x - 310.0, 285), 0, () => paint_mirror(pen, shave, ice))
   paint_title(pen, shave)
@@ -73,13 +80,24 @@ fn paint_bleed(pen: Pen, layout: Scroll, stroke: Stroke) {
   })
 }
 
+fn paint_vapour(pen: Pen, shave: Shave, layout: Scroll, stroke: Stroke) {
+  wisp = locks.wisp_of(stroke.clipping, shave.comet.follicles)
+  along_stroke(pen, layout, stroke, () => {
+    wisp.paint_vapour(pen)
+    wisp.paint_bristles(pen)
+  })
+}
+
 fn paint_stroke(pen: Pen, shave: Shave, layout: Scroll, stroke: Stroke) {
+  wisp = locks.wisp_of(stroke.clipping, shave.comet.follicles)
+  along_stroke(pen, layout, stroke, () => wisp.paint_strands(pen))
+}
+
+fn along_stroke(pen: Pen, layout: Scroll, stroke: Stroke, paint_wisp: fn()) {
   (at, angle) = pose_of(layout, stroke)
   ink.placed(pen, at, angle, () => {
     pen.scale(1.25, 1)
-    wisp = locks.wisp_of(stroke.clipping, shave.comet.follicles)
-    wisp.paint(pen)
-    wisp.paint_bristles(pen)
+    paint_wisp()
   })
 }
 
