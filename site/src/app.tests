@@ -107,3 +107,14 @@ test "on a phone, every customer is in view, and the instructions leave the butt
   briefing = tab.bounding_box(css(".briefing"))
   expect briefing.y + briefing.height < tab.bounding_box("Pause").y
 }
+
+test "the game stays paused if Escape is held a little too long" {
+  set_time_limit(120s)
+  tab = open_shop()
+  choose(tab, "Little Tuft")
+  hold(tab, "up", 1s)
+  tab.key_down("escape")
+  tab.key_repeat("escape")
+  tab.key_up("escape")
+  expect tab.is_visible("Paused")
+}
