@@ -118,3 +118,20 @@ test "the game stays paused if Escape is held a little too long" {
   tab.key_up("escape")
   expect tab.is_visible("Paused")
 }
+
+test "a key that pauses or carries on does so once, however long it's held" {
+  set_time_limit(120s)
+  key = each("enter", "space", "escape")
+  tab = open_shop()
+  choose(tab, "Little Tuft")
+  hold(tab, "up", 1s)
+  for repeats in 0..4 {
+    tab.focus("Pause")
+    for should_pause in [true, false] {
+      tab.key_down(key)
+      for _ in 0..repeats { tab.key_repeat(key) }
+      tab.key_up(key)
+      expect tab.is_visible("Paused") == should_pause
+    }
+  }
+}
