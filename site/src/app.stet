@@ -12,7 +12,7 @@ fn press_key(event: KeyEvent) {
   if event.key == "Escape" {
     // Otherwise the same press would close the dialog that it opens.
     event.prevent_default()
-    game.pause()
+    if not event.repeat { game.pause() }
   } else {
     controls.hold_key(event)
   }
