@@ -130,3 +130,12 @@ test "a finger steers too" {
   tab.finger_down(css("#stage"), 770, 220)
   expect becomes_true(7s, () => reading(tab, "Blade") == "In the shade")
 }
+
+test "a finger goes on steering after another has brushed the screen" {
+  set_time_limit(120s)
+  tab = seat_tuft()
+  tab.finger_down(css("#stage"), 770, 220)
+  tab.finger_down(css("#stage"), 30, 220, finger: 2)
+  tab.finger_up(finger: 2)
+  expect becomes_true(7s, () => reading(tab, "Blade") == "In the shade")
+}
