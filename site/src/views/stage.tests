@@ -139,3 +139,26 @@ test "a finger goes on steering after another has brushed the screen" {
   tab.finger_up(finger: 2)
   expect becomes_true(7s, () => reading(tab, "Blade") == "In the shade")
 }
+
+test "whichever of three fingers are lifted, the latest that's left down steers" {
+  set_time_limit(5m)
+  tab = seat_tuft()
+  orders: List<List<Int>> = [[1], [2], [3], [1, 2], [3, 1], [2, 3], [2, 3, 1]]
+  for lifted in orders {
+    left_down = [1, 2, 3].filter(finger => not lifted.has(finger))
+
+    // The fingers that shouldn't steer point away from the night, unless they're all to be lifted.
+    for finger in 1..=3 {
+      is_nightward = left_down.is_empty() or left_down.last() == finger
+      tab.finger_down(css("#stage"), if is_nightward { 770.0 } else { 30.0 }, 220, finger: finger)
+    }
+
+    for finger in lifted { tab.finger_up(finger: finger) }
+    expect becomes_true(7s, () => reading(tab, "Blade") == "In the shade")
+      == not left_down.is_empty()
+    for finger in left_down { tab.finger_up(finger: finger) }
+    tab.click("Pause")
+    tab.click("Start over")
+    wait(2s)
+  }
+}
