@@ -1,4 +1,4 @@
-// The keys and the pointer that are being held.
+// The keys and the pointers that are being held.
 import ../rules/geometry { Point, point }
 
 // The razor eases off once it's within this many pixels of the pointer.
@@ -7,7 +7,9 @@ const slowing_distance = 110.0
 data Press { id: Int, at: Point }
 
 var held_keys = Set<Text>()
-var press: Press? = none
+
+// Several fingers may be down at once. They're in the order that they came, and the last steers.
+var presses: List<Press> = []
 
 // These are places on the keyboard, so the letters are in the same spot in any layout.
 table way_of(code: Str) -> Point? {
@@ -27,20 +29,20 @@ pub fn hold_key(event: KeyEvent) {
 pub fn release_key(event: KeyEvent) { @held_keys.swap_remove(event.code) }
 
 pub fn hold_pointer(event: PointerEvent) {
-  if event.button == 0 { @press = Press { id: event.id, at: point(event.x, event.y) } }
+  if event.button == 0 { @presses.push(Press { id: event.id, at: point(event.x, event.y) }) }
 }
 
 pub fn move_pointer(event: PointerEvent) {
-  if @press?.id == event.id { @press = Press { id: event.id, at: point(event.x, event.y) } }
+  for edit press in @presses {
+    if press.id == event.id { press.at = point(event.x, event.y) }
+  }
 }
 
-pub fn release_pointer(event: PointerEvent) {
-  if @press?.id == event.id { @press = none }
-}
+pub fn release_pointer(event: PointerEvent) { @presses.retain(press => press.id != event.id) }
 
 pub fn release_all() {
   @held_keys = Set<Text>()
-  @press = none
+  @presses.clear()
 }
 
 // The way that the keys point, where x is along the horizon and y is toward the ground.
@@ -52,5 +54,5 @@ pub fn along_keys() -> Point {
 
 // The way to the pointer from the razor's place on the screen, or none if it isn't pressed.
 pub fn toward_pointer(razor: Point) -> Point? {
-  @press.map(it => (it.at - razor) / slowing_distance)
+  @presses.last().map(it => (it.at - razor) / slowing_distance)
 }
