@@ -1,4 +1,4 @@
-import test_tabs { css }
+import test_tabs { css, wait }
 import ../app { choose, hold, open_shop, reading }
 
 with test_tabs
@@ -29,4 +29,21 @@ test "a stranger takes the chair, and a regular can follow" {
   tab.click("Back to the shop")
   choose(tab, "Old Sungrazer")
   expect reading(tab, "Orbit") == "120 s to go" and tab.is_visible("Closer. I said closer.")
+}
+
+test "the keyboard can find out what a seal means, as the mouse can" {
+  set_time_limit(120s)
+  meaning = "Your best shave left the neck 64% whole"
+  tab = open_shop()
+  tab.store(:local, "best-shaves", "\{\"percents\": \{\"Auntie Sleet\": 64}}")
+  tab.press("tab")
+  wait(1s)
+  expect tab.is_focused("Little Tuft") and not tab.is_visible(meaning)
+  tab.press("tab")
+  wait(1s)
+  expect tab.is_visible(meaning)
+  tab.press("tab")
+  tab.hover(css(".seal"))
+  wait(1s)
+  expect tab.is_visible(meaning)
 }
