@@ -37,5 +37,6 @@ main {
   box-shadow: 0 6px 28px rgb(22 20 24 / 0.25);
 }
 
-button:not(.plain, .primary) { border: 1px solid var(--ink); background: #f9f4e7 }
-button:not(.plain, .primary):hover { background: #eadfc4 }
+/* These leave alone the button in Stet's own notice, which has pale letters on a dark ground. */
+:where(.row, .painting) button:not(.plain, .primary) { border: 1px solid var(--ink); background: #f9f4e7 }
+:where(.row, .painting) button:not(.plain, .primary):hover { background: #eadfc4 }
