@@ -40,3 +40,6 @@ main {
 /* These leave alone the button in Stet's own notice, which has pale letters on a dark ground. */
 :where(.row, .painting) button:not(.plain, .primary) { border: 1px solid var(--ink); background: #f9f4e7 }
 :where(.row, .painting) button:not(.plain, .primary):hover { background: #eadfc4 }
+
+/* A seal's tooltip lies over the next customer, who can still be chosen through it. */
+.floating-panel:has([role="tooltip"]) { pointer-events: none }

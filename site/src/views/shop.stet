@@ -1,4 +1,5 @@
 // The first screen, where the player chooses a customer.
+import widgets/tooltips
 import ../rules/customers { Customer, Regular }
 import ../state/game
 import ../state/records
@@ -27,16 +28,22 @@ pub view Shop() {
       for regular in Regular.all { <li><RegularButton regular={regular}/></li> }
       <li><StrangerButton/></li>
     </ul>
+    <tooltips.Tooltips/>
   </section>
 }
 
 view RegularButton(regular: Regular) {
-  <button class="plain" aria-label={regular.title} on.click={show_in(regular.customer())}>
+  live best = records.best_percent(regular.title)
+
+  <button
+    class="plain"
+    aria-label={regular.title}
+    data-tip={@best.map(percent => "Your best shave left the neck {percent}% whole")}
+    on.click={show_in(regular.customer())}
+  >
     <strong>{regular.title}</strong>
     <small>"“{regular.remark}”"</small>
-    if records.best_percent(regular.title) is some(percent) {
-      <span class="seal" title="Your best shave left the neck {percent}% whole">"{percent}%"</span>
-    }
+    if @best is some(percent) { <span class="seal">"{percent}%"</span> }
   </button>
 }
 

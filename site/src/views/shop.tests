@@ -46,4 +46,7 @@ test "the keyboard can find out what a seal means, as the mouse can" {
   tab.hover(css(".seal"))
   wait(1s)
   expect tab.is_visible(meaning)
+
+  // The tooltip lies over this button, and mustn't keep the pointer from it.
+  tab.point_at("Lady Hoarfrost", 60, 20)
 }
