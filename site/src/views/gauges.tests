@@ -1,8 +1,10 @@
-import test_tabs { BrowserTab, css }
-import ../app { choose, hold, open_shop, reading }
+import test_tabs { BoundingBox, BrowserTab, css }
+import ../app { choose, fly, hold, open_shop, reading }
+import ../paint/camera
 import ../rules/anatomy
 import ../rules/booking
 import ../rules/customers { Regular }
+import ../rules/geometry { point }
 
 with test_tabs
 
@@ -26,4 +28,16 @@ test "after 49 seconds of neglect, each gauge shows the state that the comet is 
   expect level(tab, "Spin").is_near(0.5 + F64(shave.hair.spin()) / 22_000_000.0, 0.03)
   expect level(tab, "Blade").is_near(shave.razor.heat, 0.02)
   expect level(tab, "Orbit").is_near(0.7, 0.02)
+}
+
+test "on a phone that's held sideways, the customer's remark doesn't hide the razor" {
+  set_time_limit(120s)
+  var shave = booking.book(Regular.tuft.customer())
+  tab = open_shop()
+  tab.resize(667, 340)
+  choose(tab, "Little Tuft")
+  fly(tab, edit shave, [:right], 5)
+  at = camera.chasing(shave.razor.position, 0, 0).on_screen(shave.razor.position, point(667, 340))
+  expect not tab.bounding_box(css(".customer p"))
+    .overlaps(BoundingBox { x: at.x, y: at.y, width: 1, height: 1 })
 }
