@@ -1,10 +1,11 @@
-import test_tabs { BoundingBox, BrowserTab, css }
+import math { pi }
+import test_tabs { BoundingBox, BrowserTab, becomes_true, css }
 import ../app { choose, fly, hold, open_shop, reading }
 import ../paint/camera
 import ../rules/anatomy
 import ../rules/booking
 import ../rules/customers { Regular }
-import ../rules/geometry { point }
+import ../rules/geometry { Point, direction, point }
 
 with test_tabs
 
@@ -40,4 +41,47 @@ test "on a phone that's held sideways, the customer's remark doesn't hide the ra
   at = camera.chasing(shave.razor.position, 0, 0).on_screen(shave.razor.position, point(667, 340))
   expect not tab.bounding_box(css(".customer p"))
     .overlaps(BoundingBox { x: at.x, y: at.y, width: 1, height: 1 })
+}
+
+// Where the barber may be in the window: at any height, while the camera lags in any direction.
+fn barber_boxes(window: Point) -> List<BoundingBox> {
+  var boxes = List<BoundingBox>()
+  for altitude in -250..=750 by 50 {
+    for way in 0..8 {
+      at = anatomy.head.at(-pi / 2.0, F64(altitude))
+      lens = camera.chasing(at + direction(F64(way) * pi / 4.0) * 75.0, 0, 0)
+      (middle, size) = (lens.on_screen(at, window), 110.0 * lens.zoom(window))
+      boxes.push(BoundingBox {
+        x: middle.x - size / 2.0,
+        y: middle.y - size / 2.0,
+        width: size,
+        height: size,
+      })
+    }
+  }
+
+  boxes
+}
+
+const windows = [
+  (320, 568), (375, 550), (390, 800), (600, 900), (768, 1024), (568, 320), (667, 340), (844, 390),
+  (800, 600), (1280, 720),
+]
+
+test "in a window of any shape, the barber is in view, with nothing over him" {
+  set_time_limit(5m)
+  tab = open_shop()
+  choose(tab, "Little Tuft")
+  tab.key_down("up")
+
+  // This is the longest remark. The pause keeps it up.
+  expect becomes_true(40s, () => tab.has_text(css(".customer"), "Your blade has folded!"))
+  tab.press("escape")
+  for (width, height) in windows {
+    tab.resize(width, height)
+    covers = tab.bounding_boxes(css(".overlay :is(canvas, p, dl, button)"))
+    for box in barber_boxes(point(F64(width), F64(height))) {
+      expect box.y >= 0.0 and not covers.any(cover => cover.overlaps(box))
+    }
+  }
 }
