@@ -16,7 +16,8 @@ canvas {
   box-shadow: 0 0 0 3px var(--paper), 0 4px 18px rgb(22 20 24 / 0.3);
 }
 
-.customer { display: flex; align-items: start; gap: 0.75rem }
+/* The barber flies up and down the middle of the window, so everything keeps clear of that. */
+.customer { display: flex; align-items: start; gap: 0.75rem; max-width: calc(50vw - 4.5rem) }
 .customer canvas { flex: none; width: clamp(4.5rem, 18vmin, 10rem) }
 .chart { align-self: end; width: clamp(7.5rem, 26vmin, 14rem) }
 .chart.waiting { visibility: hidden }
@@ -46,9 +47,14 @@ i { position: absolute; top: 0; bottom: 0 }
 .limits { inset: 0; background: linear-gradient(90deg, var(--vermilion) 30%, transparent 0 70%, var(--vermilion) 0) }
 .needle { top: -4px; bottom: -4px; width: 5px; translate: -50%; background: var(--ink); transition: left 0.15s }
 
-@media (max-width: 600px) {
+@media (max-width: 700px) {
+  .customer { font-size: 0.95rem }
+}
+
+@media (max-width: 700px) and (orientation: portrait) {
   .overlay { grid-template: auto 1fr auto / 1fr auto }
   dl { grid-area: 1 / 1 / 2 / 3; grid-template-columns: 1fr 1fr; gap: 0.4rem 1rem; width: auto }
-  .customer { grid-area: 2 / 1 / 3 / 3; font-size: 0.95rem }
+  .customer { grid-area: 2 / 1 / 3 / 3; align-self: end; max-width: none }
+  .customer.waiting { align-self: start }
   .gauge { font-size: 0.85rem }
 }

@@ -105,7 +105,7 @@ view Customer() {
     }
   }
 
-  <div class="customer">
+  <div class="customer" class.waiting={game.phase == :ready}>
     <canvas
       role="img"
       aria-label="The face of {game.chair.shave.comet.customer.name}"
