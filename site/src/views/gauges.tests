@@ -1,11 +1,12 @@
 import math { pi }
-import test_tabs { BoundingBox, BrowserTab, becomes_true, css }
+import test_tabs { BoundingBox, BrowserTab, TestColor, becomes_true, css, wait }
 import ../app { choose, fly, hold, open_shop, reading }
 import ../paint/camera
 import ../rules/anatomy
 import ../rules/booking
 import ../rules/customers { Regular }
-import ../rules/geometry { Point, direction, point }
+import ../rules/geometry { Point, direction, point, turned }
+import ../rules/shave { Shave }
 
 with test_tabs
 
@@ -84,4 +85,43 @@ test "in a window of any shape, the barber is in view, with nothing over him" {
       expect box.y >= 0.0 and not covers.any(cover => cover.overlaps(box))
     }
   }
+}
+
+// The chart is 3,500 paces across, and the same way up as the main picture.
+fn chart_color(tab: BrowserTab, shave: Shave, at: Point) -> TestColor {
+  width = tab.bounding_box(css(".chart")).width
+  angle = camera.chasing(shave.razor.position, 0, 0).angle
+
+  // It has a border of three pixels.
+  spot = point(width, width) / 2.0 + turned(at, -angle) * ((width - 6.0) / 3500.0)
+  tab.color_at(css(".chart"), spot.x, spot.y)
+}
+
+// Whether the white of the razor's mark is anywhere toward it, out to the chart's rim.
+fn is_razor_charted(tab: BrowserTab, shave: Shave) -> Bool {
+  way = shave.razor.position.normalize_or_zero()
+  any step in 0..12 {
+    chart_color(tab, shave, way * (1250.0 + 40.0 * F64(step)))
+      == TestColor { r: 252, g: 249, b: 240, a: 255 }
+  }
+}
+
+// With reduced motion the horizon doesn't lurch, so the chart's angle is known.
+fn seat_calmly(name: Str) -> BrowserTab {
+  tab = open_shop()
+  tab.set_reduced_motion(true)
+  choose(tab, name)
+  wait(3s)
+  tab
+}
+
+test "the razor stays on the chart when it's high over the belly" {
+  set_time_limit(120s)
+  var shave = booking.book(Regular.tuft.customer())
+  tab = seat_calmly("Little Tuft")
+  fly(tab, edit shave, [:up], 2)
+  expect is_razor_charted(tab, shave)
+  while shave.razor.position.y < 1800.0 { fly(tab, edit shave, [:up, :right], 1) }
+  fly(tab, edit shave, [:up], 1)
+  expect is_razor_charted(tab, shave)
 }
