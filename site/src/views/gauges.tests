@@ -115,13 +115,17 @@ fn seat_calmly(name: Str) -> BrowserTab {
   tab
 }
 
-test "the razor stays on the chart when it's high over the belly" {
-  set_time_limit(120s)
-  var shave = booking.book(Regular.tuft.customer())
+test "the razor stays on the chart all the way round the ceiling, even over the belly" {
+  set_time_limit(5m)
+  var shave = booking.book(Regular.tuft.customer()), furthest = 0.0
   tab = seat_calmly("Little Tuft")
-  fly(tab, edit shave, [:up], 2)
-  expect is_razor_charted(tab, shave)
-  while shave.razor.position.y < 1800.0 { fly(tab, edit shave, [:up, :right], 1) }
   fly(tab, edit shave, [:up], 1)
-  expect is_razor_charted(tab, shave)
+  for _ in 0..16 {
+    fly(tab, edit shave, [:up], 1)
+    expect is_razor_charted(tab, shave)
+    furthest = max(furthest, shave.razor.position.length())
+    fly(tab, edit shave, [:up, :right], 2)
+  }
+
+  expect furthest > 1900.0
 }
