@@ -1,7 +1,7 @@
 // The two small round pictures: the customer's face, and a chart of the whole haircut.
 import browser
 import ../rules/anatomy { head }
-import ../rules/geometry { Point, point }
+import ../rules/geometry { Point, limited, point }
 import ../rules/shave { Shave }
 import ./brush
 import ./face
@@ -11,6 +11,10 @@ import ./locks
 import ./scene { Scene }
 
 const pixels = 320.0
+
+// These are in paces.
+const chart_radius = 1750.0
+const mark_radius = 105.0
 
 fn look_at(pen: Pen, center: Point, angle: F64, span: F64) {
   ink.fresh_sheet(pen, point(pixels, pixels))
@@ -27,9 +31,9 @@ pub fn paint_portrait(pen: Pen, shave: Shave, picture: Scene) {
 
 // The chart is the same way up as the main picture. It leaves the cowlicks to be hunted for.
 pub fn paint_chart(pen: Pen, shave: Shave, picture: Scene, ice: HTMLCanvasElement) {
-  look_at(pen, point(0, 0), picture.camera.angle, 3500)
+  look_at(pen, point(0, 0), picture.camera.angle, 2.0 * chart_radius)
   sunward = shave.sunward()
-  brush.dot(pen, sunward * 1750.0, 260, ink.gold.at(1))
+  brush.dot(pen, sunward * chart_radius, 260, ink.gold.at(1))
   pen.stroke_style = ink.paper.toward(ink.midnight, 0.3).at(1)
   for lobe in anatomy.lobes {
     line(pen, lobe.center, lobe.center - sunward * 3000.0, 2.0 * lobe.radius)
@@ -44,8 +48,10 @@ pub fn paint_chart(pen: Pen, shave: Shave, picture: Scene, ice: HTMLCanvasElemen
     line(pen, follicle.root, follicle.stem(lock.length).to, 22)
   }
 
-  brush.dot(pen, shave.razor.position, 105, ink.black.at(1))
-  brush.dot(pen, shave.razor.position, 55, ink.white.at(1))
+  // The razor can fly beyond the chart's rim, and its mark then waits there.
+  mark = limited(shave.razor.position, chart_radius - mark_radius)
+  brush.dot(pen, mark, mark_radius, ink.black.at(1))
+  brush.dot(pen, mark, 55, ink.white.at(1))
 }
 
 fn line(pen: Pen, from: Point, to: Point, width: F64) {
