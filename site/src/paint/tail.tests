@@ -68,7 +68,9 @@ fn has_ink(saved: Picture, at: Point, role: Role) -> Bool {
 
 // No stroke is lost under the others.
 pub fn check_all_seen(saved: Picture, shave: Shave) {
-  lost = marks_for(shave).count(mark => not mark.core.any(at => is_open_paper(saved, at) and has_ink(saved, at, mark.role)))
+  lost = marks_for(shave).count(
+    mark => not mark.core.any(at => is_open_paper(saved, at) and has_ink(saved, at, mark.role))
+  )
   expect lost == 0
 }
 

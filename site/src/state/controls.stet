@@ -29,7 +29,9 @@ pub fn hold_key(event: KeyEvent) {
 pub fn release_key(event: KeyEvent) { @held_keys.swap_remove(event.code) }
 
 pub fn hold_pointer(event: PointerEvent) {
-  if event.button == 0 { @presses.push(Press { id: event.id, at: point(event.x, event.y) }) }
+  if event.button == 0 {
+    @presses.push(Press { id: event.id, at: point(event.x, event.y) })
+  }
 }
 
 pub fn move_pointer(event: PointerEvent) {
