@@ -28,16 +28,20 @@ pub fn size_for(shave: Shave) -> Point {
 const sharpness = 1.5
 
 pub fn paint(pen: Pen, shave: Shave, ice: HTMLCanvasElement) {
-  // The brush makes one stroke for each clipping, in the order of cutting, and no other.
+  // The brush makes one stroke for each clipping, in the order of cutting, and no other. Each is
+  // given the place that the layout has for it.
   claim paint_stroke.calls.size == shave.hair.tail.size
   claim before paint_stroke(_, _, _, stroke) {
     shave.hair.tail.get(paint_stroke.calls.size) == stroke.clipping
+      and Scroll(shave.hair.tail).strokes.get(paint_stroke.calls.size) == stroke
   }
 
   // So it does with their vapour, which is all laid first, so that it can't wash a stroke out.
   claim paint_vapour.calls.size == shave.hair.tail.size
   claim before paint_vapour(_, _, _, stroke) {
-    shave.hair.tail.get(paint_vapour.calls.size) == stroke.clipping and paint_stroke never called
+    shave.hair.tail.get(paint_vapour.calls.size) == stroke.clipping
+      and Scroll(shave.hair.tail).strokes.get(paint_vapour.calls.size) == stroke
+      and paint_stroke never called
   }
 
   (layout, size) = (Scroll(shave.hair.tail), size_for(shave))

@@ -25,4 +25,15 @@ pub fn Chair.start_over(edit self) {
   @shave = @booked
 }
 
-pub fn Chair.advance(edit self, steering: Point) { @shave.advance(steering) }
+pub fn Chair.advance(edit self, steering: Point) {
+  // The player gets the same ticks as the master did, one at a time, with their own steering.
+  claim identical(@shave, after_a_tick(old @shave, steering))
+
+  @shave.advance(steering)
+}
+
+spec fn after_a_tick(shave: Shave, steering: Point) -> Shave {
+  var next = shave
+  next.advance(steering)
+  next
+}

@@ -103,7 +103,7 @@ pub proof fn bald_comet_is_still(hair: Hair) {
   claim hair.spin() == 0
 }
 
-// The barber is never left with an uneven haircut and nothing helpful to cut.
+// An uneven haircut always has a red lock standing, though it may be too short for the blade.
 pub proof fn uneven_hair_has_a_driving_lock(hair: Hair) {
   require hair.spin().abs() > even_spin
   claim any lock in hair.locks { lock.length > 0 and lock.role(hair.spin()) == :driving }
