@@ -2,6 +2,7 @@ import math { pi }
 import test_tabs { BoundingBox, BrowserTab, TestColor, becomes_true, css, wait }
 import ../app { choose, fly, hold, open_shop, reading }
 import ../paint/camera
+import ../paint/tail { role_shown }
 import ../rules/anatomy
 import ../rules/booking
 import ../rules/customers { Regular }
@@ -128,4 +129,34 @@ test "the razor stays on the chart all the way round the ceiling, even over the 
   }
 
   expect furthest > 1900.0
+}
+
+test "the chart shows each forest's locks in their colors, and leaves the cowlick out" {
+  set_time_limit(5m)
+  var shave = booking.book(Regular.tuft.customer()), forest_locks = 0, cowlicks = 0
+  tab = seat_calmly("Little Tuft")
+  fly(tab, edit shave, [:up], 45)
+
+  // The pause lets the camera catch up.
+  tab.press("escape")
+  wait(2s)
+  (follicles, locks, spin) = (shave.comet.follicles, shave.hair.locks, shave.hair.spin())
+  for i, lock in locks {
+    spot = follicles[i].stem(lock.length * 2 / 3).to
+    is_crossed = any later in i + 1..locks.size {
+      follicles[later].stem(locks[later].length).distance(spot) < 22.0
+    }
+
+    if lock.length < 10_000 or is_crossed { continue }
+    shown = role_shown(chart_color(tab, shave, spot))
+    if follicles[i].is_cowlick {
+      expect lock.role(spin) == :driving and shown == :resting
+      cowlicks += 1
+    } else {
+      expect shown == lock.role(spin)
+      forest_locks += 1
+    }
+  }
+
+  expect forest_locks > 30 and cowlicks == 1
 }
