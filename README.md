@@ -2,7 +2,7 @@
 
 A game on a 2D canvas. You ride an open razor over an ink-brushed comet as it falls past the sun. Daylight grows its hair, every lock pushes like a rocket, and too much spin cracks its neck. At the end you hold up the mirror, and see all that you cut as one scroll painting, which you can save.
 
-- **Fly** with the arrow keys or WASD, or press and hold where you want to go. Escape pauses.
+- **Fly** with the arrow keys or WASD, or press and hold where you want to go. Of several fingers, the latest steers. Escape pauses.
 - **Mow the red locks,** which drive the spin, and **spare the blue,** which brake it. When they're all gray, the haircut is even. Locks grow by day, and sink slowly by night.
 - **Cool your blade** in the night or in a cave. If it overheats, it folds shut.
 - **Hunt through the caves** for cowlicks, which push as hard as a whole forest and aren't on the chart.
@@ -17,29 +17,38 @@ There are five regulars and ninety-nine strangers. The shop shows your best shav
 
 It's written in Stet, whose pages are experimental. It has only been tried in Chromium.
 
+## Questions for the owner
+
+1. **Should the blade cut a young cowlick?** It leaves any lock under 40 paces, even a red one. So for the first 7 to 36 seconds it passes through cowlicks, and by then each pushes with nearly a quarter of the safe spin. On about half of the comets, such stubble could in theory crack the neck with nothing to cut, though that never happens to the master. Cutting shorter hair would change every comet's balance.
+2. **Must more spin always bring mornings sooner?** The sun also swings round as the comet passes it, so that dawn moves on a still comet. A clockwise spin chases it: at its nearest, the sun stands still over Little Tuft at about two thirds of the safe spin. A fixed sun would mend that, but an even comet would then have hardly any mornings.
+3. **Should gray mean safe to cut?** Nothing is promised about cutting a gray lock. Cutting a full-grown gray cowlick could take an even comet past the safe spin, though no scripted flight has met one. And red comes up gradually, so the customer asks for "a little off the red" while it still looks gray.
+4. **Should leaving the mirror lose the scroll?** It does, without asking, unless it has been saved. So does a reload.
+5. **Is Old Sungrazer too hard by keys?** The apprentice loses him in four tries of ten.
+
 ## The rules that it keeps
 
 **The spin comes only from the locks still standing, so a thoughtful cut always helps.** The comet has no momentum, so a cut takes effect at once.
 
-- Proved: the spin is the sum of the standing locks' pushes, and each tick turns the comet by that sum alone. A cut takes away exactly the push of the piece that came off. Any cut of a lock that's driving the spin slows it, and any cut of one that's braking it speeds it up. An uneven haircut always has a driving lock standing. The neck is hurt just while the spin is too fast, and a slower spin never strains it more.
+- Proved: the spin is the sum of the standing locks' pushes, and each tick turns the comet by that sum alone. A cut takes away exactly the push of the piece that came off. Any cut of a lock that's driving the spin slows it, and any cut of one that's braking it speeds it up. An uneven haircut always has a driving lock standing, and so has one that's cracking the neck, though it may be too short for the blade. The neck is hurt just while the spin is too fast, and a slower spin never strains it more.
 - Proved: no lock, not even a cowlick, turns the comet against the way that a rocket with its root and heading would. Only a lock's length ever changes. A cowlick is far stronger than such a rocket, on purpose.
 - Only tested, on all 104 customers: that every lock does push, that it turns the comet away from its lean, and that a forest's lock pushes as hard as a rocket would.
-- Only tested, on one or two: that the sun crosses the sky as the comet turns, and that driving locks are painted red and braking ones blue.
+- Only tested, on one or two: that the sun crosses the sky as the comet turns, that the sky is painted dark where it's night, and that driving locks are painted red and braking ones blue.
 
-**Every stroke in the tail is a lock you really cut, in the order you cut it.** A lock that's cut twice makes two strokes. A later stroke may cover an earlier one, and where they're crowded, a few are hidden altogether.
+**Every stroke in the tail is a lock you really cut, in the order you cut it.** A lock that's cut twice makes two strokes. A later stroke's strands may cross an earlier one, but its vapour lies underneath. A curl may run under the scroll's border.
 
 - Proved: every shave starts with no tail, even on a second try. Each piece that a tick adds is just what its lock lost after that tick's growth. No lock gets shorter without leaving a piece, except by sinking less than a pace, and no loss is counted twice. A folded blade adds nothing, and play never changes what's already there.
-- Proved: the scroll's layout has one stroke for each piece and no other, from left to right in that order, and the painter is called once for each, in that order. The proof stops at that call.
-- Only tested: that a lock is cut where the blade meets it, and what the ink looks like. Tests read the saved picture after a lesson, a player's save, a split, a packed tail, "Try again" and "My turn". They look for each stroke's color wherever no other color covers it, and for ink where no stroke belongs, and compare the file with the canvas at 200 pixels. They take a stroke's lane, slant and curl from the painter's own code.
+- Proved: the scroll's layout has one stroke for each piece and no other, from left to right in that order, and the painter is called once for the vapour of each, and then once for its strands, in that order and with its place. The proof stops at those calls.
+- Only tested: that a lock is cut where the blade meets it, and what the ink looks like. Tests read the saved picture after a lesson, a player's save, a split, a packed tail, "Try again" and "My turn". They check that every stroke's color shows somewhere, though a denser tail might hide one. They look for it wherever no strand of another color crosses it, and for ink where no stroke belongs, and compare the file with the canvas at 200 pixels. They take a stroke's lane, slant and curl from the painter's own code.
 
 **Every comet can be saved.** That's from the moment it sits down. Cracks never heal, so a neglected comet can get past saving.
 
-- Checked on every call: before a comet is seated, the master flies the whole shave with the player's razor, only by steering. The comet is turned away unless he brings it past the sun with at least 70% of its neck.
-- Proved: booking returns no comet that fails this check, and every shave in the chair starts as the very one that passed it, for the customer who was asked for. The compiler lets only booking make a shave (package.stet). A comet counts as saved only once its whole time has run with some of its neck left.
+- Checked on every call: before a comet is seated, the master flies the whole shave with the player's razor, only by steering. The comet is turned away unless he brings it past the sun with the neck's gauge at 70% or more. The gauge rounds up, here and below.
+- Proved: booking returns no comet that fails this check, and every shave in the chair starts as the very one that passed it, for the customer who was asked for, and goes on by the same ticks. The compiler lets only booking make a shave (package.stet). A comet counts as saved only once its whole time has run with some of its neck left.
 - Only tested, on all 104 customers: that booking finds a comet, and that the arrow keys are enough to save it with half of its neck. A scripted apprentice does that with four moves a second, in up to ten tries. He flies the rules and not the page, so a page test checks that the real keys steer as his do in all eight directions.
-- Neither proved nor tested: that a person can match either of them, or that the pointer alone is enough.
+- Only tested, on all 104: that he can do as well with one finger on a small screen. That uses a model of the page's camera and pointer.
+- Neither proved nor tested: that a person can match either of them.
 
-The razor's handling, the controls, pausing, the gauges and the records are only tested. The face, the cracks and the chart have only been looked at, and no test listens to the sound. The proofs say nothing of a call that panics or never ends.
+The razor's handling, the controls, pausing, the gauges, the chart and the records are only tested, as is that nothing hides the barber in flight, in ten sizes of window. The face and the cracks have only been looked at, and no test listens to the sound. The proofs say nothing of a call that panics or never ends.
 
 ## The code
 
@@ -50,4 +59,4 @@ Under site/src:
 - state/ has the shave that's under way, the controls, the records and the sound.
 - views/ has the screens.
 
-It uses Stet's look, icons, dialog and extra/zoomable. It leaves out widgets/shortcuts, since steering needs held keys and Escape is the only shortcut, and widgets/toasts, since the customer's remarks stay beside their face for as long as they apply.
+It uses Stet's look, icons, dialog, tooltips and extra/zoomable. It leaves out widgets/shortcuts, since steering needs held keys and Escape is the only shortcut, and widgets/toasts, since the customer's remarks stay beside their face for as long as they apply.

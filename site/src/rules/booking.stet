@@ -6,7 +6,7 @@ import ./master { Master }
 import ./neck
 import ./shave { Shave }
 
-// The master has to leave this much of the neck whole, so that a player has room for mistakes.
+// The master has to leave the neck's gauge this high, so that a player has room for mistakes.
 const margin_percent = 70
 
 // Tries one comet after another for the customer, until one both needs a barber and can be saved.
