@@ -24,6 +24,7 @@ It's written in Stet, whose pages are experimental. It has only been tried in Ch
 3. **Should gray mean safe to cut?** Nothing is promised about cutting a gray lock. Cutting a full-grown gray cowlick could take an even comet past the safe spin, though no scripted flight has met one. And red comes up gradually, so the customer asks for "a little off the red" while it still looks gray.
 4. **Should leaving the mirror lose the scroll?** It does, without asking, unless it has been saved. So does a reload.
 5. **Is Old Sungrazer too hard by keys?** The apprentice loses him in four tries of ten.
+6. **May a stranger keep the page waiting?** Booking tries up to 15 comets, for No. 87, and the page can stand still for over five seconds meanwhile. A table of seeds that pass would cut that to one try, but would need redoing whenever the rules change.
 
 ## The rules that it keeps
 
