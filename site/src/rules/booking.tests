@@ -15,10 +15,10 @@ test "a comet that the master loses, or barely saves, is turned away" {
   expect book(customer).comet.seed == 543
 }
 
-test "a comet is found for every stranger" {
+test "every stranger passes at the first try" {
   set_time_limit(10m)
   customer = customers.walk_in(each(1..100))
-  expect book(customer).comet.seed - customer.seed < 20
+  expect book(customer).comet.seed == customer.seed
 }
 
 // Nearly all the work of seating a customer goes on each comet that's tried for them.
