@@ -24,7 +24,6 @@ It's written in Stet, whose pages are experimental. It has only been tried in Ch
 3. **Should gray mean safe to cut?** Nothing is promised about cutting a gray lock. Cutting a full-grown gray cowlick could take an even comet past the safe spin, though no scripted flight has met one. And red comes up gradually, so the customer asks for "a little off the red" while it still looks gray.
 4. **Should leaving the mirror lose the scroll?** It does, without asking, unless it has been saved. So does a reload.
 5. **Is Old Sungrazer too hard by keys?** The apprentice loses him in four tries of ten.
-6. **May a stranger keep the page waiting?** Booking tries up to 15 comets, for No. 87, and the page can stand still for over five seconds meanwhile. A table of seeds that pass would cut that to one try, but would need redoing whenever the rules change.
 
 ## The rules that it keeps
 
@@ -45,7 +44,7 @@ It's written in Stet, whose pages are experimental. It has only been tried in Ch
 
 - Checked on every call: before a comet is seated, the master flies the whole shave with the player's razor, only by steering. The comet is turned away unless he brings it past the sun with the neck's gauge at 70% or more. The gauge rounds up, here and below.
 - Proved: booking returns no comet that fails this check, and every shave in the chair starts as the very one that passed it, for the customer who was asked for, and goes on by the same ticks. The compiler lets only booking make a shave (package.stet). A comet counts as saved only once its whole time has run with some of its neck left.
-- Only tested, on all 104 customers: that booking finds a comet, and that the arrow keys are enough to save it with half of its neck. A scripted apprentice does that with four moves a second, in up to ten tries. He flies the rules and not the page, so a page test checks that the real keys steer as his do in all eight directions.
+- Only tested, on all 104 customers: that booking passes the first comet that it tries, that it takes at most twice as long as Old Sungrazer's (timed as native code), and that the arrow keys are enough to save it with half of its neck. A scripted apprentice does that with four moves a second, in up to ten tries. He flies the rules and not the page, so a page test checks that the real keys steer as his do in all eight directions.
 - Only tested, on all 104: that he can do as well with one finger on a small screen. That uses a model of the page's camera and pointer.
 - Neither proved nor tested: that a person can match either of them.
 
@@ -59,5 +58,9 @@ Under site/src:
 - paint/ turns a shave into brushwork.
 - state/ has the shave that's under way, the controls, the records and the sound.
 - views/ has the screens.
+
+A change to the rules can spoil the seeds in rules/customers.stet. The page then tries the next ones, which is slow, and the tests fail. This prints the strangers' new table:
+
+    stet eval site/src/rules/booking.stet 'List.filled_by(99, i => book(customers.walk_in(i + 1)).comet.seed % 1000)'
 
 It uses Stet's look, icons, dialog, tooltips and extra/zoomable. It leaves out widgets/shortcuts, since steering needs held keys and Escape is the only shortcut, and widgets/toasts, since the customer's remarks stay beside their face for as long as they apply.

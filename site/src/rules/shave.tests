@@ -46,8 +46,9 @@ test "the comet turns by what its standing locks push, with nothing carried over
 }
 
 test "the sun crosses the sky against the spin, whichever way that is" {
-  (customer, way) = each((Regular.tuft.customer(), 1.0), (customers.walk_in(3), -1.0))
-  var shave = Shave(Frozen.of(Comet(customer, customer.seed))), crossed = 0.0, pushed = 0
+  (customer, seed, way) =
+    each((Regular.tuft.customer(), 159, 1.0), (customers.walk_in(3), 3000, -1.0))
+  var shave = Shave(Frozen.of(Comet(customer, seed))), crossed = 0.0, pushed = 0
   while shave.outcome() is none {
     before = angle_of(shave.sunward())
     shave.advance(anatomy.up(shave.razor.position))

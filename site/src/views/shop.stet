@@ -5,7 +5,7 @@ import ../state/game
 import ../state/records
 import ../state/sound
 
-// Rehearsing and painting a comet can take several seconds, so the page says so before it starts.
+// Rehearsing and painting a comet can take a second or so, so the page says so before it starts.
 action show_in(customer: Customer) {
   skip if running
 
