@@ -22,6 +22,39 @@ test "the blade cuts a lock at the height where it meets it" {
   }
 }
 
+fn cowlicks_of(shave: Shave) -> List<Int> {
+  List.filled_by(shave.hair.locks.size, i => i).filter(i => shave.comet.follicles[i].is_cowlick)
+}
+
+// Gives a cowlick this length, and puts the razor in the middle of its chamber.
+fn enter_chamber(edit shave: Shave, cowlick: Int, length: Int) {
+  root = shave.comet.follicles[cowlick].root
+  cave = shave.comet.terrain.caves.first_where(it => it.holds(root)) else panic("it has a cave")
+  shave.hair.grow(cowlick, length - shave.hair.locks[cowlick].length)
+  shave.razor = Razor { position: cave.chamber }
+}
+
+fn toward(shave: Shave, goal: Point) -> Point { (goal - shave.razor.position).normalize_or_zero() }
+
+test "flying through the root of a 15-pace cowlick cuts it to nothing, and takes away its push" {
+  var shave = seated(:rime)
+  cowlick = cowlicks_of(shave)[each(0, 1)]
+  enter_chamber(edit shave, cowlick, 15 * per_pace)
+
+  // In this shave the razor is far away, so it shows what the spin would have been.
+  var missed = copy shave
+  missed.razor = seated(:rime).razor
+  while shave.hair.tail.is_empty() and shave.tick < 60 {
+    shave.advance(toward(shave, shave.comet.follicles[cowlick].root))
+    missed.advance(point(0, 0))
+  }
+
+  uncut = missed.hair.locks[cowlick]
+  expect shave.hair.locks[cowlick].length == 0 and uncut.length / per_pace == 15
+  expect shave.hair.spin() == missed.hair.spin() - 250 * uncut.length
+  expect shave.hair.tail.map(it => (it.lock, it.length)) == [(cowlick, uncut.length)]
+}
+
 test "locks grow by day and sink by night" {
   start = seated(:tuft)
   var shave = copy start
