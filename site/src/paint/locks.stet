@@ -2,9 +2,9 @@
 import browser
 import ../rules/comet { Follicle, paces }
 import ../rules/geometry { Point, angle_of, direction, ease, point, shortest_turn }
-import ../rules/hair { Clipping, Lock }
+import ../rules/hair { Clipping, Length, Lock, per_pace }
 import ../rules/orbit { tick_seconds }
-import ../rules/shave { Shave }
+import ../rules/shave { Shave, stump_after_cut }
 import ./brush { scatter }
 import ./ink { Ink, Pen }
 
@@ -83,14 +83,26 @@ pub fn color_of(lock: Lock, spin: Int) -> Ink {
   ink.gray.toward(ink.ink_for(lock.role(spin)), ease(1.0, 1.2, unevenness))
 }
 
+fn is_drawn(follicle: Follicle, length: Length) -> Bool {
+  claim if length >= 10 * per_pace { result }
+
+  // Wherever the blade meets a cowlick that can be seen, it takes something off.
+  claim if result and follicle.is_cowlick {
+    every met_at: Length {
+      met_at > length or (stump_after_cut(follicle, length, met_at) is some(stump) and stump < length)
+    }
+  }
+
+  length >= 3 * per_pace
+}
+
 pub fn paint_standing(pen: Pen, shave: Shave, clock: F64, is_wanted: fn(Point) -> Bool) {
   spin = shave.hair.spin()
   for seed, follicle in shave.comet.follicles {
     lock = shave.hair.locks[seed]
-    length = paces(lock.length)
-    if length < 3.0 or not is_wanted(follicle.root) { continue }
+    if not is_drawn(follicle, lock.length) or not is_wanted(follicle.root) { continue }
     wisp = Wisp {
-      length,
+      length: paces(lock.length),
       color: color_of(lock, spin),
       seed,
       is_cowlick: follicle.is_cowlick,

@@ -144,6 +144,15 @@ pub proof fn cracking_neck_has_a_driving_lock(hair: Hair) {
   claim any lock in hair.locks { lock.length > 0 and lock.role(hair.spin()) == :driving }
 }
 
+// Nor does the neck ever crack while all that's red is too short for the blade.
+pub proof fn cracking_neck_has_a_lock_to_cut(shave: Shave) {
+  require neck.strain(shave.hair.spin()) > 0
+  claim any i, lock in shave.hair.locks {
+    lock.role(shave.hair.spin()) == :driving
+      and stump_after_cut(shave.comet.follicles[i], lock.length, 0) == 0
+  }
+}
+
 // How long a lock will be after the next tick, if the blade misses it.
 spec fn Shave.uncut_length(self, index: Int) -> Int {
   require 0 <= index < @hair.locks.size
@@ -236,7 +245,11 @@ fn stump_left(follicle: Follicle, length: Length, blade: Point) -> Length? {
     return none
   }
 
-  met_at = (height * F64(per_pace)).to_int_clamped(0, length)
+  stump_after_cut(follicle, length, (height * F64(per_pace)).to_int_clamped(0, length))
+}
+
+// What's left of a lock that the blade meets this far from its root, or none if it isn't cut.
+pub fn stump_after_cut(_follicle: Follicle, length: Length, met_at: Length) -> Length? {
   stump = if met_at < least_length { 0 } else { met_at }
   if length - stump < least_length { none } else { stump }
 }

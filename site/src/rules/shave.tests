@@ -1,5 +1,5 @@
 import random
-import ./customers { Regular }
+import ./customers { Regular, everyone }
 import ./geometry { angle_of, between, shortest_turn }
 
 pub fn seated(regular: Regular) -> Shave {
@@ -53,6 +53,27 @@ test "flying through the root of a 15-pace cowlick cuts it to nothing, and takes
   expect shave.hair.locks[cowlick].length == 0 and uncut.length / per_pace == 15
   expect shave.hair.spin() == missed.hair.spin() - 250 * uncut.length
   expect shave.hair.tail.map(it => (it.lock, it.length)) == [(cowlick, uncut.length)]
+}
+
+// A cowlick that's long enough to cut is no use if the cave's floor keeps the razor from it.
+test "the razor can reach and cut every customer's cowlicks, at any length from 10 paces" {
+  set_time_limit(10m)
+  customer = everyone()[each(0..104)]
+  start = Shave(Frozen.of(Comet(customer, customer.seed)))
+  for cowlick in cowlicks_of(start) {
+    follicle = start.comet.follicles[cowlick]
+    for length in [10, 15, 25, 39, 45, 79, 160] {
+      for aim in [0, length / 2, length - 2] {
+        var shave = copy start
+        enter_chamber(edit shave, cowlick, length * per_pace)
+        while shave.tick < 60 and not shave.hair.tail.any(it => it.lock == cowlick) {
+          shave.advance(toward(shave, follicle.stem(aim * per_pace).to))
+        }
+
+        expect shave.hair.locks[cowlick].length < length * per_pace
+      }
+    }
+  }
 }
 
 test "locks grow by day and sink by night" {
