@@ -5,7 +5,7 @@ A game on a 2D canvas. You ride an open razor over an ink-brushed comet as it fa
 - **Fly** with the arrow keys or WASD, or press and hold where you want to go. Of several fingers, the latest steers. Escape pauses.
 - **Mow the red locks,** which drive the spin, and **spare the blue,** which brake it. When they're all gray, the haircut is even. Locks grow by day, and sink slowly by night.
 - **Cool your blade** in the night or in a cave. If it overheats, it folds shut.
-- **Hunt through the caves** for cowlicks, which push as hard as a whole forest and aren't on the chart.
+- **Hunt through the caves** for cowlicks, which push as hard as a whole forest and aren't on the chart. One shows once it's 10 paces long, and can be cut from then on. A forest's stubble, under 40 paces, can't.
 - If a customer seems hopeless, pause and choose **Watch the master**.
 
 There are five regulars and ninety-nine strangers. The shop shows your best shave of each regular.
@@ -19,7 +19,6 @@ It's written in Stet, whose pages are experimental. It has only been tried in Ch
 
 ## Questions for the owner
 
-1. **Should the blade cut a young cowlick?** It leaves any lock under 40 paces, even a red one. So for the first 7 to 36 seconds it passes through cowlicks, and by then each pushes with nearly a quarter of the safe spin. On about half of the comets, such stubble could in theory crack the neck with nothing to cut, though that never happens to the master. Cutting shorter hair would change every comet's balance.
 2. **Must more spin always bring mornings sooner?** The sun also swings round as the comet passes it, so that dawn moves on a still comet. A clockwise spin chases it: at its nearest, the sun stands still over Little Tuft at about two thirds of the safe spin. A fixed sun would mend that, but an even comet would then have hardly any mornings.
 3. **Should gray mean safe to cut?** Nothing is promised about cutting a gray lock. Cutting a full-grown gray cowlick could take an even comet past the safe spin, though no scripted flight has met one. And red comes up gradually, so the customer asks for "a little off the red" while it still looks gray.
 4. **Should leaving the mirror lose the scroll?** It does, without asking, unless it has been saved. So does a reload.
@@ -29,9 +28,10 @@ It's written in Stet, whose pages are experimental. It has only been tried in Ch
 
 **The spin comes only from the locks still standing, so a thoughtful cut always helps.** The comet has no momentum, so a cut takes effect at once.
 
-- Proved: the spin is the sum of the standing locks' pushes, and each tick turns the comet by that sum alone. A cut takes away exactly the push of the piece that came off. Any cut of a lock that's driving the spin slows it, and any cut of one that's braking it speeds it up. An uneven haircut always has a driving lock standing, and so has one that's cracking the neck, though it may be too short for the blade. The neck is hurt just while the spin is too fast, and a slower spin never strains it more.
+- Proved: the spin is the sum of the standing locks' pushes, and each tick turns the comet by that sum alone. A cut takes away exactly the push of the piece that came off. Any cut of a lock that's driving the spin slows it, and any cut of one that's braking it speeds it up. An uneven haircut always has a driving lock standing, though it may be too short for the blade. While the neck is cracking, one is long enough for the blade to take off at the root. The neck is hurt just while the spin is too fast, and a slower spin never strains it more.
 - Proved: no lock, not even a cowlick, turns the comet against the way that a rocket with its root and heading would. Only a lock's length ever changes. A cowlick is far stronger than such a rocket, on purpose.
-- Only tested, on all 104 customers: that every lock does push, that it turns the comet away from its lean, and that a forest's lock pushes as hard as a rocket would.
+- Proved: a lock of 10 paces is long enough to be drawn, and a cowlick that's long enough to be drawn gets shorter at whatever height the blade meets it.
+- Only tested, on all 104 customers: that the razor can reach each cowlick from its chamber and meet it, that every lock does push, that it turns the comet away from its lean, and that a forest's lock pushes as hard as a rocket would.
 - Only tested, on one or two: that the sun crosses the sky as the comet turns, that the sky is painted dark where it's night, and that driving locks are painted red and braking ones blue.
 
 **Every stroke in the tail is a lock you really cut, in the order you cut it.** A lock that's cut twice makes two strokes. A later stroke's strands may cross an earlier one, but its vapour lies underneath. A curl may run under the scroll's border.

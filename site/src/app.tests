@@ -28,10 +28,14 @@ pub fn hold(tab: BrowserTab, key: Str, time: Duration) {
 
 // Holds the keys on the page, and flies the test's own shave as the apprentice would with them.
 pub fn fly(tab: BrowserTab, edit shave: Shave, keys: [Key], seconds: Int) {
+  fly_frames(tab, edit shave, keys, 4 * seconds)
+}
+
+pub fn fly_frames(tab: BrowserTab, edit shave: Shave, keys: [Key], frames: Int) {
   start = shave.tick
-  for _ in 0..seconds * 60 { shave.advance(apprentice.steering(keys, shave)) }
+  for _ in 0..frames * 15 { shave.advance(apprentice.steering(keys, shave)) }
   for key in keys { tab.key_down(key.name) }
-  wait(1s * (shave.tick - start).ceil_div(60))
+  wait(250ms * (shave.tick - start).ceil_div(15))
   for key in keys { tab.key_up(key.name) }
 }
 

@@ -89,11 +89,12 @@ fn is_drawn(follicle: Follicle, length: Length) -> Bool {
   // Wherever the blade meets a cowlick that can be seen, it takes something off.
   claim if result and follicle.is_cowlick {
     every met_at: Length {
-      met_at > length or (stump_after_cut(follicle, length, met_at) is some(stump) and stump < length)
+      met_at > length
+        or (stump_after_cut(follicle, length, met_at) is some(stump) and stump < length)
     }
   }
 
-  length >= 3 * per_pace
+  length >= (if follicle.is_cowlick { follicle.shortest_cut() } else { 3 * per_pace })
 }
 
 pub fn paint_standing(pen: Pen, shave: Shave, clock: F64, is_wanted: fn(Point) -> Bool) {

@@ -14,9 +14,10 @@ import ./sky
 
 const height = 640.0
 
-// The left margin holds the title and the tips of the first strokes, and the right the mirror.
+// The left margin holds the title and the tips of the first strokes, and the right the whole
+// of the mirror, whose rim could otherwise hide a young cowlick's stroke.
 const left_margin = 800.0
-const right_margin = 540.0
+const right_margin = 570.0
 
 fn x_of(place: Int) -> F64 { left_margin + F64(place) / F64(scroll.per_pixel) }
 

@@ -29,6 +29,12 @@ pub fn steering(keys: [Key], shave: Shave) -> Point {
   way
 }
 
+// The keys that lead toward a place that's in plain sight, allowing for the razor's glide.
+pub fn keys_toward(goal: Point, shave: Shave) -> List<Key> {
+  wanted = (goal - shave.razor.position - shave.razor.velocity * 0.2).normalize_or_zero()
+  Key.all.filter(key => key.way(shave).dot(wanted) > 0.38)
+}
+
 // Each move is the keys that he held for it.
 pub data Flight { moves: List<List<Key>>, ending: Shave }
 

@@ -21,7 +21,24 @@ pub type Follicle {
   claim if @first_lock.leverage > 0 { @root.cross(-@heading) > 0.0 }
   claim if @first_lock.leverage < 0 { @root.cross(-@heading) < 0.0 }
 
-pub data Comet { customer: Customer, seed: Int, terrain: Terrain, follicles: List<Follicle> }
+pub type Comet {
+  pub readonly customer: Customer,
+  pub readonly seed: Int,
+  pub readonly terrain: Terrain,
+  pub readonly follicles: List<Follicle>,
+}
+  // Hair that's too short to cut can't crack the neck, whichever way it pushes.
+  claim every way in Way.all { @follicles.sum(it => it.stubble_push(way)) <= neck.safe_spin }
+
+pub table Way      | sign: Int {
+  clockwise        | 1
+  counterclockwise | -1
+}
+
+// The blade takes no shorter piece than this off a lock, and leaves no shorter stump. A young
+// cowlick is the exception, and comes off whole.
+pub const least_length = 40 * per_pace
+const least_cowlick = 10 * per_pace
 
 const root_spacing = 27.0
 const paces_per_leverage = 55.0
@@ -33,15 +50,19 @@ pub fn Comet.new(customer: Customer, seed: Int) -> Comet {
 
   var rng = random.new(seed)
   terrain = Terrain(edit rng, min(customer.cowlicks + 1, 3))
-  var follicles = plant_lopsided_forests(edit rng, terrain)
+  loop {
+    var follicles = plant_lopsided_forests(edit rng, terrain)
 
-  // The cowlicks side with the rest of the hair, so that they make matters worse.
-  turn = if full_spin(follicles) < 0 { -1 } else { 1 }
-  for cave in rng.sample(terrain.caves, customer.cowlicks) {
-    follicles.push(plant_cowlick(terrain, cave, turn, cowlick_length / 6 / customer.cowlicks))
+    // The cowlicks side with the rest of the hair, so that they make matters worse.
+    turn = if full_spin(follicles) < 0 { -1 } else { 1 }
+    for cave in rng.sample(terrain.caves, customer.cowlicks) {
+      follicles.push(plant_cowlick(terrain, cave, turn, cowlick_length / 6 / customer.cowlicks))
+    }
+
+    if Way.all.all(way => follicles.sum(it => it.stubble_push(way)) <= neck.safe_spin) {
+      return Comet { customer, seed, terrain, follicles }
+    }
   }
-
-  Comet { customer, seed, terrain, follicles }
 }
 
 pub fn Comet.last_tick(self) -> Int { @customer.seconds * orbit.ticks_per_second }
@@ -56,6 +77,15 @@ pub fn Follicle.new(root: Point, heading: Point, full_length: hair.Length) -> Fo
 // The line that a lock of this length stands along.
 pub fn Follicle.stem(self, length: Int) -> Rod {
   Rod { from: @root, to: @root + @heading * paces(length) }
+}
+
+pub fn Follicle.shortest_cut(self) -> hair.Length {
+  if @is_cowlick { least_cowlick } else { least_length }
+}
+
+// The most that the lock can push one way while it's too short to cut.
+pub fn Follicle.stubble_push(self, way: Way) -> Int {
+  max(way.sign * @first_lock.leverage, 0) * @shortest_cut()
 }
 
 pub fn paces(length: Int) -> F64 { F64(length) / F64(per_pace) }

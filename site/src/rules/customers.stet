@@ -39,7 +39,7 @@ pub type Ticket = Int where 1 <= it <= 99
 // Each ticket has a thousand seeds, and starts at one whose comet is known to pass its rehearsal,
 // so that booking doesn't keep the page waiting. README.md says how to find them again.
 const known_seeds = [
-  3, 2, 1, 2, 0, 1, 3, 1, 0, 1, 0, 0, 6, 0, 12, 1, 2, 2, 0, 0, 3, 0, 1, 0, 1, 2, 5, 0, 11, 1, 1,
+  3, 2, 1, 2, 0, 1, 6, 1, 0, 1, 0, 0, 6, 0, 12, 1, 2, 2, 0, 0, 3, 0, 1, 0, 1, 2, 5, 0, 11, 1, 1,
   0, 3, 0, 0, 0, 6, 0, 6, 0, 9, 0, 1, 0, 3, 0, 2, 1, 1, 0, 1, 1, 1, 0, 0, 0, 4, 0, 2, 1, 3, 0, 4,
   0, 0, 0, 1, 0, 0, 0, 3, 0, 1, 7, 0, 3, 7, 1, 0, 0, 3, 1, 0, 1, 0, 1, 14, 0, 10, 0, 4, 0, 0, 0,
   0, 2, 5, 0, 8,

@@ -1,18 +1,15 @@
 // One comet's whole visit, a tick at a time. The same steering always gives the same shave.
 import math { tau }
 import ./anatomy
-import ./comet { Comet, Follicle, paces }
+import ./comet { Comet, Follicle, Way, least_length, paces }
 import ./geometry { Point, direction, limited, point, to_the_right }
-import ./hair { Hair, Length, are_same_locks, per_pace }
+import ./hair { Hair, Length, Lock, are_same_locks, per_pace }
 import ./neck { Damage }
 import ./orbit { tick_seconds }
 import ./razor { Razor }
 
 // The blade cuts a lock whose stem comes within this many paces of it.
 pub const reach = 15.0
-
-// It leaves a tip shorter than this, and takes a stump shorter than this right down to the scalp.
-const least_length = 40 * per_pace
 
 // How many seconds one turn takes at the fastest spin that's safe.
 const safe_day = 32.0
@@ -151,6 +148,26 @@ pub proof fn cracking_neck_has_a_lock_to_cut(shave: Shave) {
     lock.role(shave.hair.spin()) == :driving
       and stump_after_cut(shave.comet.follicles[i], lock.length, 0) == 0
   }
+
+  way: Way = if shave.hair.spin() > 0 { :clockwise } else { :counterclockwise }
+  proof outspins_its_stubble(shave.hair.locks, shave.comet.follicles, way)
+}
+
+// If the locks push harder than their stubble could, one of those that push that way isn't stubble.
+proof fn outspins_its_stubble(locks: [Lock], follicles: [Follicle], way: Way) {
+  require locks.size == follicles.size
+  require every i, lock in locks { lock.leverage == follicles[i].first_lock.leverage }
+  require way.sign * locks.sum(lock => lock.leverage * lock.length)
+    > follicles.sum(it => it.stubble_push(way))
+  claim any i, lock in locks {
+    way.sign * lock.leverage > 0 and lock.length >= follicles[i].shortest_cut()
+  }
+
+  last = locks.size - 1
+  if way.sign * locks[last].leverage <= 0 or locks[last].length < follicles[last].shortest_cut() {
+    prove way.sign * locks[last].leverage * locks[last].length <= follicles[last].stubble_push(way)
+    outspins_its_stubble(locks[..last], follicles[..last], way)
+  }
 }
 
 // How long a lock will be after the next tick, if the blade misses it.
@@ -241,15 +258,18 @@ fn mow(edit hair: Hair, follicles: [Follicle], blade: Point, tick: Int) {
 fn stump_left(follicle: Follicle, length: Length, blade: Point) -> Length? {
   offset = blade - follicle.root
   height = offset.dot(follicle.heading)
-  if offset.cross(follicle.heading).abs() > reach or height < -reach or height > paces(length) {
-    return none
-  }
+
+  // The razor's own size keeps it off the cave's floor, so it reaches down for a young cowlick.
+  top = if follicle.is_cowlick { max(paces(length), razor.radius + reach) } else { paces(length) }
+  if offset.cross(follicle.heading).abs() > reach or height < -reach or height > top { return none }
 
   stump_after_cut(follicle, length, (height * F64(per_pace)).to_int_clamped(0, length))
 }
 
-// What's left of a lock that the blade meets this far from its root, or none if it isn't cut.
-pub fn stump_after_cut(_follicle: Follicle, length: Length, met_at: Length) -> Length? {
-  stump = if met_at < least_length { 0 } else { met_at }
-  if length - stump < least_length { none } else { stump }
+// What's left of a lock that the blade meets this far from its root, or none if it isn't cut. It
+// leaves a forest's lock that it meets near the tip, but bites further down into a cowlick.
+pub fn stump_after_cut(follicle: Follicle, length: Length, met_at: Length) -> Length? {
+  cut_at = if follicle.is_cowlick { min(met_at, length - least_length) } else { met_at }
+  stump = if cut_at < least_length { 0 } else { cut_at }
+  if length - stump < follicle.shortest_cut() { none } else { stump }
 }

@@ -1,6 +1,6 @@
 import test_tabs { BrowserTab, css, wait }
-import ../app { choose, fly, hold, open_shop, reading }
-import ../rules/apprentice { Key }
+import ../app { choose, fly, fly_frames, hold, open_shop, reading }
+import ../rules/apprentice { Key, keys_toward }
 import ../rules/booking
 import ../rules/customers { Regular }
 import ../rules/hair { Clipping }
@@ -131,6 +131,34 @@ test "on the player's turn, during a lesson or after it, the tail has none of th
   tab.click("My turn")
   finish(tab, edit shave, [:right])
   expect tab.is_visible("You saved Little Tuft")
+  check_mirror(tab, shave)
+}
+
+test "the strokes of a young cowlick show on the scroll, down to the shortest that can be cut" {
+  set_time_limit(10m)
+  var shave = booking.book(Regular.rime.customer())
+  cowlick = shave.comet.follicles.size - 2
+  root = shave.comet.follicles[cowlick].root
+  cave = shave.comet.terrain.caves.first_where(it => it.holds(root)) else panic("it has a cave")
+  tab = open_shop()
+  choose(tab, "Professor Rime")
+  for goal in cave.path {
+    while (goal - shave.razor.position).length() > 60.0 {
+      expect shave.seconds() < 10.0
+      fly_frames(tab, edit shave, keys_toward(goal, shave), 1)
+    }
+  }
+
+  // The blade goes for the root, and does so again just before the cowlick has grown back in sight.
+  while shave.hair.tail.count(it => it.lock == cowlick) < 2 {
+    expect shave.seconds() < 20.0
+    keys = if shave.hair.locks[cowlick].length > 950 { keys_toward(root, shave) } else { [] }
+    fly_frames(tab, edit shave, keys, 1)
+  }
+
+  finish(tab, edit shave, [])
+  expect shave.hair.tail.filter(it => it.lock == cowlick).map(it => it.length / 100)[..2]
+    == [15, 10]
   check_mirror(tab, shave)
 }
 
