@@ -1,3 +1,7 @@
+import ../rules/customers { Regular }
+import ../rules/shave { spinning }
+import ../rules/words
+
 // The line that a wisp's darkest ink follows, from its root to the end of its curl.
 pub fn core_of(wisp: Wisp) -> List<Point> { wisp.strand(1, 0) }
 
@@ -9,4 +13,11 @@ test "a wisp starts at its root, and is as long as its lock" (seed: u8, is_cowli
   core = core_of(Wisp { length, color: ink.gray, seed, is_cowlick })
   expect core[0] == point(0, 0)
   expect core.all(at => at.x <= length) and core.any(at => at.x > 0.95 * length)
+}
+
+test "the driving locks are plainly red as soon as the customer asks for a little off the red" {
+  shave = spinning(Regular.tuft.customer(), 2_000_001)
+  expect words.remark(shave) == "I feel lopsided. A little off the red, please."
+  driving = shave.hair.locks.filter(lock => lock.push() > 0)
+  expect driving.size > 10 and driving.all(lock => color_of(lock, 2_000_001) == ink.vermilion)
 }

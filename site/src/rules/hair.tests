@@ -21,6 +21,21 @@ test "once the haircut is even, every lock rests" {
   expect roles(hair) == [:resting, :resting, :resting]
 }
 
+test "on an even head, a lock whose loss would crack the neck is blue, and so is its stroke" {
+  // These push by -4,000,000, -100,000, 2,800,000 and 2,800,000, or else all the other way.
+  way = each(1, -1)
+  var hair = Hair([
+    Lock { leverage: -250 * way, length: 16_000, full_length: 16_000 },
+    Lock { leverage: -10 * way, length: 10_000, full_length: 40_000 },
+    Lock { leverage: 70 * way, length: 40_000, full_length: 40_000 },
+    Lock { leverage: 70 * way, length: 40_000, full_length: 40_000 },
+  ])
+  expect hair.spin() == 1_500_000 * way
+  expect roles(hair) == [:braking, :resting, :resting, :resting]
+  hair.cut(0, 0, 0)
+  expect hair.spin() == 5_500_000 * way and hair.tail[0].role == :braking
+}
+
 test "the tail has each piece in the order of cutting" {
   var hair = lopsided()
   hair.cut(2, 5000, 7)

@@ -1,9 +1,26 @@
 import random
-import ./customers { Regular, everyone }
+import ./customers { Customer, Regular, everyone }
 import ./geometry { angle_of, between, shortest_turn }
 
 pub fn seated(regular: Regular) -> Shave {
   Shave(Frozen.of(Comet(regular.customer(), regular.seed)))
+}
+
+// The customer's comet at this tick, with its locks grown or sunk to give exactly this spin.
+pub fn spinning(customer: Customer, spin: Int, tick: Int = 1) -> Shave {
+  var shave = Shave(Frozen.of(Comet(customer, customer.seed)))
+  shave.tick = tick
+  for nudged in 0..shave.hair.locks.size {
+    // Each nudge leaves a different remainder, until there's one that the leverages divide.
+    shave.hair.grow(nudged, 1)
+    for i in 0..shave.hair.locks.size {
+      shave.hair.grow(i, (spin - shave.hair.spin()) / shave.hair.locks[i].leverage)
+    }
+
+    if shave.hair.spin() == spin { return shave }
+  }
+
+  panic("these locks can't give that spin")
 }
 
 // Steers low along the ground, and climbs when there's ice ahead.

@@ -7,6 +7,7 @@ import ../rules/anatomy
 import ../rules/booking
 import ../rules/customers { Regular }
 import ../rules/geometry { Point, direction, point, turned }
+import ../rules/master { Master }
 import ../rules/shave { Shave }
 
 with test_tabs
@@ -31,6 +32,27 @@ test "after 49 seconds of neglect, each gauge shows the state that the comet is 
   expect level(tab, "Spin").is_near(0.5 + F64(shave.hair.spin()) / 22_000_000.0, 0.03)
   expect level(tab, "Blade").is_near(shave.razor.heat, 0.02)
   expect level(tab, "Orbit").is_near(0.7, 0.02)
+}
+
+test "the customer only asks for the red to be cut while some lock is red" {
+  set_time_limit(5m)
+  var shave = booking.book(Regular.tuft.customer()), barber = Master(), requests = 0, evens = 0
+  tab = open_shop()
+  choose(tab, "Little Tuft")
+  tab.click("Pause")
+  tab.click("Watch the master")
+  for _ in 0..4 * 30 {
+    wait(250ms)
+    for _ in 0..15 { shave.advance(barber.steer(shave)) }
+    has_red = shave.hair.locks.any(lock => lock.role(shave.hair.spin()) == :driving)
+    if not has_red { evens += 1 }
+    if tab.has_text(css(".customer"), "the red") {
+      expect has_red
+      requests += 1
+    }
+  }
+
+  expect requests > 10 and evens > 10
 }
 
 test "on a phone that's held sideways, the customer's remark doesn't hide the razor" {
