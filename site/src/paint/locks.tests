@@ -21,3 +21,16 @@ test "the driving locks are plainly red as soon as the customer asks for a littl
   driving = shave.hair.locks.filter(lock => lock.push() > 0)
   expect driving.size > 10 and driving.all(lock => color_of(lock, 2_000_001) == ink.vermilion)
 }
+
+type Spin = Int where -3_000_000 <= it <= 3_000_000
+
+test "at any spin, every standing lock has the full color that its stroke would have" (spin: Spin) {
+  shave =
+    spinning(Regular.tuft.customer(), each(spin, 2_000_000 + spin / 10, -2_000_000 + spin / 10))
+  for index, lock in shave.hair.locks {
+    if lock.length == 0 { continue }
+    var hair = copy shave.hair
+    hair.cut(index, 0, 0)
+    expect color_of(lock, shave.hair.spin()) == wisp_of(hair.tail[0], shave.comet.follicles).color
+  }
+}

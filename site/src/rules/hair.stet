@@ -1,5 +1,6 @@
 // A comet's hair: the locks that stand, the spin that they cause, and the tail of what was cut.
 // It's all in whole numbers, so the sums are exact.
+import ./neck
 
 // Lengths are in hundredths of a pace, so that a lock can grow a little on every tick.
 pub const per_pace = 100
@@ -91,6 +92,11 @@ pub fn Hair.cut(edit self, index: Int, stump: Length, tick: Int) {
   // However high or low it's made, a cut never does the opposite of what the lock's color says.
   claim if role == :driving { @spin().abs() < (old @spin()).abs() }
   claim if role == :braking { @spin().abs() > (old @spin()).abs() }
+
+  // Only the cut of a blue lock can start the neck cracking.
+  claim if role != :braking and (old @spin()).abs() <= neck.safe_spin {
+    @spin().abs() <= neck.safe_spin
+  }
 
   lock = @locks[index]
   length = lock.length - stump
