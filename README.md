@@ -3,7 +3,7 @@
 A game on a 2D canvas. You ride an open razor over an ink-brushed comet as it falls past the sun. Daylight grows its hair, every lock pushes like a rocket, and too much spin cracks its neck. At the end you hold up the mirror, and see all that you cut as one scroll painting, which you can save.
 
 - **Fly** with the arrow keys or WASD, or press and hold where you want to go. Of several fingers, the latest steers. Escape pauses.
-- **Mow the red locks,** which drive the spin, and **spare the blue,** which brake it. When they're all gray, the haircut is even. Locks grow by day, and sink slowly by night.
+- **Mow the red locks,** which drive the spin, and **spare the blue,** which brake it. When no red is left, the haircut is even, and the locks turn gray. One stays blue if losing it would start the neck cracking. Locks grow by day, and sink slowly by night.
 - **Cool your blade** in the night or in a cave. If it overheats, it folds shut.
 - **Hunt through the caves** for cowlicks, which push as hard as a whole forest and aren't on the chart. One shows once it's 10 paces long, and can be cut from then on. A forest's stubble, under 40 paces, can't.
 - If a customer seems hopeless, pause and choose **Watch the master**.
@@ -20,7 +20,6 @@ It's written in Stet, whose pages are experimental. It has only been tried in Ch
 ## Questions for the owner
 
 2. **Must more spin always bring mornings sooner?** The sun also swings round as the comet passes it, so that dawn moves on a still comet. A clockwise spin chases it: at its nearest, the sun stands still over Little Tuft at about two thirds of the safe spin. A fixed sun would mend that, but an even comet would then have hardly any mornings.
-3. **Should gray mean safe to cut?** Nothing is promised about cutting a gray lock. Cutting a full-grown gray cowlick could take an even comet past the safe spin, though no scripted flight has met one. And red comes up gradually, so the customer asks for "a little off the red" while it still looks gray.
 4. **Should leaving the mirror lose the scroll?** It does, without asking, unless it has been saved. So does a reload.
 5. **Is Old Sungrazer too hard by keys?** The apprentice loses him in four tries of ten.
 
@@ -28,11 +27,11 @@ It's written in Stet, whose pages are experimental. It has only been tried in Ch
 
 **The spin comes only from the locks still standing, so a thoughtful cut always helps.** The comet has no momentum, so a cut takes effect at once.
 
-- Proved: the spin is the sum of the standing locks' pushes, and each tick turns the comet by that sum alone. A cut takes away exactly the push of the piece that came off. Any cut of a lock that's driving the spin slows it, and any cut of one that's braking it speeds it up. An uneven haircut always has a driving lock standing, though it may be too short for the blade. While the neck is cracking, one is long enough for the blade to take off at the root. The neck is hurt just while the spin is too fast, and a slower spin never strains it more.
+- Proved: the spin is the sum of the standing locks' pushes, and each tick turns the comet by that sum alone. A cut takes away exactly the push of the piece that came off. Any cut of a lock that's driving the spin slows it, and any cut of one that's braking it speeds it up. One cut of a gray or a red lock never starts the neck cracking, though several gray ones together can. An uneven haircut always has a driving lock standing, though it may be too short for the blade. While the neck is cracking, one is long enough for the blade to take off at the root. The neck is hurt just while the spin is too fast, and a slower spin never strains it more.
 - Proved: no lock, not even a cowlick, turns the comet against the way that a rocket with its root and heading would. Only a lock's length ever changes. A cowlick is far stronger than such a rocket, on purpose.
 - Proved: a lock of 10 paces is long enough to be drawn, and a cowlick that's long enough to be drawn gets shorter at whatever height the blade meets it.
 - Only tested, on all 104 customers: that the razor can reach each cowlick from its chamber and meet it, that every lock does push, that it turns the comet away from its lean, and that a forest's lock pushes as hard as a rocket would.
-- Only tested, on one or two: that the sun crosses the sky as the comet turns, that the sky is painted dark where it's night, and that driving locks are painted red and braking ones blue.
+- Only tested, on one or two: that the sun crosses the sky as the comet turns, that the sky is painted dark where it's night, that driving locks are painted red and braking ones blue, at full strength, and that the customer only asks for the red while there is some.
 
 **Every stroke in the tail is a lock you really cut, in the order you cut it.** A lock that's cut twice makes two strokes. A later stroke's strands may cross an earlier one, but its vapour lies underneath. A curl may run under the scroll's border.
 

@@ -77,11 +77,7 @@ fn Wisp.strand(self, share: F64, lag: F64) -> List<Point> {
   path
 }
 
-// A lock's color comes up gradually as the haircut turns uneven.
-pub fn color_of(lock: Lock, spin: Int) -> Ink {
-  unevenness = F64(spin.abs()) / F64(hair.even_spin)
-  ink.gray.toward(ink.ink_for(lock.role(spin)), ease(1.0, 1.2, unevenness))
-}
+pub fn color_of(lock: Lock, spin: Int) -> Ink { ink.ink_for(lock.role(spin)) }
 
 fn is_drawn(follicle: Follicle, length: Length) -> Bool {
   claim if length >= 10 * per_pace { result }

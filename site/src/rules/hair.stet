@@ -10,6 +10,8 @@ pub type Length = Int where 0 <= it <= longest
 // A haircut counts as even while its spin is no more than this, in either direction.
 pub const even_spin = 2_000_000
 
+pub fn is_even(spin: Int) -> Bool { -even_spin <= spin <= even_spin }
+
 // No lock is strong enough that cutting it could throw an uneven spin further the other way.
 pub const strongest_push = 2 * even_spin
 
@@ -29,7 +31,13 @@ pub spec fn Lock.length_after(self, growth: Int) -> Int {
 pub type Role = driving | braking | resting
 
 pub fn Lock.role(self, spin: Int) -> Role {
-  if -even_spin <= spin <= even_spin or @push() == 0 { return :resting }
+  if @push() == 0 { return :resting }
+
+  // On an even head, a lock only stands out if the neck would crack without it.
+  if is_even(spin) {
+    return if (spin - @push()).abs() > neck.safe_spin { :braking } else { :resting }
+  }
+
   if (@push() > 0) == (spin > 0) { :driving } else { :braking }
 }
 

@@ -135,7 +135,7 @@ pub proof fn same_locks_give_the_same_speed(one: Shave, other: Shave) {
   claim identical(one.turning_speed(), other.turning_speed())
 }
 
-// The player is told to stop when it all turns gray, and that never costs the neck.
+// The player is told to stop when no red is left, and that never costs the neck.
 pub proof fn cracking_neck_has_a_driving_lock(hair: Hair) {
   require neck.strain(hair.spin()) > 0
   claim any lock in hair.locks { lock.length > 0 and lock.role(hair.spin()) == :driving }

@@ -94,14 +94,16 @@ view SpinGauge() {
 
 view Customer() {
   var remark = words.remark(game.chair.shave)
+  live is_even = hair.is_even(game.chair.shave.hair.spin())
 
-  // A remark stays up long enough to be read.
+  // A remark stays up long enough to be read, unless the red that it may speak of has gone.
   task chat {
     restart on game.phase
 
     loop {
       @remark = words.remark(game.chair.shave)
-      await sleep(1500ms)
+      was_even = @is_even
+      _ = await race(() => await sleep(1500ms), () => await until @is_even and not was_even)
     }
   }
 

@@ -37,7 +37,7 @@ view Advice() {
       <b class="blue">"Spare the blue,"</b> " which brake it."
     </li>
     <li>
-      <b>"Stop when it all turns gray."</b> " Then the haircut is even, until more of it grows."
+      <b>"Stop when no red is left."</b> " Then the haircut is even, until more of it grows."
     </li>
     <li>
       <b>"Cool your blade"</b> " in the night, and " <b>"search the caves"</b> " for cowlicks."
