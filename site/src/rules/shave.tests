@@ -6,10 +6,16 @@ pub fn seated(regular: Regular) -> Shave {
   Shave(Frozen.of(Comet(regular.customer(), regular.seed)))
 }
 
-// The customer's comet at this tick, with its locks grown or sunk to give exactly this spin.
-pub fn spinning(customer: Customer, spin: Int, tick: Int = 1) -> Shave {
+// The customer's comet just after the start, with its locks grown or sunk to give exactly this
+// spin.
+pub fn spinning(customer: Customer, spin: Int) -> Shave {
   var shave = Shave(Frozen.of(Comet(customer, customer.seed)))
-  shave.tick = tick
+  set_spin(edit shave, spin)
+  shave.tick = 1
+  shave
+}
+
+fn set_spin(edit shave: Shave, spin: Int) {
   for nudged in 0..shave.hair.locks.size {
     // Each nudge leaves a different remainder, until there's one that the leverages divide.
     shave.hair.grow(nudged, 1)
@@ -17,7 +23,7 @@ pub fn spinning(customer: Customer, spin: Int, tick: Int = 1) -> Shave {
       shave.hair.grow(i, (spin - shave.hair.spin()) / shave.hair.locks[i].leverage)
     }
 
-    if shave.hair.spin() == spin { return shave }
+    if shave.hair.spin() == spin { return }
   }
 
   panic("these locks can't give that spin")
@@ -131,6 +137,33 @@ test "the sun crosses the sky against the spin, whichever way that is" {
   by_orbit = orbit.sun_bearing(shave.progress()) - orbit.sun_bearing(0)
   expect turns * way > 1.0
   expect crossed.is_near(by_orbit - turns * tau, 1e-6)
+}
+
+// How far the sun crosses the sky in a tick, at this spin and this share of the way along the fall.
+fn sun_speed(start: Shave, spin: Int, progress: F64) -> F64 {
+  var shave = start
+  set_spin(edit shave, spin)
+  shave.tick = (progress * F64(shave.comet.last_tick())).to_int_clamped()
+  before = angle_of(shave.sunward())
+  shave.turn += shave.turning_speed() * tick_seconds
+  shave.tick += 1
+  shortest_turn(angle_of(shave.sunward()) - before).abs()
+}
+
+// The spins are none, just uneven, two thirds of the safe spin, and the safe spin.
+fn check_sun_hurries(shave: Shave, progress: F64) {
+  for way in [1, -1] {
+    speeds =
+      [0, 2_000_001, 2_933_333, 4_400_000].map(spin => sun_speed(shave, way * spin, progress))
+
+    // Even a still comet has a whole day in five minutes.
+    expect speeds[0] * 60.0 * 300.0 > tau
+    expect speeds[0] < speeds[1] < speeds[2] < speeds[3]
+  }
+}
+
+test "at Little Tuft's nearest to the sun, more spin either way brings mornings sooner" {
+  check_sun_hurries(seated(:tuft), orbit.perihelion)
 }
 
 test "each clipping is a piece that a lock lost where the open blade was" {
