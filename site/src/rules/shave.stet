@@ -57,7 +57,11 @@ pub fn Shave.progress(self) -> F64 { F64(@tick) / F64(@comet.last_tick()) }
 
 pub fn Shave.warmth(self) -> F64 { orbit.warmth(@progress()) }
 
-pub fn Shave.sunward(self) -> Point { direction(orbit.sun_bearing(@progress()) - @turn) }
+pub fn Shave.sunward(self) -> Point { direction(@sun_bearing(@tick) - @turn) }
+
+fn Shave.sun_bearing(self, tick: Int) -> F64 {
+  orbit.sun_bearing(F64(tick) / F64(@comet.last_tick()))
+}
 
 // The spin, on a scale where the neck starts to crack beyond 1 and -1.
 pub fn Shave.dizziness(self) -> F64 { F64(@hair.spin()) / F64(neck.safe_spin) }
@@ -127,6 +131,19 @@ pub proof fn turns_with_the_push(hair: Hair) {
   claim if hair.spin() == 0 { turn_in_a_tick(hair.spin()) == 0.0 }
   claim if hair.spin() > 0 { turn_in_a_tick(hair.spin()) > 0.0 }
   claim if hair.spin() < 0 { turn_in_a_tick(hair.spin()) < 0.0 }
+}
+
+// How far the sun crosses the comet's sky in the next tick, if the locks give this spin.
+spec fn Shave.sun_sweep(self, spin: Int) -> F64 {
+  (@sun_bearing(@tick + 1) - @sun_bearing(@tick) - turn_in_a_tick(spin)).abs()
+}
+
+// Dawn travels over a still comet. An uneven haircut hurries it either way round, and the more so
+// the faster the spin. The limits are far beyond any shave, and keep rounding out of it.
+pub proof fn uneven_hair_hurries_the_sun(shave: Shave, slower: Int, faster: Int) {
+  require 0 <= shave.tick <= 1_000_000 and faster.abs() <= 1_000_000_000_000
+  require hair.even_spin < slower < faster or faster < slower < -hair.even_spin
+  claim 0.0 < shave.sun_sweep(0) < shave.sun_sweep(slower) < shave.sun_sweep(faster)
 }
 
 // The gauge and the stars read this speed, and nothing in a shave's past has a say in it.

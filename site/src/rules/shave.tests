@@ -166,6 +166,12 @@ test "at Little Tuft's nearest to the sun, more spin either way brings mornings 
   check_sun_hurries(seated(:tuft), orbit.perihelion)
 }
 
+test "spin hurries the sun for every customer, at the start, the nearest point and the end" {
+  set_time_limit(10m)
+  shave = spinning(everyone()[each(0..104)], 0)
+  for progress in [orbit.perihelion, 0.0, 1.0] { check_sun_hurries(shave, progress) }
+}
+
 test "each clipping is a piece that a lock lost where the open blade was" {
   var shave = seated(:rime)
   for _ in 0..1200 {
