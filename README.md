@@ -19,7 +19,6 @@ It's written in Stet, whose pages are experimental. It has only been tried in Ch
 
 ## Questions for the owner
 
-2. **Must more spin always bring mornings sooner?** The sun also swings round as the comet passes it, so that dawn moves on a still comet. A clockwise spin chases it: at its nearest, the sun stands still over Little Tuft at about two thirds of the safe spin. A fixed sun would mend that, but an even comet would then have hardly any mornings.
 4. **Should leaving the mirror lose the scroll?** It does, without asking, unless it has been saved. So does a reload.
 5. **Is Old Sungrazer too hard by keys?** The apprentice loses him in four tries of ten.
 
@@ -28,6 +27,7 @@ It's written in Stet, whose pages are experimental. It has only been tried in Ch
 **The spin comes only from the locks still standing, so a thoughtful cut always helps.** The comet has no momentum, so a cut takes effect at once.
 
 - Proved: the spin is the sum of the standing locks' pushes, and each tick turns the comet by that sum alone. A cut takes away exactly the push of the piece that came off. Any cut of a lock that's driving the spin slows it, and any cut of one that's braking it speeds it up. One cut of a gray or a red lock never starts the neck cracking, though several gray ones together can. An uneven haircut always has a driving lock standing, though it may be too short for the blade. While the neck is cracking, one is long enough for the blade to take off at the root. The neck is hurt just while the spin is too fast, and a slower spin never strains it more.
+- Proved: the sun moves over a still comet, faster over an uneven one, either way round, and faster again as the spin grows. An even comet's slow clockwise spin can still hold it back.
 - Proved: no lock, not even a cowlick, turns the comet against the way that a rocket with its root and heading would. Only a lock's length ever changes. A cowlick is far stronger than such a rocket, on purpose.
 - Proved: a lock of 10 paces is long enough to be drawn, and a cowlick that's long enough to be drawn gets shorter at whatever height the blade meets it.
 - Only tested, on all 104 customers: that the razor can reach each cowlick from its chamber and meet it, that every lock does push, that it turns the comet away from its lean, and that a forest's lock pushes as hard as a rocket would.

@@ -9,10 +9,10 @@ test "each regular passes at the first try, and the master cuts a cowlick to sav
 }
 
 test "a comet that the master loses, or barely saves, is turned away" {
-  customer = Customer { ..Regular.grazer.customer(), seed: 541 }
-  expect rehearse(Shave(Frozen.of(Comet(customer, 541)))).outcome() == :split
-  expect rehearse(Shave(Frozen.of(Comet(customer, 542)))).outcome() == :saved
-  expect book(customer).comet.seed == 543
+  customer = Customer { ..Regular.grazer.customer(), seed: 558 }
+  expect rehearse(Shave(Frozen.of(Comet(customer, 558)))).outcome() == :split
+  expect rehearse(Shave(Frozen.of(Comet(customer, 559)))).outcome() == :saved
+  expect book(customer).comet.seed == 560
 }
 
 test "every stranger passes at the first try" {

@@ -12,8 +12,9 @@ pub fn warmth(progress: F64) -> F64 {
   0.25 + 0.75 / (1.0 + away * away)
 }
 
-// Where the sun is among the stars. It swings round as the comet passes, so dawn keeps moving even
-// on a comet that doesn't spin.
-pub fn sun_bearing(progress: F64) -> F64 { 1.75 + 2.2 * ((progress - perihelion) * 4.0).atan() }
+// Where the sun is among the stars, on this tick of a shave. It swings round as the comet passes,
+// so dawn keeps moving even on a comet that doesn't spin. A clockwise spin chases it, so it has to
+// swing less than half as fast as any uneven haircut turns.
+pub fn sun_bearing(tick: Int) -> F64 { -0.86 + 0.04 * tick_seconds * F64(tick) }
 
 expect warmth(perihelion) == 1.0 and warmth(0) < 0.4 and warmth(1) < 0.6

@@ -5,7 +5,7 @@ import ./comet { Comet, Follicle, Way, least_length, paces }
 import ./geometry { Point, direction, limited, point, to_the_right }
 import ./hair { Hair, Length, Lock, are_same_locks, per_pace }
 import ./neck { Damage }
-import ./orbit { tick_seconds }
+import ./orbit { sun_bearing, tick_seconds }
 import ./razor { Razor }
 
 // The blade cuts a lock whose stem comes within this many paces of it.
@@ -57,11 +57,7 @@ pub fn Shave.progress(self) -> F64 { F64(@tick) / F64(@comet.last_tick()) }
 
 pub fn Shave.warmth(self) -> F64 { orbit.warmth(@progress()) }
 
-pub fn Shave.sunward(self) -> Point { direction(@sun_bearing(@tick) - @turn) }
-
-fn Shave.sun_bearing(self, tick: Int) -> F64 {
-  orbit.sun_bearing(F64(tick) / F64(@comet.last_tick()))
-}
+pub fn Shave.sunward(self) -> Point { direction(sun_bearing(@tick) - @turn) }
 
 // The spin, on a scale where the neck starts to crack beyond 1 and -1.
 pub fn Shave.dizziness(self) -> F64 { F64(@hair.spin()) / F64(neck.safe_spin) }
@@ -135,7 +131,7 @@ pub proof fn turns_with_the_push(hair: Hair) {
 
 // How far the sun crosses the comet's sky in the next tick, if the locks give this spin.
 spec fn Shave.sun_sweep(self, spin: Int) -> F64 {
-  (@sun_bearing(@tick + 1) - @sun_bearing(@tick) - turn_in_a_tick(spin)).abs()
+  (sun_bearing(@tick + 1) - sun_bearing(@tick) - turn_in_a_tick(spin)).abs()
 }
 
 // Dawn travels over a still comet. An uneven haircut hurries it either way round, and the more so
@@ -144,6 +140,17 @@ pub proof fn uneven_hair_hurries_the_sun(shave: Shave, slower: Int, faster: Int)
   require 0 <= shave.tick <= 1_000_000 and faster.abs() <= 1_000_000_000_000
   require hair.even_spin < slower < faster or faster < slower < -hair.even_spin
   claim 0.0 < shave.sun_sweep(0) < shave.sun_sweep(slower) < shave.sun_sweep(faster)
+
+  prove 0.00066 < sun_bearing(shave.tick + 1) - sun_bearing(shave.tick) < 0.00067
+  prove 0.0014 < turn_in_a_tick(slower).abs() < 1000.0
+  prove turn_in_a_tick(faster).abs() < 1000.0
+  prove if slower > 0 {
+    turn_in_a_tick(slower) > 0.0014 and turn_in_a_tick(faster) - turn_in_a_tick(slower) > 1e-10
+  }
+
+  prove if slower < 0 {
+    turn_in_a_tick(slower) < -0.0014 and turn_in_a_tick(slower) - turn_in_a_tick(faster) > 1e-10
+  }
 }
 
 // The gauge and the stars read this speed, and nothing in a shave's past has a say in it.

@@ -134,7 +134,7 @@ test "the sun crosses the sky against the spin, whichever way that is" {
   }
 
   turns = F64(pushed) / 4_400_000.0 / 1920.0
-  by_orbit = orbit.sun_bearing(shave.progress()) - orbit.sun_bearing(0)
+  by_orbit = orbit.sun_bearing(shave.tick) - orbit.sun_bearing(0)
   expect turns * way > 1.0
   expect crossed.is_near(by_orbit - turns * tau, 1e-6)
 }

@@ -107,6 +107,7 @@ test "a comet that comes apart keeps its tail, which is packed, and the next try
   var first = copy booked, second = copy booked
   tab = open_shop()
   choose(tab, "Lady Hoarfrost")
+  fly(tab, edit first, [:right], 5)
   finish(tab, edit first, [:down, :left])
   expect tab.is_visible("Lady Hoarfrost came apart") and first.hair.tail.size > 250
   check_mirror(tab, first)
