@@ -20,6 +20,11 @@ fn worry_of(shave: Shave) -> F64 {
 }
 
 pub fn paint(pen: Pen, shave: Shave, clock: F64) {
+  // The brows and the mouth are always painted, and with just that much worry.
+  claim paint_brow called and paint_mouth called
+  claim before paint_brow(_, shown) { identical(shown, worry_of(shave)) }
+  claim before paint_mouth(_, shown, _) { identical(shown, worry_of(shave)) }
+
   worry = worry_of(shave)
   gaze = limited((shave.razor.position - head.center) * 0.05, 21)
   ink.placed(pen, head.center + point(0, 55), 0, () => {
