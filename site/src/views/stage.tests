@@ -1,13 +1,17 @@
 import math { pi }
 import test_tabs { BrowserTab, TestColor, becomes_true, css, wait }
-import ../app { choose, hold, open_shop, reading }
+import ../app { choose, fly_frames, hold, open_shop, reading }
 import ../paint/camera
+import ../paint/collar
 import ../paint/tail { role_shown }
 import ../rules/anatomy
+import ../rules/apprentice { Key }
 import ../rules/booking
 import ../rules/customers { Regular }
 import ../rules/geometry { Point, angle_of, direction, point, to_the_right }
 import ../rules/master { Master }
+import ../rules/neck
+import ../rules/shave { Shave }
 
 with test_tabs
 
@@ -98,6 +102,54 @@ test "wherever the sun stands, the sky is dark where it's night and not where it
       if is_day { expect color.a < 150 or color.r + color.b > 150 } else { expect color.a > 150 }
     }
   }
+}
+
+// Keeps the razor high up, to the right of the neck, until the neck's gauge has fallen this far.
+fn neglect_until(tab: BrowserTab, edit shave: Shave, percent: Int) {
+  while shave.tick == 0 or neck.percent_sound(shave.damage) > percent {
+    keys: List<Key> = if shave.razor.position.y < 0.0 { [:up, :right] } else { [:up] }
+    fly_frames(
+      tab,
+      edit shave,
+      keys,
+      if neck.percent_sound(shave.damage) > percent + 4 { 4 } else { 1 },
+    )
+  }
+
+  expect reading(tab, "Neck") == "{percent}% whole"
+}
+
+// Where the neck's fault line is inked black, in paces to the right of its middle.
+fn cracked_places(tab: BrowserTab, shave: Shave) -> List<F64> {
+  // The pause lets the camera settle, and a tall window brings the neck into view.
+  tab.press("escape")
+  tab.resize(600, 1700)
+  wait(3s)
+  lens = camera.chasing(shave.razor.position, 0, 0)
+  inked = collar.fault().filter(at => color_at(tab, lens.on_screen(at, point(600, 1700))).r < 40)
+  tab.resize(800, 600)
+  tab.click("Carry on")
+  inked.map(at => at.x)
+}
+
+test "a whole neck has no cracks, and they reach farther in from both sides as it's hurt" {
+  set_time_limit(5m)
+  var shave = booking.book(Regular.tuft.customer())
+  tab = seat_tuft()
+  neglect_until(tab, edit shave, 100)
+  expect cracked_places(tab, shave) == []
+  neglect_until(tab, edit shave, 75)
+  hurt = cracked_places(tab, shave)
+  neglect_until(tab, edit shave, 25)
+  worse = cracked_places(tab, shave)
+  for side in [-1.0, 1.0] {
+    first_tip = hurt.map(x => x * side).filter(x => x > 0.0).min()
+    later_tip = worse.map(x => x * side).filter(x => x > 0.0).min()
+    expect first_tip is some(first) and later_tip is some(later) and later < first - 50.0
+  }
+
+  // They only meet when the neck parts.
+  expect not worse.has(0.0)
 }
 
 test "the keys fly right into the night, or left with the day" {
