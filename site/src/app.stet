@@ -1,11 +1,14 @@
 // A game in which a barber flies a razor over a comet, to keep its hair from spinning it apart.
 import ./state/controls
 import ./state/game
+import ./state/speaker { Speaker, WebAudio }
 import ./views/gauges { Gauges }
 import ./views/mirror { Mirror }
 import ./views/pause { Briefing, PauseMenu }
 import ./views/shop { Shop }
 import ./views/stage { Stage }
+
+with Speaker = WebAudio {}
 
 fn press_key(event: KeyEvent) {
   if game.phase is not :ready | :flying { return }

@@ -1,20 +1,16 @@
 // Each cut plucks a string, and a cracking neck knocks.
-import browser
 import storage
 import ../rules/hair { Clipping }
 import ../rules/shave { Outcome }
+import ./speaker { Note, Speaker }
 
 live muted = storage.slot("muted", false)
 pub live is_muted = @muted.value
 
-var audio: AudioContext? = none
-
 pub fn toggle() { @muted.set(not @is_muted) }
 
 // A browser allows sound only once this has been called from a click.
-pub fn wake() {
-  if @audio is none and window.supports("AudioContext") { @audio = AudioContext() }
-}
+pub fn wake() { Speaker.wake() }
 
 // A longer lock sounds a lower note, and one that should have been spared is out of tune.
 pub fn snip(clipping: Clipping) {
@@ -41,17 +37,5 @@ fn pentatonic(step: Int) -> F64 {
 expect pentatonic(5) == 392.0 and pentatonic(6).is_near(440, 0.1)
 
 fn pluck(frequency: F64, volume: F64, seconds: F64, delay: F64 = 0.0) {
-  context = @audio else return
-  if @is_muted { return }
-
-  start = context.current_time + delay
-  string = OscillatorNode(context, frequency: frequency, type: :triangle)
-  fade = GainNode(context, gain: 0)
-  fade.gain.set_value_at_time(0, start)
-  fade.gain.linear_ramp_to_value_at_time(volume, start + 0.004)
-  fade.gain.exponential_ramp_to_value_at_time(0.0005, start + seconds)
-  string.connect(fade)
-  fade.connect(context.destination)
-  string.start(start)
-  string.stop(start + seconds)
+  if not @is_muted { Speaker.play(Note { frequency, volume, seconds, delay }) }
 }

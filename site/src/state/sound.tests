@@ -1,0 +1,57 @@
+import test_tabs { BrowserTab }
+import ../app { choose, fly, open_shop, reading }
+import ../rules/booking
+import ../rules/customers { Regular }
+import ../rules/neck
+
+// It plays nothing, and the tests read its calls.
+type Listener {}
+
+Listener is Speaker {
+  fn wake(self) {}
+  fn play(self, _note: Note) {}
+}
+
+// Cuts some of Old Sungrazer's locks and lets his neck crack. If the sound is on, each cut should
+// pluck a string, and each percent that the neck loses should knock, which is far lower.
+fn cut_and_crack(tab: BrowserTab, should_sound: Bool) {
+  earlier = Speaker.play.calls.size
+  var shave = booking.book(Regular.grazer.customer())
+  fly(tab, edit shave, [:down, :right], 2)
+  while neck.percent_sound(shave.damage) > 98 { fly(tab, edit shave, [:up], 4) }
+  (cuts, whole) = (shave.hair.tail.size, neck.percent_sound(shave.damage))
+  expect cuts > 0 and reading(tab, "Neck") == "{whole}% whole"
+
+  notes = Speaker.play.calls[earlier..].map(call => call.args.note)
+  expect notes.all(note => note.volume > 0.0 and note.seconds > 0.0)
+  (plucks, knocks) =
+    (notes.count(it => it.frequency > 80.0), notes.count(it => it.frequency <= 80.0))
+  expect (plucks, knocks) == (if should_sound { (cuts, 100 - whole) } else { (0, 0) })
+}
+
+fn start_over(tab: BrowserTab) {
+  tab.click("Pause")
+  tab.click("Start over")
+}
+
+test "cuts and cracks sound unless the sound is off, which outlasts a reload"
+    with test_tabs, Speaker = Listener {} {
+  set_time_limit(5m)
+  tab = open_shop()
+  choose(tab, "Old Sungrazer")
+  expect Speaker.wake.calls.size == 1
+  cut_and_crack(tab, should_sound: true)
+
+  tab.click("Turn the sound off")
+  start_over(tab)
+  cut_and_crack(tab, should_sound: false)
+
+  tab.reload()
+  tab.set_frame_rate(4)
+  choose(tab, "Old Sungrazer")
+  cut_and_crack(tab, should_sound: false)
+
+  tab.click("Turn the sound on")
+  start_over(tab)
+  cut_and_crack(tab, should_sound: true)
+}
