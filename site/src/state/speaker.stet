@@ -5,8 +5,8 @@ import browser
 pub data Note { frequency: F64, volume: F64, seconds: F64, delay: F64 }
 
 pub port Speaker {
-  wake()
-  play(note: Note)
+  wake() keeps
+  play(note: Note) keeps
 }
 
 var audio: AudioContext? = none
