@@ -22,6 +22,13 @@ test "the driving locks are plainly red as soon as the customer asks for a littl
   expect driving.size > 10 and driving.all(lock => color_of(lock, 2_000_001) == ink.vermilion)
 }
 
+test "on an even comet, a cowlick that keeps the neck from cracking is painted blue" {
+  expect color_of(Lock { leverage: -250, length: 16_000, full_length: 16_000 }, 1_500_000)
+    == ink.indigo
+  expect color_of(Lock { leverage: -10, length: 10_000, full_length: 40_000 }, 1_500_000)
+    == ink.gray
+}
+
 type Spin = Int where -3_000_000 <= it <= 3_000_000
 
 test "at any spin, every standing lock has the full color that its stroke would have" (spin: Spin) {

@@ -45,6 +45,15 @@ test "the blade cuts a lock at the height where it meets it" {
   }
 }
 
+test "the blade cuts a cowlick where it meets it too, but takes 40 paces from near its tip" {
+  follicle = seated(:tuft).comet.follicles.first_where(it => it.is_cowlick) else panic("he has one")
+  stumps = [30, 100, 158, 165].map(
+    height => stump_left(follicle, 16_000, follicle.stem(height * per_pace + 50).to)
+  )
+  expect stumps.map(it => it.map(stump => stump / per_pace)) == [0, 100, 120, none]
+  expect stump_left(follicle, 999, follicle.root) is none
+}
+
 fn cowlicks_of(shave: Shave) -> List<Int> {
   List.filled_by(shave.hair.locks.size, i => i).filter(i => shave.comet.follicles[i].is_cowlick)
 }

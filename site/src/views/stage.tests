@@ -47,6 +47,21 @@ test "the locks that push with the spin are red, the others are blue, and the ga
   expect seen > 15
 }
 
+test "Professor Rime's cowlicks, at 13 paces, can be seen as soon as he sits down" {
+  set_time_limit(120s)
+  shave = booking.book(Regular.rime.customer())
+  tab = open_shop()
+  choose(tab, "Professor Rime")
+  wait(8s)
+  lens = camera.chasing(shave.razor.position, 0, 0)
+  cowlicks = shave.comet.follicles.filter(it => it.is_cowlick)
+  expect cowlicks.map(it => it.first_lock.length / 100) == [13, 13]
+  for cowlick in cowlicks {
+    spot = lens.on_screen(cowlick.stem(900).to, point(800, 600))
+    expect role_shown(color_at(tab, spot)) == :driving
+  }
+}
+
 test "the night is painted on the side away from the sun" {
   set_time_limit(120s)
   tab = open_shop()
