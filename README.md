@@ -12,42 +12,43 @@ There are five regulars and ninety-nine strangers. The shop shows your best shav
 
     stet run --watch    # serves it, and needs Node 22.15 or later
     stet prove
-    stet test           # the page's tests need Chromium
+    stet test --scripts # the page's tests need Chromium
     stet release        # writes the site to site/dist
 
 It's written in Stet, whose pages are experimental. It has only been tried in Chromium.
 
-## Questions for the owner
+## Limits
 
-4. **Should leaving the mirror lose the scroll?** It does, without asking, unless it has been saved. So does a reload.
-5. **Is Old Sungrazer too hard by keys?** The apprentice loses him in four tries of ten.
+- **Old Sungrazer is hard by keys.** The scripted apprentice keeps half of his neck in only four tries of ten.
+- **An unsaved scroll is lost** on leaving the mirror, or on a reload, without asking.
+- **A very dense tail may hide a stroke** under later ones. That has been seen in a tail of 272.
 
 ## The rules that it keeps
 
 **The spin comes only from the locks still standing, so a thoughtful cut always helps.** The comet has no momentum, so a cut takes effect at once.
 
-- Proved: the spin is the sum of the standing locks' pushes, and each tick turns the comet by that sum alone. A cut takes away exactly the push of the piece that came off. Any cut of a lock that's driving the spin slows it, and any cut of one that's braking it speeds it up. One cut of a gray or a red lock never starts the neck cracking, though several gray ones together can. An uneven haircut always has a driving lock standing, though it may be too short for the blade. While the neck is cracking, one is long enough for the blade to take off at the root. The neck is hurt just while the spin is too fast, and a slower spin never strains it more.
-- Proved: the sun moves over a still comet, faster over an uneven one, either way round, and faster again as the spin grows. An even comet's slow clockwise spin can still hold it back.
+- Proved: the spin is the sum of the standing locks' pushes, and each tick turns the comet by that sum alone. A cut takes away exactly the push of the piece that came off. Any cut of a lock that's driving the spin slows it, and any cut of one that's braking it speeds it up. One cut of a gray or a red lock never starts the neck cracking, though several gray ones together can. An uneven haircut always has a driving lock standing, though it may be too short for the blade. The neck is hurt just while the spin is too fast, and a slower spin never strains it more.
+- Proved: the sun moves over a still comet, faster over an uneven one, either way round, and faster again as the spin grows. That's the sun's own swing less the comet's turn in a tick. An even comet's slow clockwise spin can still hold it back.
 - Proved: no lock, not even a cowlick, turns the comet against the way that a rocket with its root and heading would. Only a lock's length ever changes. A cowlick is far stronger than such a rocket, on purpose.
-- Proved: a lock of 10 paces is long enough to be drawn, and a cowlick that's long enough to be drawn gets shorter at whatever height the blade meets it.
-- Only tested, on all 104 customers: that the razor can reach each cowlick from its chamber and meet it, that every lock does push, that it turns the comet away from its lean, and that a forest's lock pushes as hard as a rocket would.
-- Only tested, on one or two: that the sun crosses the sky as the comet turns, that the sky is painted dark where it's night, that driving locks are painted red and braking ones blue, at full strength, and that the customer only asks for the red while there is some.
+- Proved: while the neck is cracking, some red lock is long enough for the blade to take off at the root. That rests on a check of every new comet, which is replanted if its stubble alone could crack the neck. A lock of 10 paces is long enough to be drawn, and a cowlick that's long enough to be drawn gets shorter at whatever height the blade meets it. The proof stops short of the meeting and the drawing.
+- Only tested, on all 104 customers: that the razor can reach each cowlick from its chamber and meet it, that the sun's place in the sky moves at those speeds, that every lock does push, that it turns the comet away from its lean, and that a forest's lock pushes as hard as a rocket would.
+- Only tested, on one or two: that the sun crosses the sky as the comet turns, that the sky is painted dark where it's night, that a young cowlick is painted, that driving locks are painted red and braking ones blue, at full strength, and that the customer only asks for the red while there is some.
 
-**Every stroke in the tail is a lock you really cut, in the order you cut it.** A lock that's cut twice makes two strokes. A later stroke's strands may cross an earlier one, but its vapour lies underneath. A curl may run under the scroll's border.
+**Every stroke in the tail is a lock you really cut, in the order you cut it.** A lock that's cut twice makes two strokes. A blade that meets a cowlick near its tip takes 40 paces, or all of a short one. A later stroke's strands may cross an earlier one, but its vapour lies underneath. A curl may run under the scroll's border.
 
 - Proved: every shave starts with no tail, even on a second try. Each piece that a tick adds is just what its lock lost after that tick's growth. No lock gets shorter without leaving a piece, except by sinking less than a pace, and no loss is counted twice. A folded blade adds nothing, and play never changes what's already there.
 - Proved: the scroll's layout has one stroke for each piece and no other, from left to right in that order, and the painter is called once for the vapour of each, and then once for its strands, in that order and with its place. The proof stops at those calls.
-- Only tested: that a lock is cut where the blade meets it, and what the ink looks like. Tests read the saved picture after a lesson, a player's save, a split, a packed tail, "Try again" and "My turn". They check that every stroke's color shows somewhere, though a denser tail might hide one. They look for it wherever no strand of another color crosses it, and for ink where no stroke belongs, and compare the file with the canvas at 200 pixels. They take a stroke's lane, slant and curl from the painter's own code.
+- Only tested: that a lock is cut where the blade meets it, and what the ink looks like. Tests read the saved picture after a lesson, a player's save, a split, a packed tail, a young cowlick, "Try again" and "My turn". They check that every stroke's color shows somewhere. They look for it wherever no strand of another color crosses it, and for ink where no stroke belongs, and compare the file with the canvas at 200 pixels. They take a stroke's lane, slant and curl from the painter's own code.
 
 **Every comet can be saved.** That's from the moment it sits down. Cracks never heal, so a neglected comet can get past saving.
 
 - Checked on every call: before a comet is seated, the master flies the whole shave with the player's razor, only by steering. The comet is turned away unless he brings it past the sun with the neck's gauge at 70% or more. The gauge rounds up, here and below.
 - Proved: booking returns no comet that fails this check, and every shave in the chair starts as the very one that passed it, for the customer who was asked for, and goes on by the same ticks. The compiler lets only booking make a shave (package.stet). A comet counts as saved only once its whole time has run with some of its neck left.
-- Only tested, on all 104 customers: that booking passes the first comet that it tries, that it takes at most twice as long as Old Sungrazer's (timed as native code), and that the arrow keys are enough to save it with half of its neck. A scripted apprentice does that with four moves a second, in up to ten tries. He flies the rules and not the page, so a page test checks that the real keys steer as his do in all eight directions.
+- Only tested, on all 104 customers: that booking passes the first comet that it tries, that no booking takes over twice as long as Old Sungrazer's (timed as native code, without painting the ice), and that the arrow keys are enough to save the comet with half of its neck. A scripted apprentice does that with four moves a second, in up to ten tries. He flies the rules and not the page, so a page test checks that the real keys steer as his do in all eight directions.
 - Only tested, on all 104: that he can do as well with one finger on a small screen. That uses a model of the page's camera and pointer.
 - Neither proved nor tested: that a person can match either of them.
 
-The razor's handling, the controls, pausing, the gauges, the chart and the records are only tested, as is that nothing hides the barber in flight, in ten sizes of window. The face and the cracks have only been looked at, and no test listens to the sound. The proofs say nothing of a call that panics or never ends.
+The razor's handling, the controls, pausing, the gauges, the chart and the records are only tested, as is that nothing hides the barber in flight, in ten sizes of window. So are the cracks, which a test reads from the picture, and the face's worry, which is proved only to reach the painters of the brows and the mouth. A test hears the notes of cuts and cracks, with the sound on and off, but not what the browser makes of them. The proofs say nothing of a call that panics or never ends.
 
 ## The code
 
@@ -58,7 +59,7 @@ Under site/src:
 - state/ has the shave that's under way, the controls, the records and the sound.
 - views/ has the screens.
 
-A change to the rules can spoil the seeds in rules/customers.stet. The page then tries the next ones, which is slow, and the tests fail. This prints the strangers' new table:
+A change to the rules can spoil the seeds in rules/customers.stet. The page then tries the next ones, which is slow, and the tests fail. This prints the strangers' new table, which then has to pass the tests of the keys and the pointer:
 
     stet eval site/src/rules/booking.stet 'List.filled_by(99, i => book(customers.walk_in(i + 1)).comet.seed % 1000)'
 

@@ -141,6 +141,7 @@ pub proof fn uneven_hair_hurries_the_sun(shave: Shave, slower: Int, faster: Int)
   require hair.even_spin < slower < faster or faster < slower < -hair.even_spin
   claim 0.0 < shave.sun_sweep(0) < shave.sun_sweep(slower) < shave.sun_sweep(faster)
 
+  // In radians a tick, the slowest uneven turn is over twice the sun's own swing.
   prove 0.00066 < sun_bearing(shave.tick + 1) - sun_bearing(shave.tick) < 0.00067
   prove 0.0014 < turn_in_a_tick(slower).abs() < 1000.0
   prove turn_in_a_tick(faster).abs() < 1000.0
