@@ -3,7 +3,7 @@
 A game on a 2D canvas. You ride an open razor over an ink-brushed comet as it falls past the sun. Daylight grows its hair, every lock pushes like a rocket, and too much spin cracks its neck. At the end you hold up the mirror, and see all that you cut as one scroll painting, which you can save.
 
 - **Fly** with the arrow keys or WASD, or press and hold where you want to go. Of several fingers, the latest steers. Escape pauses.
-- **Mow the red locks,** which drive the spin, and **spare the blue,** which brake it. When no red is left, the haircut is even, and the locks turn gray. One stays blue if losing it would start the neck cracking. Locks grow by day, and sink slowly by night.
+- **Mow the red locks,** which drive the spin, and **spare the blue,** which brake it. When no red is left, the haircut is even, and the locks fade to gray over half a second. They take a color at once. One stays blue if losing it would start the neck cracking. Locks grow by day, and sink slowly by night.
 - **Cool your blade** in the night or in a cave. If it overheats, it folds shut.
 - **Hunt through the caves** for cowlicks, which push as hard as a whole forest and aren't on the chart. One shows once it's 10 paces long, and can be cut from then on. A forest's stubble, under 40 paces, can't.
 - If a customer seems hopeless, pause and choose **Watch the master**.
@@ -17,10 +17,20 @@ There are five regulars and ninety-nine strangers. The shop shows your best shav
 
 It's written in Stet, whose pages are experimental. It has only been tried in Chromium.
 
+## The album, replays and retouching
+
+- **The album,** in the shop, keeps each shave that you fly to its end, newest first. It holds 20. The oldest goes first, but never a regular's best saved shave there that isn't retouched. Best goes by the neck's gauge, and of two that are equal, the earlier is best.
+- If the browser won't keep a shave, the mirror says so, and no older one makes way for it.
+- A damaged entry says in the list that it can't be opened. It takes up one of the 20 places, and is nobody's best. One that no longer plays out as it was flown is only found out when you open it, and keeps its place like any other.
+- **Watch it again,** on any mirror, replays the shave. Press or drag on the timeline to go to the nearest tenth of a second, or use Left and Right for five seconds. Escape pauses and plays. A replay that's paused at its end stays there.
+- **Take it from here** hands back the razor, if the master can save the comet from that moment. If he can't, you're offered the latest earlier multiple of five seconds from which he can. A lesson can't be taken up.
+- A shave that's taken up after its very start is **Retouched,** and sets no record. "Start over", "Try again" and "Shave again" begin an ordinary one.
+- On an upright phone, up to 700 pixels wide, the scroll rests at least a third of the screen high, and slides sideways.
+
 ## Limits
 
 - **Old Sungrazer is hard by keys.** The scripted apprentice keeps half of his neck in only four tries of ten.
-- **An unsaved scroll is lost** on leaving the mirror, or on a reload, without asking.
+- **A scroll that isn't in the album is lost** on leaving its mirror, on taking it up, or on a reload, without asking. That's a lesson's, or one that the browser wouldn't keep.
 - **A very dense tail may hide a stroke** under later ones. That has been seen in a tail of 272.
 
 ## The rules that it keeps
