@@ -5,6 +5,6 @@ limits site
   may connect to self
   // So every shave on the page has come through booking.
   only site/src/rules/booking may use site/src/rules/shave.Shave.new
-  only site/src/rules/booking, site/src/rules/chair may use site/src/rules/shave.Shave.advance
+  only site/src/rules/booking, site/src/rules/chair, site/src/rules/replay may use site/src/rules/shave.Shave.advance
 
 ui site/

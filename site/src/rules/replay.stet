@@ -1,0 +1,53 @@
+// Goes back over a chair's shave, by flying its moves again.
+import ./chair { Chair }
+import ./orbit
+import ./shave { Shave }
+
+pub const five_seconds = 5 * orbit.ticks_per_second
+
+// The stills are the shave at each multiple of five seconds, so no jump has further than that to
+// fly. The spins are those that each tick left.
+pub type Replay {
+  pub readonly original: Chair,
+  pub readonly shave: Shave,
+  pub readonly spins: List<Int>,
+  stills: List<Shave>,
+}
+  // Whatever jumps are made, it shows the very shave that was flown, as it was at that moment.
+  claim 0 <= @shave.tick <= @original.moves.size
+    and identical(@shave, @original.moments[@shave.tick])
+  claim @stills.size == @original.moves.size / five_seconds + 1
+  claim every i, still in @stills { identical(still, @original.moments[i * five_seconds]) }
+  claim @spins.size == @original.moves.size
+  claim every tick, spin in @spins { spin == @original.moments[tick + 1].hair.spin() }
+  claim every method { identical(@original, old @original) }
+
+pub fn Replay.new(original: Chair) -> Replay {
+  claim identical(result.original, original) and result.shave.tick == 0
+
+  var shave = copy original.booked, spins = List<Int>(), stills: List<Shave> = [original.booked]
+  for tick, steering in original.moves {
+    invariant identical(shave, original.moments[tick])
+
+    shave.advance(steering)
+    spins.push(shave.hair.spin())
+    if shave.tick % five_seconds == 0 { stills.push(shave) }
+  }
+
+  Replay { original, shave: original.booked, spins, stills }
+}
+
+pub fn Replay.last_tick(self) -> Int { @original.moves.size }
+
+// It stops at either end.
+pub fn Replay.go_to(edit self, tick: Int) {
+  claim @shave.tick == min(max(tick, 0), @original.moves.size)
+
+  goal = tick.clamp(0, @last_tick())
+  if not (goal - five_seconds < @shave.tick <= goal) { @shave = @stills[goal / five_seconds] }
+  while @shave.tick < goal {
+    invariant 0 <= @shave.tick <= goal and identical(@shave, @original.moments[@shave.tick])
+
+    @shave.advance(@original.moves[@shave.tick])
+  }
+}

@@ -1,0 +1,33 @@
+import ./apprentice { Key }
+import ./chair { held }
+import ./customers { Regular }
+import ./geometry { direction }
+import ./neck
+import ./shave { skimming }
+
+test "a neglected Little Tuft's neck is 47% whole at 50 s, 61% at 45 s and 31% at 55 s" {
+  var replay = Replay(held(:tuft, [:up]))
+  expect replay.last_tick() / 60 == 65
+  for (second, percent) in [(50, 47), (45, 61), (55, 31), (-5, 100), (70, 0)] {
+    replay.go_to(second * 60)
+    expect neck.percent_sound(replay.shave.damage) == percent
+  }
+}
+
+type Jump = Int where -400 <= it <= 1400
+
+test "after any jumps, a replay is just as the shave was at that moment" (jumps: List<Jump>) {
+  set_time_limit(2m)
+  var chair = Chair(Regular.tuft.customer()), moments: List<Shave> = [chair.shave]
+  for tick in 0..1000 {
+    chair.advance(skimming(chair.shave) + direction(F64(tick) / 7.0) * 0.3)
+    moments.push(chair.shave)
+  }
+
+  var replay = Replay(chair)
+  expect chair.shave.hair.tail.size > 20 and replay.spins == moments[1..].map(it => it.hair.spin())
+  for tick in jumps + [299, 300, 301, 300, 299, 1000, 0] {
+    replay.go_to(tick)
+    expect replay.shave == moments[tick.clamp(0, 1000)]
+  }
+}
