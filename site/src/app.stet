@@ -5,12 +5,14 @@ import ./state/speaker { Speaker, WebAudio }
 import ./views/gauges { Gauges }
 import ./views/mirror { Mirror }
 import ./views/pause { Briefing, PauseMenu }
+import ./views/playback
 import ./views/shop { Shop }
 import ./views/stage { Stage }
 
 with Speaker = WebAudio {}
 
 fn press_key(event: KeyEvent) {
+  if game.phase == :replay { return playback.press_key(event) }
   if game.phase is not :ready | :flying { return }
   if event.key == "Escape" {
     // Otherwise the same press would close the dialog that it opens.
@@ -30,7 +32,7 @@ view Page() {
       :ready => <Briefing/>
       :paused => <PauseMenu/>
       :mirror => <Mirror/>
-      :flying | :farewell => {}
+      :flying | :farewell | :replay => {}
     }
   </main>
 }

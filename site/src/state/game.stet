@@ -10,13 +10,14 @@ import ../rules/geometry { Point, point, to_the_right, turned }
 import ../rules/master { Master }
 import ../rules/neck
 import ../rules/orbit { tick_seconds }
+import ../rules/replay { Replay }
 import ./controls
 import ./records
 import ./sound
 
 // In the shop, the master is at work behind the menu. A shave is ready until the player first
 // steers, and its farewell is a last look at the whole comet.
-pub type Phase = shop | ready | flying | paused | farewell | mirror
+pub type Phase = shop | ready | flying | paused | farewell | mirror | replay
 
 pub var phase = Phase.shop
 pub var chair = Chair(Regular.tuft.customer())
@@ -26,6 +27,13 @@ pub var picture = Scene { camera: camera.beside_menu(window_size()), window: win
 // This is none when the player is flying.
 var stand_in: Master? = Master()
 pub live is_lesson = @stand_in is not none
+
+// A replay has a shave of its own, so the one in the chair stays as it ended.
+pub var playback: Replay? = none
+pub var is_playing = false
+
+// The shave that's on the stage.
+pub live shave = if @playback is some(playback) { playback.shave } else { @chair.shave }
 
 pub fn seat(customer: Customer) {
   if customer != @chair.shave.comet.customer {
@@ -45,14 +53,31 @@ pub fn return_to_shop() { begin(:shop, Master()) }
 fn begin(first: Phase, take flier: Master?) {
   @phase = first
   @stand_in = flier
+  @playback = none
   @chair.start_over()
   @picture.since_tick = 0.0
   controls.release_all()
 }
 
+pub fn watch_again() {
+  sound.wake()
+  @phase = :replay
+  @playback = Replay(@chair)
+  @is_playing = true
+  @picture.since_tick = 0.0
+}
+
+pub fn toggle_playing() { @is_playing = not @is_playing }
+
+pub fn return_to_mirror() {
+  @phase = :mirror
+  @playback = none
+}
+
 // A key that's let go during a pause might never be reported, so they're all let go here.
 pub fn pause() {
   controls.release_all()
+  @is_playing = false
   if @phase is :ready | :flying { @phase = :paused }
 }
 
@@ -73,24 +98,42 @@ pub fn advance(seconds: F64) {
   @picture.window = window_size()
   @picture.clock += seconds
   if @phase == :ready and player_steering() != point(0, 0) { @phase = :flying }
-  if @phase is :flying | :farewell or (@phase == :shop and not wants_calm()) { run_ticks(seconds) }
-  if @chair.shave.outcome() is not none { wind_up() }
+  if is_time_passing() { run_ticks(seconds) }
+  if @shave.outcome() is not none { wind_up() }
 
-  @picture.turn_barber(@chair.shave.razor.velocity, seconds)
-  lag = if @phase is :flying | :paused { 0.16 } else { 0.4 }
+  @picture.turn_barber(@shave.razor.velocity, seconds)
+  lag = if @phase is :flying | :paused | :replay and @shave.outcome() is none { 0.16 } else { 0.4 }
   @picture.camera.ease_toward(wanted_camera(), seconds / lag)
+}
+
+fn is_time_passing() -> Bool {
+  match @phase {
+    :flying | :farewell => true
+    :shop => not wants_calm()
+    :replay => @is_playing
+    :ready | :paused | :mirror => false
+  }
 }
 
 fn run_ticks(seconds: F64) {
   @picture.since_tick += seconds
-  while @picture.since_tick >= tick_seconds and @chair.shave.outcome() is none {
+  while @picture.since_tick >= tick_seconds and @shave.outcome() is none {
     run_tick()
     @picture.since_tick -= tick_seconds
   }
 }
 
 fn run_tick() {
-  (cuts, soundness) = (@chair.shave.hair.tail.size, neck.percent_sound(@chair.shave.damage))
+  (cuts, soundness) = (@shave.hair.tail.size, neck.percent_sound(@shave.damage))
+  if edit @playback is some(playback) { playback.go_to(playback.shave.tick + 1) } else { fly() }
+  if @phase == :shop { return }
+
+  for clipping in @shave.hair.tail[cuts..] { sound.snip(clipping) }
+  if neck.percent_sound(@shave.damage) < soundness { sound.crack() }
+  if @shave.outcome() is some(outcome) { sound.farewell(outcome) }
+}
+
+fn fly() {
   steering = if edit @stand_in is some(flier) {
     flier.steer(@chair.shave)
   } else {
@@ -98,11 +141,6 @@ fn run_tick() {
   }
 
   @chair.advance(steering)
-  if @phase == :shop { return }
-
-  for clipping in @chair.shave.hair.tail[cuts..] { sound.snip(clipping) }
-  if neck.percent_sound(@chair.shave.damage) < soundness { sound.crack() }
-  if @chair.shave.outcome() is some(outcome) { sound.farewell(outcome) }
 }
 
 const farewell_seconds = 4.0
@@ -110,7 +148,7 @@ const farewell_seconds = 4.0
 fn wind_up() {
   match @phase {
     :flying => finish()
-    :farewell if @picture.since_tick > farewell_seconds => @phase = :mirror
+    :farewell | :replay if @picture.since_tick > farewell_seconds => return_to_mirror()
     :shop if @picture.since_tick > farewell_seconds => return_to_shop()
     else => return
   }
@@ -134,11 +172,13 @@ fn player_steering() -> Point {
 }
 
 fn wanted_camera() -> Camera {
-  dizziness = if wants_calm() or @phase == :paused { 0.0 } else { @chair.shave.dizziness() }
+  is_paused = @phase == :paused or (@phase == :replay and not @is_playing)
+  dizziness = if wants_calm() or is_paused { 0.0 } else { @shave.dizziness() }
   match @phase {
     :shop => camera.beside_menu(@picture.window)
-    :ready | :flying | :paused =>
-      camera.chasing(@picture.rider(@chair.shave), dizziness, @picture.clock)
+    :replay if @shave.outcome() is not none => camera.whole_comet(@picture.window)
+    :ready | :flying | :paused | :replay =>
+      camera.chasing(@picture.rider(@shave), dizziness, @picture.clock)
     :farewell | :mirror => camera.whole_comet(@picture.window)
   }
 }

@@ -8,9 +8,10 @@ import ../rules/orbit
 import ../rules/words
 import ../state/game
 import ../state/sound
+import ./playback { ReplayButtons }
 
 pub view Gauges() {
-  live soundness = neck.percent_sound(game.chair.shave.damage)
+  live soundness = neck.percent_sound(game.shave.damage)
 
   <div class="overlay">
     <Customer/>
@@ -21,18 +22,18 @@ pub view Gauges() {
       </Gauge>
       <Gauge
         name="Blade"
-        reading={words.blade_state(game.chair.shave)}
-        is_urgent={not game.chair.shave.razor.is_open}
+        reading={words.blade_state(game.shave)}
+        is_urgent={not game.shave.razor.is_open}
       >
-        <Bar percent={game.chair.shave.razor.heat * 100.0}/>
+        <Bar percent={game.shave.razor.heat * 100.0}/>
       </Gauge>
       <Gauge
         name="Orbit"
-        reading="{words.seconds_left(game.chair.shave)} s to go"
+        reading="{words.seconds_left(game.shave)} s to go"
         is_urgent={false}
       >
         <i class="sun" style.left="{orbit.perihelion * 100.0}%"></i>
-        <Bar percent={game.chair.shave.progress() * 100.0}/>
+        <Bar percent={game.shave.progress() * 100.0}/>
       </Gauge>
     </dl>
     <canvas
@@ -56,14 +57,18 @@ view Buttons() {
     >
       <Icon name={if sound.is_muted { icons.volume_x } else { icons.volume_2 }}/>
     </button>
-    <button
-      class="icon"
-      aria-label="Pause"
-      disabled={game.phase == :farewell}
-      on.click={game.pause()}
-    >
-      <Icon name={icons.pause}/>
-    </button>
+    if game.phase == :replay {
+      <ReplayButtons/>
+    } else {
+      <button
+        class="icon"
+        aria-label="Pause"
+        disabled={game.phase == :farewell}
+        on.click={game.pause()}
+      >
+        <Icon name={icons.pause}/>
+      </button>
+    }
   </div>
 }
 
@@ -80,11 +85,11 @@ view Bar(percent: F64) {
 
 // The needle is in the middle when the comet is still, and the middle two fifths are safe.
 view SpinGauge() {
-  live dizziness = game.chair.shave.dizziness()
+  live dizziness = game.shave.dizziness()
 
   <Gauge
     name="Spin"
-    reading={words.day_length(game.chair.shave.turning_speed())}
+    reading={words.day_length(game.shave.turning_speed())}
     is_urgent={@dizziness.abs() > 1.0}
   >
     <i class="limits"></i>
@@ -93,15 +98,15 @@ view SpinGauge() {
 }
 
 view Customer() {
-  var remark = words.remark(game.chair.shave)
-  live is_even = hair.is_even(game.chair.shave.hair.spin())
+  var remark = words.remark(game.shave)
+  live is_even = hair.is_even(game.shave.hair.spin())
 
   // A remark stays up long enough to be read, unless the red that it may speak of has gone.
   task chat {
     restart on game.phase
 
     loop {
-      @remark = words.remark(game.chair.shave)
+      @remark = words.remark(game.shave)
       was_even = @is_even
       _ = await race(() => await sleep(1500ms), () => await until @is_even and not was_even)
     }
@@ -110,7 +115,7 @@ view Customer() {
   <div class="customer" class.waiting={game.phase == :ready}>
     <canvas
       role="img"
-      aria-label="The face of {game.chair.shave.comet.customer.name}"
+      aria-label="The face of {game.shave.comet.customer.name}"
       on.mount={await keep_portrait(element)}
     ></canvas>
     <p role="status">{@remark}</p>
@@ -120,7 +125,7 @@ view Customer() {
 fn keep_portrait(canvas: HTMLCanvasElement) {
   pen = canvas.get_context("2d") else return
   loop {
-    insets.paint_portrait(pen, game.chair.shave, game.picture)
+    insets.paint_portrait(pen, game.shave, game.picture)
     _ = await Window.next_frame()
   }
 }
@@ -128,7 +133,7 @@ fn keep_portrait(canvas: HTMLCanvasElement) {
 fn keep_chart(canvas: HTMLCanvasElement) {
   pen = canvas.get_context("2d") else return
   loop {
-    if game.ice is some(ice) { insets.paint_chart(pen, game.chair.shave, game.picture, ice) }
+    if game.ice is some(ice) { insets.paint_chart(pen, game.shave, game.picture, ice) }
     _ = await Window.next_frame()
   }
 }

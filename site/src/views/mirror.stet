@@ -49,6 +49,7 @@ pub view Mirror() {
         <button on.click={game.watch_master()}>"Watch the master"</button>
         <button on.click={game.return_to_shop()}>"Back to the shop"</button>
       }
+      <button on.click={game.watch_again()}>"Watch it again"</button>
       <button on.click={await save_painting()}>"Save the scroll"</button>
     </div>
   </section>
