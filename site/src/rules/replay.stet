@@ -1,5 +1,6 @@
 // Goes back over a chair's shave, by flying its moves again.
 import ./chair { Chair }
+import ./neck
 import ./orbit
 import ./shave { Shave }
 
@@ -50,4 +51,26 @@ pub fn Replay.go_to(edit self, tick: Int) {
 
     @shave.advance(@original.moves[@shave.tick])
   }
+}
+
+// The ticks from `from` up to `to`, which isn't one of them.
+pub data Stretch { from: Int, to: Int }
+
+// When the neck was cracking, given the spin on each tick.
+pub fn cracking(spins: [Int]) -> List<Stretch> {
+  claim every tick, spin in spins {
+    (neck.strain(spin) > 0) == any stretch in result { stretch.from <= tick < stretch.to }
+  }
+
+  var stretches = List<Stretch>()
+  for tick, spin in spins {
+    if neck.strain(spin) == 0 { continue }
+    if edit stretches.last() is some(latest) and latest.to == tick {
+      latest.to += 1
+    } else {
+      stretches.push(Stretch { from: tick, to: tick + 1 })
+    }
+  }
+
+  stretches
 }

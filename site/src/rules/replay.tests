@@ -1,4 +1,3 @@
-import ./apprentice { Key }
 import ./chair { held }
 import ./customers { Regular }
 import ./geometry { direction }
@@ -30,4 +29,10 @@ test "after any jumps, a replay is just as the shave was at that moment" (jumps:
     replay.go_to(tick)
     expect replay.shave == moments[tick.clamp(0, 1000)]
   }
+}
+
+test "the neck cracks beyond the safe spin, either way round, from the first tick to the last" {
+  spins = [4_400_001, -4_400_001, 4_400_000, -4_400_000, 0, -9_000_000]
+  expect cracking(spins) == [Stretch { from: 0, to: 2 }, Stretch { from: 5, to: 6 }]
+  expect cracking([]) == []
 }

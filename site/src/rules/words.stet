@@ -56,3 +56,8 @@ pub fn blade_state(shave: Shave) -> Text {
 pub fn seconds_left(shave: Shave) -> Int {
   (shave.comet.last_tick() - shave.tick).ceil_div(orbit.ticks_per_second)
 }
+
+// A tick as the seconds since the shave began, to the nearest tenth.
+pub fn moment(tick: Int) -> Text { "{(F64(tick) * orbit.tick_seconds).round_to(1)}" }
+
+expect moment(2100) == "35" and moment(131) == "2.2"

@@ -31,6 +31,10 @@ pub live is_lesson = @stand_in is not none
 // A replay has a shave of its own, so the one in the chair stays as it ended.
 pub var playback: Replay? = none
 pub var is_playing = false
+pub var jumps = 0
+
+// A replay stands still under a pointer that's on its timeline.
+var is_held = false
 
 // The shave that's on the stage.
 pub live shave = if @playback is some(playback) { playback.shave } else { @chair.shave }
@@ -64,10 +68,19 @@ pub fn watch_again() {
   @phase = :replay
   @playback = Replay(@chair)
   @is_playing = true
+  @is_held = false
   @picture.since_tick = 0.0
 }
 
 pub fn toggle_playing() { @is_playing = not @is_playing }
+
+pub fn hold_timeline(is_held: Bool) { @is_held = is_held }
+
+pub fn jump_to(tick: Int) {
+  if edit @playback is some(playback) { playback.go_to(tick) }
+  @jumps += 1
+  @picture.since_tick = 0.0
+}
 
 pub fn return_to_mirror() {
   @phase = :mirror
@@ -110,7 +123,7 @@ fn is_time_passing() -> Bool {
   match @phase {
     :flying | :farewell => true
     :shop => not wants_calm()
-    :replay => @is_playing
+    :replay => @is_playing and not @is_held
     :ready | :paused | :mirror => false
   }
 }

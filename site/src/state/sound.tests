@@ -1,8 +1,9 @@
-import test_tabs { BrowserTab }
+import test_tabs { BrowserTab, wait }
 import ../app { choose, fly, open_shop, reading }
 import ../rules/booking
 import ../rules/customers { Regular }
 import ../rules/neck
+import ../views/playback { go_to }
 
 // It plays nothing, and the tests read its calls.
 type Listener {}
@@ -54,4 +55,29 @@ test "cuts and cracks sound unless the sound is off, which outlasts a reload"
   tab.click("Turn the sound on")
   start_over(tab)
   cut_and_crack(tab, should_sound: true)
+}
+
+test "a replay sounds as the flight did, but its jumps are silent"
+    with test_tabs, Speaker = Listener {} {
+  set_time_limit(10m)
+  var shave = booking.book(Regular.tuft.customer())
+  tab = open_shop()
+  choose(tab, "Little Tuft")
+  fly(tab, edit shave, [:down, :right], 70)
+  wait(6s)
+  flight = Speaker.play.calls.map(call => call.args.note)
+  expect flight.size == 33 + 100 + 8
+
+  // After a reload, this click may be the first that the browser would allow sound for.
+  tab.click("Watch it again")
+  expect Speaker.wake.calls.size == 2
+  tab.click("Pause")
+  for _ in 0..13 { tab.press("right") }
+  for second in [2, 50, 0] { go_to(tab, second, shave.tick) }
+  wait(1s)
+  expect Speaker.play.calls.size == flight.size
+
+  tab.click("Play")
+  wait(64s)
+  expect Speaker.play.calls[flight.size..].map(call => call.args.note) == flight
 }

@@ -47,6 +47,9 @@ i { position: absolute; top: 0; bottom: 0 }
 .limits { inset: 0; background: linear-gradient(90deg, var(--vermilion) 30%, transparent 0 70%, var(--vermilion) 0) }
 .needle { top: -4px; bottom: -4px; width: 5px; translate: -50%; background: var(--ink); transition: left 0.15s }
 
+.replaying { grid-template: auto 1fr auto / 1fr auto }
+.reel { grid-column: 1 / 3; padding: 0.3rem 0.9rem; pointer-events: auto }
+
 @media (max-width: 700px) {
   .customer { font-size: 0.95rem }
 }
@@ -57,4 +60,17 @@ i { position: absolute; top: 0; bottom: 0 }
   .customer { grid-area: 2 / 1 / 3 / 3; align-self: end; max-width: none }
   .customer.waiting { align-self: start }
   .gauge { font-size: 0.85rem }
+  .replaying { grid-template: auto 1fr auto auto / 1fr auto; gap: 0.3rem }
+  .replaying .chart { grid-area: 2 / 1; align-self: start; width: 5.5rem }
+  .replaying .buttons { grid-area: 3 / 1 / 4 / 3 }
+}
+
+/* In a low window, the timeline goes beside the buttons. */
+@media (max-height: 480px) and (orientation: landscape) {
+  .replaying { grid-template: 1fr auto / minmax(0, 1fr) 14rem }
+  .replaying .customer, .replaying .chart { grid-area: 1 / 1 }
+  .replaying .chart { width: 5.5rem }
+  .replaying dl { grid-area: 1 / 2; align-self: start }
+  .replaying .buttons { grid-area: 2 / 2; justify-content: end }
+  .reel { grid-area: 2 / 1; align-self: end }
 }

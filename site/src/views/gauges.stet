@@ -9,11 +9,12 @@ import ../rules/words
 import ../state/game
 import ../state/sound
 import ./playback { ReplayButtons }
+import ./timeline { Timeline }
 
 pub view Gauges() {
   live soundness = neck.percent_sound(game.shave.damage)
 
-  <div class="overlay">
+  <div class="overlay" class.replaying={game.phase == :replay}>
     <Customer/>
     <dl class="sheet">
       <SpinGauge/>
@@ -27,11 +28,7 @@ pub view Gauges() {
       >
         <Bar percent={game.shave.razor.heat * 100.0}/>
       </Gauge>
-      <Gauge
-        name="Orbit"
-        reading="{words.seconds_left(game.shave)} s to go"
-        is_urgent={false}
-      >
+      <Gauge name="Orbit" reading="{words.seconds_left(game.shave)} s to go" is_urgent={false}>
         <i class="sun" style.left="{orbit.perihelion * 100.0}%"></i>
         <Bar percent={game.shave.progress() * 100.0}/>
       </Gauge>
@@ -44,6 +41,7 @@ pub view Gauges() {
       on.mount={await keep_chart(element)}
     ></canvas>
     <Buttons/>
+    if game.phase == :replay { <div class="reel sheet"><Timeline/></div> }
   </div>
 }
 
@@ -103,7 +101,7 @@ view Customer() {
 
   // A remark stays up long enough to be read, unless the red that it may speak of has gone.
   task chat {
-    restart on game.phase
+    restart on game.phase, game.jumps
 
     loop {
       @remark = words.remark(game.shave)

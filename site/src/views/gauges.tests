@@ -101,9 +101,14 @@ test "in a window of any shape, the barber is in view, with nothing over him" {
   // This is the longest remark. The pause keeps it up.
   expect becomes_true(40s, () => tab.has_text(css(".customer"), "Your blade has folded!"))
   tab.press("escape")
+  check_barber_is_clear(tab)
+}
+
+pub fn check_barber_is_clear(tab: BrowserTab) {
   for (width, height) in windows {
     tab.resize(width, height)
-    covers = tab.bounding_boxes(css(".overlay :is(canvas, p, dl, button)"))
+    covers = tab.bounding_boxes(css(".overlay :is(canvas, p, dl, button, .reel)"))
+    expect covers.all(it => it.x + it.width <= F64(width) and it.y + it.height <= F64(height))
     for box in barber_boxes(point(F64(width), F64(height))) {
       expect box.y >= 0.0 and not covers.any(cover => cover.overlaps(box))
     }

@@ -1,10 +1,13 @@
 import test_tabs { BrowserTab, css, role, wait }
 import ../app { choose, hold, open_shop, reading }
+import ../rules/apprentice
 import ../rules/booking
 import ../rules/customers { Regular }
+import ../rules/hair { Role }
 import ../rules/master { Master }
 import ../rules/neck
 import ../rules/words
+import ./gauges { check_barber_is_clear }
 
 with test_tabs
 
@@ -44,4 +47,116 @@ test "a lesson plays again as it was flown, can be paused or left, and ends at i
   expect tab.is_visible("The master saved Little Tuft")
   expect tab.name_of(css("#scroll")) == "A tail of {shave.hair.tail.size} strokes"
   expect tab.stored(:local, "best-shaves") is none
+}
+
+fn x_of(tab: BrowserTab, second: Int, last_tick: Int) -> F64 {
+  tab.bounding_box(css(".timeline")).width * F64(60 * second) / F64(last_tick)
+}
+
+fn now(tab: BrowserTab) -> Text { tab.texts(css(".now")).join("") }
+
+// Presses on the timeline of a shave that lasted this long.
+pub fn go_to(tab: BrowserTab, second: Int, last_tick: Int) {
+  tab.point_at(css(".timeline"), x_of(tab, second, last_tick) + 0.2, 20)
+  tab.pointer_down()
+  tab.pointer_up()
+  expect now(tab) == "{second} s"
+}
+
+// Little Tuft lasts this long if Up is held throughout.
+pub const neglected_ticks = 3908
+
+// Pauses the replay of that shave.
+pub fn replay_neglect() -> BrowserTab {
+  tab = open_shop()
+  choose(tab, "Little Tuft")
+  hold(tab, "up", 71s)
+  expect tab.is_visible("Little Tuft came apart")
+  tab.click("Watch it again")
+  tab.click("Pause")
+  tab
+}
+
+// The seconds at which each of the timeline's marks of this kind starts and ends.
+fn marks(tab: BrowserTab, kind: Str, last_tick: Int) -> List<(F64, F64)> {
+  whole = tab.bounding_box(css(".timeline"))
+  scale = F64(last_tick) / 60.0 / whole.width
+  tab.bounding_boxes(css(".timeline .{kind}")).map(box => {
+    (((box.x - whole.x) * scale).round_to(1), ((box.x + box.width - whole.x) * scale).round_to(1))
+  })
+}
+
+test "the timeline shows when a neglected neck cracked, and goes there by mouse, keys or finger" {
+  set_time_limit(10m)
+  tab = replay_neglect()
+  expect tab.count(css(".timeline .cut")) == 0
+  expect marks(tab, "cracking", neglected_ticks) == [(2.2, 8.6), (23.0, 65.1)]
+
+  go_to(tab, 50, neglected_ticks)
+  expect reading(tab, "Neck") == "47% whole"
+  tab.press("left")
+  expect reading(tab, "Neck") == "61% whole"
+  for _ in 0..2 { tab.press("right") }
+  expect reading(tab, "Neck") == "31% whole"
+
+  // The keys stop at the ends, and a paused replay stays there.
+  for _ in 0..4 { tab.press("right") }
+  wait(6s)
+  expect now(tab) == "65.1 s" and tab.is_visible("I said a little off the top.")
+  for _ in 0..15 { tab.press("left") }
+  expect now(tab) == "0 s" and tab.is_visible("It's my first time round the sun.")
+
+  // This has the longest remark.
+  for _ in 0..13 {
+    if not tab.has_text(css(".customer"), "Your blade has folded!") { tab.press("right") }
+  }
+
+  expect tab.has_text(css(".customer"), "Your blade has folded!")
+  check_barber_is_clear(tab)
+
+  // A finger holds a playing replay still, until it's lifted.
+  tab.resize(390, 800)
+  tab.tap("Play")
+  tab.finger_down(css(".timeline"), x_of(tab, 10, neglected_ticks), 20)
+  expect now(tab) == "10 s"
+  tab.finger_move(css(".timeline"), x_of(tab, 50, neglected_ticks), -40)
+  wait(2s)
+  expect now(tab) == "50 s" and reading(tab, "Neck") == "47% whole"
+  tab.finger_up()
+  wait(5s)
+  expect reading(tab, "Neck") == "31% whole"
+}
+
+const stroke_colors = ["rgb(208 56 32)", "rgb(34 92 164)", "rgb(74 74 78)"]
+
+test "the timeline has the spin against the safe spin, and each cut in its stroke's color" {
+  set_time_limit(10m)
+  var shave = booking.book(Regular.tuft.customer()), spins = List<Int>()
+  while shave.outcome() is none {
+    shave.advance(apprentice.steering([:right], shave))
+    spins.push(shave.hair.spin())
+  }
+
+  tab = open_shop()
+  choose(tab, "Little Tuft")
+  hold(tab, "right", 76s)
+  tab.click("Watch it again")
+  cuts = shave.hair.tail
+  expect Role.all.all(role => cuts.any(it => it.role == role))
+  expect tab.count(css(".timeline .cut")) == cuts.size
+  for i, cut in cuts {
+    mark = css(".timeline line:nth-of-type({i + 1})")
+    expect tab.attribute(mark, "x1") == "{cut.tick + 1}"
+    expect tab.attribute(mark, "stroke") == stroke_colors[Int(cut.role)]
+  }
+
+  // The band's top edge stands for the safe spin.
+  top = (tab.attribute(css(".timeline .safe"), "y") else "").to_float() else panic("it has a top")
+  points = (tab.attribute(css(".timeline .spin"), "points") else "").words().list()
+  expect points.size > 700
+  for text in points {
+    (x, y) = text.cut(',')
+    (tick, height) = (x.to_int() else 0, (y else "").to_float() else 99.0)
+    expect (height / top).is_near(F64(spins[tick - 1]) / 4_400_000.0, 0.01) and height.abs() < 50.0
+  }
 }
