@@ -12,6 +12,7 @@ pub type Chair {
   pub readonly shave: Shave,
   pub readonly moves: List<Point> = [],
   pub readonly moments: ProofOnly<List<Shave>>,
+  pub readonly is_retouched: Bool = false,
 }
   claim rehearse(@booked).outcome() == :saved and neck.percent_sound(rehearse(@booked).damage) >= 70
   claim @booked.is_untouched()
@@ -29,16 +30,18 @@ pub type Chair {
 
 pub fn Chair.new(customer: Customer) -> Chair {
   claim identical(result.shave.comet.customer, customer) and result.shave.is_untouched()
+  claim not result.is_retouched
 
   booked = book(customer)
   Chair { booked, shave: booked, moments: proof_only([booked]) }
 }
 
 pub fn Chair.start_over(edit self) {
-  claim identical(@shave.comet, old @shave.comet) and @shave.is_untouched()
+  claim identical(@shave.comet, old @shave.comet) and @shave.is_untouched() and not @is_retouched
 
   @shave = @booked
   @moves.clear()
+  @is_retouched = false
   @moments = proof_only([@booked])
 }
 
@@ -49,11 +52,71 @@ pub fn Chair.advance(edit self, steering: Point) {
   // The new moment is noted, and no earlier one changes.
   claim if old @shave.outcome() is none { identical(@moments, old @moments + [@shave]) }
   claim if old @shave.outcome() is not none { identical(self, old self) }
+  claim @is_retouched == old @is_retouched
 
   if @shave.outcome() is not none { return }
   @shave.advance(steering)
   @moves.push(steering)
   @moments = proof_only(@moments + [@shave])
+}
+
+// Goes back to an earlier moment, but only if the master can save the comet from there. Returns how
+// much of the neck he'd leave.
+pub fn Chair.take_up(edit self, tick: Int) -> Int? {
+  require 0 <= tick < @moves.size
+  claim result == forecast((old @moments)[tick])
+  claim if result is none { identical(self, old self) }
+
+  // Everything is as it was then, and the rest is forgotten.
+  claim if result is not none {
+    identical(@moments, (old @moments)[..tick + 1]) and identical(@shave, (old @moments)[tick])
+  }
+
+  claim if result is not none { @is_retouched == (tick > 0) }
+
+  // The razor is never handed back on a comet that can't be saved.
+  claim if result is not none {
+    @shave.outcome() is none and rehearse(@shave).outcome() == :saved
+  }
+
+  // The tail keeps just the strokes that had been cut by then.
+  spec tail = old @shave.hair.tail
+  claim if result is not none {
+    @shave.hair.tail.is_prefix_of(tail)
+      and every i, clipping in tail { (i < @shave.hair.tail.size) == (clipping.tick < tick) }
+  }
+
+  var moment = copy @booked
+  for earlier in 0..tick {
+    invariant identical(moment, @moments[earlier])
+
+    moment.advance(@moves[earlier])
+  }
+
+  percent = try forecast(moment)
+  @shave = moment
+  @moves.truncate(tick)
+  @moments = proof_only(@moments[..tick + 1])
+  @is_retouched = tick > 0
+  percent
+}
+
+// How much of the neck the master would leave, if he started afresh at this moment and saved it.
+pub fn forecast(moment: Shave) -> Int? {
+  claim (result is none) == (rehearse(moment).outcome() == :split)
+  claim if result is some(percent) { percent == neck.percent_sound(rehearse(moment).damage) }
+
+  ending = rehearse(moment)
+  if ending.outcome() == :saved { neck.percent_sound(ending.damage) } else { none }
+}
+
+// What the shave scores in the player's records, if anything.
+pub fn Chair.score(self) -> Int? {
+  claim (result is none) == (@is_retouched or @shave.outcome() != :saved)
+  claim if result is some(percent) { percent == neck.percent_sound(@shave.damage) }
+
+  if @is_retouched or @shave.outcome() != :saved { return none }
+  neck.percent_sound(@shave.damage)
 }
 
 fn after_a_tick(shave: Shave, steering: Point) -> Shave {

@@ -1,5 +1,6 @@
 import ./apprentice { Key }
 import ./customers { Regular }
+import ./master { Master }
 import ./shave { skimming }
 
 // Holds the keys until the shave is over.
@@ -24,4 +25,47 @@ test "a chair runs its shave, and starting over puts back the one that was booke
   expect chair.shave == shave and not shave.hair.tail.is_empty()
   chair.start_over()
   expect chair.shave == book(customer) and chair.moves.is_empty()
+}
+
+test "the master can save a neglected Little Tuft from 35 s and 45 s, but not from 40 s or 60 s" {
+  (second, percent) = each((35, some(66)), (40, none), (45, some(32)), (60, none))
+  var chair = held(:tuft, [:up])
+  expect chair.take_up(second * 60) == percent
+  expect chair.shave.tick == (if percent is none { 3908 } else { second * 60 })
+  expect chair.is_retouched == (percent is not none)
+}
+
+test "a retouched tail has the strokes up to the moment, and then only the new flight's" {
+  var chair = held(:tuft, [:right, :down]), straight = book(Regular.tuft.customer())
+  given_up = copy chair.shave
+  expect given_up.tick / 60 == 58 and given_up.hair.tail.size == 33
+  expect chair.take_up(300) is not none and chair.shave.hair.tail == given_up.hair.tail[..24]
+
+  hold_to_the_end(edit chair, [:left])
+  while straight.outcome() is none {
+    keys: List<Key> = if straight.tick < 300 { [:right, :down] } else { [:left] }
+    straight.advance(apprentice.steering(keys, straight))
+  }
+
+  expect chair.shave == straight and straight.hair.tail.size > 24
+}
+
+pub fn let_the_master_finish(edit chair: Chair) {
+  var barber = Master()
+  while chair.shave.outcome() is none { chair.advance(barber.steer(chair.shave)) }
+}
+
+test "a retouched shave scores nothing, unless it's taken up again at the very start" {
+  var chair = held(:tuft, [:up])
+  expect chair.score() is none
+  for tick in [2100, 1, 0] {
+    percent = chair.take_up(tick)
+    let_the_master_finish(edit chair)
+    expect percent == neck.percent_sound(chair.shave.damage) and chair.shave.outcome() == :saved
+    expect chair.score() == (if tick == 0 { percent } else { none })
+  }
+
+  expect chair.take_up(600) is not none and chair.is_retouched
+  chair.start_over()
+  expect not chair.is_retouched
 }

@@ -1,5 +1,5 @@
 // Goes back over a chair's shave, by flying its moves again.
-import ./chair { Chair }
+import ./chair { Chair, forecast }
 import ./neck
 import ./orbit
 import ./shave { Shave }
@@ -51,6 +51,21 @@ pub fn Replay.go_to(edit self, tick: Int) {
 
     @shave.advance(@original.moves[@shave.tick])
   }
+}
+
+// The latest multiple of five seconds before this tick from which the master saves the comet. There
+// always is one, since he saved it from the start when it was booked.
+pub fn Replay.last_chance_before(self, tick: Int) -> Int {
+  require 0 < tick <= @original.moves.size
+  claim 0 <= result < tick and result % five_seconds == 0
+  claim forecast(@original.moments[result]) is not none
+  claim every i in result / five_seconds + 1..tick.ceil_div(five_seconds) {
+    forecast(@original.moments[i * five_seconds]) is none
+  }
+
+  var still = (tick - 1) / five_seconds
+  while still > 0 and forecast(@stills[still]) is none { still -= 1 }
+  still * five_seconds
 }
 
 // The ticks from `from` up to `to`, which isn't one of them.

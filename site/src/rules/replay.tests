@@ -36,3 +36,10 @@ test "the neck cracks beyond the safe spin, either way round, from the first tic
   expect cracking(spins) == [Stretch { from: 0, to: 2 }, Stretch { from: 5, to: 6 }]
   expect cracking([]) == []
 }
+
+test "where the master can't save a neglected Little Tuft, an earlier moment is found" {
+  replay = Replay(held(:tuft, [:up]))
+  for (tick, chance) in [(2400, 2100), (2401, 2100), (2701, 2700), (3600, 3300), (1, 0)] {
+    expect replay.last_chance_before(tick) == chance
+  }
+}
