@@ -43,3 +43,5 @@ main {
 
 /* A seal's tooltip lies over the next customer, who can still be chosen through it. */
 .floating-panel:has([role="tooltip"]) { pointer-events: none }
+
+.retouched { padding: 0 0.35em; border-radius: 3px; color: var(--paper); background: var(--vermilion); font-style: normal }

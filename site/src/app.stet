@@ -5,7 +5,7 @@ import ./state/speaker { Speaker, WebAudio }
 import ./views/gauges { Gauges }
 import ./views/mirror { Mirror }
 import ./views/pause { Briefing, PauseMenu }
-import ./views/playback
+import ./views/playback { Verdict }
 import ./views/shop { Shop }
 import ./views/stage { Stage }
 
@@ -32,7 +32,8 @@ view Page() {
       :ready => <Briefing/>
       :paused => <PauseMenu/>
       :mirror => <Mirror/>
-      :flying | :farewell | :replay => {}
+      :replay => <Verdict/>
+      :flying | :farewell => {}
     }
   </main>
 }

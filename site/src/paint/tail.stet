@@ -28,7 +28,7 @@ pub fn size_for(shave: Shave) -> Point {
 // The canvas has this many pixels across each of the scroll's.
 const sharpness = 1.5
 
-pub fn paint(pen: Pen, shave: Shave, ice: HTMLCanvasElement) {
+pub fn paint(pen: Pen, shave: Shave, ice: HTMLCanvasElement, is_retouched: Bool) {
   // The brush makes one stroke for each clipping, in the order of cutting, and no other. Each is
   // given the place that the layout has for it.
   claim paint_stroke.calls.size == shave.hair.tail.size
@@ -55,6 +55,7 @@ pub fn paint(pen: Pen, shave: Shave, ice: HTMLCanvasElement) {
   for stroke in layout.strokes { paint_stroke(pen, shave, layout, stroke) }
   ink.placed(pen, point(size.x - 310.0, 285), 0, () => paint_mirror(pen, shave, ice))
   paint_title(pen, shave)
+  if is_retouched { paint_retouched(pen) }
   paint_mounting(pen, size)
 }
 
@@ -162,6 +163,13 @@ fn paint_title(pen: Pen, shave: Shave) {
   pen.fill_rect(82, 368, 54, 54)
   curl = List.filled_by(30, i => point(109, 395) + direction(F64(i) * 0.45) * (22.0 - F64(i) * 0.7))
   brush.wet(pen, curl, 5, ink.paper.at(1))
+}
+
+// This goes beside the seal.
+fn paint_retouched(pen: Pen) {
+  pen.fill_style = ink.vermilion.at(1)
+  pen.font = "bold 36px {ink.typeface}"
+  pen.fill_text("Retouched", 152, 408, 210)
 }
 
 fn paint_mounting(pen: Pen, size: Point) {

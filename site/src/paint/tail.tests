@@ -103,3 +103,9 @@ pub fn check_no_stray_ink(saved: Picture, shave: Shave) {
     }
   }
 }
+
+// Whether there's red writing beside the seal.
+pub fn is_marked_retouched(saved: Picture) -> Bool {
+  List.filled_by(170, i => point(150.0 + F64(i), 398)).count(at => has_ink(saved, at, :driving))
+    > 30
+}

@@ -36,6 +36,13 @@ pub var jumps = 0
 // A replay stands still under a pointer that's on its timeline.
 var is_held = false
 
+// The moment at which the razor was handed back, and how much of the neck the master would leave.
+pub data Handover { tick: Int, percent: Int }
+pub var handover: Handover? = none
+
+// An earlier tick to take the shave up at, since the master can't save it from the one on show.
+pub var offer: Int? = none
+
 // The shave that's on the stage.
 pub live shave = if @playback is some(playback) { playback.shave } else { @chair.shave }
 
@@ -57,7 +64,8 @@ pub fn return_to_shop() { begin(:shop, Master()) }
 fn begin(first: Phase, take flier: Master?) {
   @phase = first
   @stand_in = flier
-  @playback = none
+  end_replay()
+  @handover = none
   @chair.start_over()
   @picture.since_tick = 0.0
   controls.release_all()
@@ -72,19 +80,51 @@ pub fn watch_again() {
   @picture.since_tick = 0.0
 }
 
-pub fn toggle_playing() { @is_playing = not @is_playing }
+pub fn toggle_playing() {
+  withdraw_offer()
+  @is_playing = not @is_playing
+}
 
 pub fn hold_timeline(is_held: Bool) { @is_held = is_held }
 
 pub fn jump_to(tick: Int) {
   if edit @playback is some(playback) { playback.go_to(tick) }
+  withdraw_offer()
   @jumps += 1
   @picture.since_tick = 0.0
 }
 
 pub fn return_to_mirror() {
   @phase = :mirror
+  end_replay()
+}
+
+fn end_replay() {
+  withdraw_offer()
   @playback = none
+}
+
+// A rehearsal can take a moment, so the page says so before it starts.
+pub action take_up(tick: Int) {
+  skip if running
+
+  @is_playing = false
+  await sleep(30ms)
+  if @chair.take_up(tick) is some(percent) {
+    @phase = :ready
+    @playback = none
+    @offer = none
+    @handover = Handover { tick, percent }
+    @picture.since_tick = 0.0
+    controls.release_all()
+  } else {
+    @offer = @playback.map(it => it.last_chance_before(tick))
+  }
+}
+
+fn withdraw_offer() {
+  take_up.stop()
+  @offer = none
 }
 
 // A key that's let go during a pause might never be reported, so they're all let go here.
@@ -96,7 +136,8 @@ pub fn pause() {
 
 pub fn resume() {
   if @phase == :paused {
-    @phase = if @chair.shave.tick == 0 and not @is_lesson { :ready } else { :flying }
+    is_waiting = @chair.shave.tick == (@handover?.tick else 0) and not @is_lesson
+    @phase = if is_waiting { :ready } else { :flying }
   }
 }
 
@@ -169,8 +210,9 @@ fn wind_up() {
 
 fn finish() {
   @phase = :farewell
-  if @chair.shave.outcome() == :saved and not @is_lesson {
-    records.note_saved(@chair.shave.comet.customer.name, neck.percent_sound(@chair.shave.damage))
+  if @is_lesson { return }
+  if @chair.score() is some(percent) {
+    records.note_saved(@chair.shave.comet.customer.name, percent)
   }
 }
 

@@ -8,7 +8,7 @@ import ../rules/orbit
 import ../rules/words
 import ../state/game
 import ../state/sound
-import ./playback { ReplayButtons }
+import ./playback { ReplayButtons, TakeUpButton }
 import ./timeline { Timeline }
 
 pub view Gauges() {
@@ -35,7 +35,7 @@ pub view Gauges() {
     </dl>
     <canvas
       class="chart"
-      class.waiting={game.phase == :ready}
+      class.waiting={game.phase == :ready and game.handover is none}
       role="img"
       aria-label="A chart of the haircut"
       on.mount={await keep_chart(element)}
@@ -47,7 +47,11 @@ pub view Gauges() {
 
 view Buttons() {
   <div class="buttons row">
-    if game.is_lesson { <button on.click={game.start_over()}>"My turn"</button> }
+    if game.is_lesson {
+      <button on.click={game.start_over()}>"My turn"</button>
+    } else if game.phase == :replay {
+      <TakeUpButton/>
+    }
     <button
       class="icon"
       aria-label={if sound.is_muted { "Turn the sound on" } else { "Turn the sound off" }}

@@ -30,6 +30,9 @@ pub view Mirror() {
         <h1>"{@name} came apart"</h1>
         <p>"Every comet can be saved. The master will show you how, if you like."</p>
       }
+      if game.chair.is_retouched {
+        <p><b class="retouched">"Retouched"</b> " It sets no record."</p>
+      }
     </header>
     <Painting/>
     <Legend/>
@@ -117,7 +120,7 @@ fn tour_stop(closest: F64, seconds: F64) -> Zoom {
 
 fn paint(canvas: HTMLCanvasElement) {
   if canvas.get_context("2d") is some(pen) and game.ice is some(ice) {
-    tail.paint(pen, game.chair.shave, ice)
+    tail.paint(pen, game.chair.shave, ice, game.chair.is_retouched)
   }
 }
 

@@ -38,17 +38,19 @@ fn check_legend(tab: BrowserTab, cuts: [Clipping]) {
 }
 
 // The mirror shows this shave's tail and nothing else, in words and in the picture.
-fn check_mirror(tab: BrowserTab, shave: Shave) {
+pub fn check_mirror(tab: BrowserTab, shave: Shave, is_retouched: Bool = false) {
   expect tab.name_of(css("#scroll")) == "A tail of {shave.hair.tail.size} strokes"
   check_legend(tab, shave.hair.tail)
   saved = save_scroll(tab)
   tail.check_all_seen(saved, shave)
   tail.check_strokes(saved, shave)
   tail.check_no_stray_ink(saved, shave)
+  expect tab.is_visible("Retouched") == is_retouched
+  expect tail.is_marked_retouched(saved) == is_retouched
 }
 
 // Holds the keys until the shave is over, and then waits out the farewell and the scroll's tour.
-fn finish(tab: BrowserTab, edit shave: Shave, keys: [Key]) {
+pub fn finish(tab: BrowserTab, edit shave: Shave, keys: [Key]) {
   fly(tab, edit shave, keys, shave.comet.customer.seconds)
   wait(16s)
 }

@@ -12,6 +12,9 @@
   .briefing { bottom: 3.6rem; padding: 0.6rem 1rem; font-size: 0.92rem }
 }
 
+.handover { width: max-content; max-width: calc(100% - 1.5rem) }
+.handover p { margin: 0 }
+
 h2 { font-size: 1.35rem }
 ul { margin: 0.5rem 0; padding: 0; list-style: none }
 li { margin: 0.2rem 0 }
@@ -19,3 +22,12 @@ li { margin: 0.2rem 0 }
 .blue { color: var(--indigo) }
 .cue { margin: 0; font-style: italic; color: var(--soft-ink) }
 .row { display: grid; grid-template-columns: 1fr 1fr; margin-top: 1rem }
+
+/* This one leaves the chart and the gauges in view. */
+@media (max-width: 700px) and (orientation: portrait) {
+  .handover { bottom: 8.5rem }
+}
+
+@media (max-height: 480px) and (orientation: landscape) {
+  .handover { bottom: 0.5rem }
+}

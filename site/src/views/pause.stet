@@ -3,11 +3,19 @@ import widgets/dialog
 import ../state/game
 
 pub view Briefing() {
-  <section class="briefing sheet">
-    <h2>"{game.chair.shave.comet.customer.name} is in the chair"</h2>
-    <Advice/>
-    <p class="cue">"The fall begins when you move."</p>
-  </section>
+  if game.handover is some(handover) {
+    <section class="briefing handover sheet" role="status">
+      <h2>"The razor is yours again"</h2>
+      <p>"The master would leave {handover.percent}% of the neck."</p>
+      <p class="cue">"The fall goes on when you move."</p>
+    </section>
+  } else {
+    <section class="briefing sheet">
+      <h2>"{game.chair.shave.comet.customer.name} is in the chair"</h2>
+      <Advice/>
+      <p class="cue">"The fall begins when you move."</p>
+    </section>
+  }
 }
 
 pub view PauseMenu() {

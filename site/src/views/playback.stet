@@ -1,6 +1,7 @@
 // The controls of a replay.
 import icons { Icon }
 import ../rules/replay { five_seconds }
+import ../rules/words
 import ../state/game
 
 pub fn press_key(event: KeyEvent) {
@@ -27,4 +28,30 @@ pub view ReplayButtons() {
   <button class="icon" aria-label="Back to the mirror" on.click={game.return_to_mirror()}>
     <Icon name={icons.x}/>
   </button>
+}
+
+pub view TakeUpButton() {
+  <button
+    class="primary"
+    disabled={game.shave.outcome() is not none}
+    on.click={game.take_up(game.shave.tick)}
+  >
+    "Take it from here"
+  </button>
+}
+
+// What the master has to say, until the razor is handed back.
+pub view Verdict() {
+  <div class="verdict" role="status">
+    if game.take_up.running {
+      <section class="sheet"><p>"The master is rehearsing…"</p></section>
+    } else if game.offer is some(tick) {
+      <section class="sheet">
+        <p>"The master can't save the comet from here, but he can from {words.moment(tick)} s."</p>
+        <button class="primary" on.click={game.take_up(tick)}>
+          "Take it from {words.moment(tick)} s"
+        </button>
+      </section>
+    }
+  </div>
 }

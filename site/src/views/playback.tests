@@ -1,5 +1,5 @@
 import test_tabs { BrowserTab, css, role, wait }
-import ../app { choose, hold, open_shop, reading }
+import ../app { choose, fly, hold, open_shop, reading }
 import ../rules/apprentice
 import ../rules/booking
 import ../rules/customers { Regular }
@@ -8,6 +8,7 @@ import ../rules/master { Master }
 import ../rules/neck
 import ../rules/words
 import ./gauges { check_barber_is_clear }
+import ./mirror { check_mirror, finish }
 
 with test_tabs
 
@@ -22,6 +23,7 @@ test "a lesson plays again as it was flown, can be paused or left, and ends at i
   tab.click("Watch it again")
   wait(2s)
   tab.click("Pause")
+  expect tab.is_visible("My turn") and not tab.is_visible("Take it from here")
   wait(2s)
   expect reading(tab, "Orbit") == "68 s to go"
   tab.press("escape")
@@ -103,6 +105,7 @@ test "the timeline shows when a neglected neck cracked, and goes there by mouse,
   for _ in 0..4 { tab.press("right") }
   wait(6s)
   expect now(tab) == "65.1 s" and tab.is_visible("I said a little off the top.")
+  expect tab.is_disabled("Take it from here")
   for _ in 0..15 { tab.press("left") }
   expect now(tab) == "0 s" and tab.is_visible("It's my first time round the sun.")
 
@@ -159,4 +162,61 @@ test "the timeline has the spin against the safe spin, and each cut in its strok
     (tick, height) = (x.to_int() else 0, (y else "").to_float() else 99.0)
     expect (height / top).is_near(F64(spins[tick - 1]) / 4_400_000.0, 0.01) and height.abs() < 50.0
   }
+}
+
+pub fn take_up(tab: BrowserTab, button: Str = "Take it from here") {
+  tab.click(button)
+  expect tab.is_visible("The master is rehearsing…")
+  wait(250ms)
+}
+
+test "where the master can't save the comet, the page offers an earlier moment, and waits there" {
+  set_time_limit(10m)
+  tab = replay_neglect()
+  for (second, earlier) in [(60, 55), (40, 35)] {
+    go_to(tab, second, neglected_ticks)
+    expect tab.count(css(".verdict section")) == 0
+    take_up(tab)
+    expect tab.is_visible("The master can't save the comet from here, but he can from {earlier} s.")
+    hold(tab, "up", 1s)
+    expect now(tab) == "{second} s"
+  }
+
+  take_up(tab, "Take it from 35 s")
+  tab.press("escape")
+  tab.click("Carry on")
+  wait(2s)
+  expect tab.is_visible("The master would leave 66% of the neck.")
+  expect reading(tab, "Neck") == "85% whole" and reading(tab, "Orbit") == "35 s to go"
+
+  // He's neglected just as before, so the retouched shave has the same moments to take up.
+  hold(tab, "up", 36s)
+  expect tab.is_visible("Retouched")
+  tab.click("Watch it again")
+  for _ in 0..9 { tab.press("right") }
+  take_up(tab)
+  expect tab.is_visible("The master would leave 32% of the neck.")
+
+  tab.click("Pause")
+  tab.click("Start over")
+  expect tab.is_visible("Little Tuft is in the chair") and reading(tab, "Orbit") == "70 s to go"
+}
+
+test "a retouched scroll has the strokes up to the moment and then the new ones, and says so" {
+  set_time_limit(10m)
+  var shave = booking.book(Regular.tuft.customer())
+  tab = open_shop()
+  choose(tab, "Little Tuft")
+  fly(tab, edit shave, [:right, :down], 5)
+  var given_up = copy shave
+  fly(tab, edit given_up, [:right, :down], 65)
+  wait(5s)
+  expect shave.hair.tail.size == 24 and given_up.hair.tail.size == 33
+
+  // The replay is taken up while it plays.
+  tab.click("Watch it again")
+  wait(5s)
+  take_up(tab)
+  finish(tab, edit shave, [:left])
+  check_mirror(tab, shave, is_retouched: true)
 }
