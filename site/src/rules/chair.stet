@@ -1,4 +1,5 @@
 // The page keeps its shave in a chair, which can only start one that booking passed.
+import crc
 import ./booking { book, rehearse }
 import ./customers { Customer }
 import ./geometry { Point }
@@ -13,6 +14,8 @@ pub type Chair {
   pub readonly moves: List<Point> = [],
   pub readonly moments: ProofOnly<List<Shave>>,
   pub readonly is_retouched: Bool = false,
+  // A checksum of every moment so far, to tell whether the moves still play out as they did.
+  pub readonly fingerprint: u32 = 0,
 }
   claim rehearse(@booked).outcome() == :saved and neck.percent_sound(rehearse(@booked).damage) >= 70
   claim @booked.is_untouched()
@@ -36,12 +39,23 @@ pub fn Chair.new(customer: Customer) -> Chair {
   Chair { booked, shave: booked, moments: proof_only([booked]) }
 }
 
+// Flies a shave's moves again. Any that come after its end are left out.
+pub fn reflown(customer: Customer, moves: [Point], is_retouched: Bool) -> Chair {
+  claim identical(result.shave.comet.customer, customer) and result.is_retouched == is_retouched
+
+  var chair = Chair(customer)
+  for steering in moves { chair.advance(steering) }
+  chair.is_retouched = is_retouched
+  chair
+}
+
 pub fn Chair.start_over(edit self) {
   claim identical(@shave.comet, old @shave.comet) and @shave.is_untouched() and not @is_retouched
 
   @shave = @booked
   @moves.clear()
   @is_retouched = false
+  @fingerprint = 0
   @moments = proof_only([@booked])
 }
 
@@ -57,6 +71,7 @@ pub fn Chair.advance(edit self, steering: Point) {
   if @shave.outcome() is not none { return }
   @shave.advance(steering)
   @moves.push(steering)
+  @fingerprint = stamp(@fingerprint, @shave)
   @moments = proof_only(@moments + [@shave])
 }
 
@@ -86,11 +101,12 @@ pub fn Chair.take_up(edit self, tick: Int) -> Int? {
       and every i, clipping in tail { (i < @shave.hair.tail.size) == (clipping.tick < tick) }
   }
 
-  var moment = copy @booked
+  var moment = copy @booked, fingerprint = u32(0)
   for earlier in 0..tick {
     invariant identical(moment, @moments[earlier])
 
     moment.advance(@moves[earlier])
+    fingerprint = stamp(fingerprint, moment)
   }
 
   percent = try forecast(moment)
@@ -98,6 +114,7 @@ pub fn Chair.take_up(edit self, tick: Int) -> Int? {
   @moves.truncate(tick)
   @moments = proof_only(@moments[..tick + 1])
   @is_retouched = tick > 0
+  @fingerprint = fingerprint
   percent
 }
 
@@ -117,6 +134,18 @@ pub fn Chair.score(self) -> Int? {
 
   if @is_retouched or @shave.outcome() != :saved { return none }
   neck.percent_sound(@shave.damage)
+}
+
+// Adds a moment to a fingerprint. The album has these, so a change here would spoil all its entries.
+fn stamp(fingerprint: u32, shave: Shave) -> u32 {
+  at = shave.razor.position
+  var facts = "{at.x} {at.y} {shave.hair.spin()} {shave.damage};"
+  for cut in reverse shave.hair.tail {
+    if cut.tick < shave.tick - 1 { break }
+    facts.add("{cut.lock} {cut.length} {cut.stump} {Int(cut.role)};")
+  }
+
+  crc.crc32(fingerprint, facts)
 }
 
 fn after_a_tick(shave: Shave, steering: Point) -> Shave {

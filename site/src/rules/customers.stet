@@ -57,3 +57,8 @@ pub fn walk_in(ticket: Ticket) -> Customer {
     vigor: F64(76 + ticket % 17),
   }
 }
+
+// The five regulars, and then the ninety-nine strangers.
+pub fn everyone() -> List<Customer> {
+  Regular.all.map(it => it.customer()) + List.filled_by(99, i => walk_in(i + 1))
+}

@@ -1,0 +1,58 @@
+import time
+import ./chair { held, hold_to_the_end }
+import ./customers { Regular }
+import ./geometry { direction, point }
+import ./shave { skimming }
+
+pub fn noon() -> Moment {
+  time.parse("2027-02-10T12:00:00Z") else panic("that's a moment")
+}
+
+test "a kept shave opens as the very one that was flown, retouched or not" {
+  var chair = Chair(each(Regular.grazer.customer(), customers.walk_in(99)))
+  while chair.shave.outcome() is none {
+    chair.advance(skimming(chair.shave) + direction(F64(chair.shave.tick) / 7.0) / 3.0)
+  }
+
+  if each(false, true) {
+    expect chair.take_up(301) is not none
+    hold_to_the_end(edit chair, [:left, :down])
+  }
+
+  opened = from_file(Entry(chair, noon()).to_file())?.open() else panic("it opens")
+  expect opened.shave == chair.shave and opened.moves == chair.moves
+  expect opened.is_retouched == chair.is_retouched and chair.shave.hair.tail.size > 10
+}
+
+test "a file with any byte changed, or cut short anywhere, is damaged" {
+  whole = Entry(held(:tuft, [:right]), noon())
+  entry = Entry { ..whole, moves: whole.moves[..9], picture: [1, 2, 3] }
+  file = entry.to_file()
+  expect from_file(file) == entry and from_file(file + [0]) is none
+  for at in 0..file.size {
+    var changed = copy file
+    changed[at] ^= 1 << (at % 8)
+    expect from_file(changed) is none and from_file(file[..at]) is none
+  }
+}
+
+test "an entry that doesn't play out as it was flown won't open, even if it ends the same way" {
+  var entry = Entry(held(:tuft, [:up]), noon())
+  match each(0..8) {
+    0 => entry.moves[100] += point(0.000_001, 0)
+    1 => entry.moves.truncate(3000)
+    2 => entry.moves.push(point(0, 0))
+    3 => entry.moves.clear()
+    4 => entry.label.customer = "Auntie Sleet"
+    5 => entry.label.customer = "Nobody"
+    6 => entry.label.percent = 80
+    else => entry.label.strokes = 1
+  }
+
+  expect entry.open() is none
+}
+
+// If this fails, what players have in their albums no longer opens.
+test "a shave has the fingerprint that it had when albums began" {
+  expect held(:tuft, [:right, :down]).fingerprint == 3_510_718_535
+}
