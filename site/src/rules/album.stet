@@ -1,0 +1,67 @@
+// Which shaves the album holds. Labels are listed oldest first, with none for a damaged entry.
+import ./customers { Regular }
+import ./entry { Label }
+
+pub const capacity = 20
+
+// The neck that an entry left to this customer, if it saved them and isn't retouched. Otherwise 0.
+fn merit(label: Label?, customer: Str) -> Int {
+  claim if label is some(it) and it.customer == customer and not it.is_retouched {
+    result == it.percent
+  } else {
+    result == 0
+  }
+
+  shave = label else return 0
+  if shave.customer == customer and not shave.is_retouched { shave.percent } else { 0 }
+}
+
+// Whether an entry is a regular's best saved shave. Of two equally good, the earlier is.
+fn is_spared(labels: [Label?], index: Int) -> Bool {
+  require 0 <= index < labels.size
+  claim result == any regular in Regular.all {
+    own = merit(labels[index], regular.title)
+    own > 0 and every other, label in labels {
+      merit(label, regular.title) < own or (merit(label, regular.title) == own and other >= index)
+    }
+  }
+
+  Regular.all.any(regular => best_of(labels, regular.title) == index)
+}
+
+fn best_of(labels: [Label?], customer: Str) -> Int? {
+  var best: Int? = none, most = 0
+  for index, label in labels {
+    if merit(label, customer) > most { (best, most) = (index, merit(label, customer)) }
+  }
+
+  best
+}
+
+// The positions of the entries that have to go.
+pub fn surplus(labels: [Label?]) -> List<Int> {
+  claim every index in result { 0 <= index < labels.size and not is_spared(labels, index) }
+
+  // None goes while there's room for it, and the oldest go first.
+  claim result.size <= max(labels.size - 20, 0)
+  claim every index in result {
+    every older in 0..index { result.has(older) or is_spared(labels, older) }
+  }
+
+  // However many go, no regular is left with a worse best shave.
+  claim every regular in Regular.all {
+    every index in result {
+      lost = merit(labels[index], regular.title)
+      lost <= 0 or any kept, label in labels {
+        not result.has(kept) and merit(label, regular.title) >= lost
+      }
+    }
+  }
+
+  var going = List<Int>()
+  for index in 0..labels.size {
+    if labels.size - going.size > capacity and not is_spared(labels, index) { going.push(index) }
+  }
+
+  going
+}
