@@ -25,10 +25,21 @@ pub fn size_for(shave: Shave) -> Point {
   point(x_of(Scroll(shave.hair.tail).length) + right_margin, height)
 }
 
-// The canvas has this many pixels across each of the scroll's.
-const sharpness = 1.5
+// The scroll on a small sheet of its own.
+pub fn miniature(shave: Shave, ice: HTMLCanvasElement, is_retouched: Bool) -> HTMLCanvasElement? {
+  sheet = try document.create_element("canvas").as<HTMLCanvasElement>()
+  paint(try sheet.get_context("2d"), shave, ice, is_retouched, sharpness: 0.2)
+  sheet
+}
 
-pub fn paint(pen: Pen, shave: Shave, ice: HTMLCanvasElement, is_retouched: Bool) {
+// The canvas gets `sharpness` pixels across each of the scroll's.
+pub fn paint(
+  pen: Pen,
+  shave: Shave,
+  ice: HTMLCanvasElement,
+  is_retouched: Bool,
+  sharpness: F64 = 1.5,
+) {
   // The brush makes one stroke for each clipping, in the order of cutting, and no other. Each is
   // given the place that the layout has for it.
   claim paint_stroke.calls.size == shave.hair.tail.size

@@ -136,7 +136,8 @@ pub fn Chair.score(self) -> Int? {
   neck.percent_sound(@shave.damage)
 }
 
-// Adds a moment to a fingerprint. The album has these, so a change here would spoil all its entries.
+// Adds a moment to a fingerprint. The album has these, so a change here would spoil all its
+// entries.
 fn stamp(fingerprint: u32, shave: Shave) -> u32 {
   at = shave.razor.position
   var facts = "{at.x} {at.y} {shave.hair.spin()} {shave.damage};"

@@ -10,7 +10,7 @@ import ./neck
 pub data Label { customer: Text, ended_at: Moment, percent: Int, strokes: Int, is_retouched: Bool }
 
 // The moves are kept bit for bit, since the least difference would grow into another shave. The
-// picture is a small JPEG of the scroll.
+// picture is a small one of the scroll, as the browser encoded it.
 pub data Entry { label: Label, moves: List<Point>, fingerprint: u32, picture: List<u8> = [] }
 Entry is Bytes
 

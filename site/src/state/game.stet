@@ -3,9 +3,11 @@ import browser
 import ../paint/camera { Camera }
 import ../paint/land
 import ../paint/scene { Scene }
+import ../paint/tail
 import ../rules/anatomy
 import ../rules/chair { Chair }
 import ../rules/customers { Customer, Regular }
+import ../rules/entry { Entry }
 import ../rules/geometry { Point, point, to_the_right, turned }
 import ../rules/master { Master }
 import ../rules/neck
@@ -13,6 +15,7 @@ import ../rules/orbit { tick_seconds }
 import ../rules/replay { Replay }
 import ./controls
 import ./records
+import ./shelf
 import ./sound
 
 // In the shop, the master is at work behind the menu. A shave is ready until the player first
@@ -43,6 +46,10 @@ pub var handover: Handover? = none
 // An earlier tick to take the shave up at, since the master can't save it from the one on show.
 pub var offer: Int? = none
 
+// When the player flew the chair's shave to its end, unless it's a lesson or came from the album.
+var ended_at: Moment? = none
+pub live is_unkept = @ended_at is not none and shelf.refused == @ended_at
+
 // The shave that's on the stage.
 pub live shave = if @playback is some(playback) { playback.shave } else { @chair.shave }
 
@@ -53,6 +60,16 @@ pub fn seat(customer: Customer) {
   }
 
   start_over()
+}
+
+// Shows the mirror of a shave from the album.
+pub fn reopen(take finished: Chair) {
+  begin(:mirror, none)
+  if finished.shave.comet.customer != @chair.shave.comet.customer {
+    @ice = land.prepare(finished.shave.comet.terrain)
+  }
+
+  @chair = finished
 }
 
 pub fn start_over() { begin(:ready, none) }
@@ -66,6 +83,7 @@ fn begin(first: Phase, take flier: Master?) {
   @stand_in = flier
   end_replay()
   @handover = none
+  @ended_at = none
   @chair.start_over()
   @picture.since_tick = 0.0
   controls.release_all()
@@ -214,6 +232,16 @@ fn finish() {
   if @chair.score() is some(percent) {
     records.note_saved(@chair.shave.comet.customer.name, percent)
   }
+
+  now = Clock.now()
+  sheet = if @ice is some(ice) {
+    tail.miniature(@chair.shave, ice, @chair.is_retouched)
+  } else {
+    none
+  }
+
+  @ended_at = now
+  shelf.keep(Entry(@chair, now), sheet)
 }
 
 fn player_steering() -> Point {

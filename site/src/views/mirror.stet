@@ -33,6 +33,9 @@ pub view Mirror() {
       if game.chair.is_retouched {
         <p><b class="retouched">"Retouched"</b> " It sets no record."</p>
       }
+      if game.is_unkept {
+        <p role="alert">"This shave wasn't kept, since the browser won't store it."</p>
+      }
     </header>
     <Painting/>
     <Legend/>

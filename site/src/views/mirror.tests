@@ -10,7 +10,7 @@ import ./picture { Picture }
 with test_tabs
 
 // Saves the scroll, and checks at 200 places that the file has the very pixels that are on show.
-fn save_scroll(tab: BrowserTab) -> Picture {
+pub fn save_scroll(tab: BrowserTab) -> Picture {
   (canvas, earlier) = (css("#scroll"), tab.downloads().size)
   tab.click("Save the scroll")
   wait(1s)

@@ -7,6 +7,7 @@ import ../rules/hair { Role }
 import ../rules/master { Master }
 import ../rules/neck
 import ../rules/words
+import ./album { browse }
 import ./gauges { check_barber_is_clear }
 import ./mirror { check_mirror, finish }
 
@@ -49,6 +50,8 @@ test "a lesson plays again as it was flown, can be paused or left, and ends at i
   expect tab.is_visible("The master saved Little Tuft")
   expect tab.name_of(css("#scroll")) == "A tail of {shave.hair.tail.size} strokes"
   expect tab.stored(:local, "best-shaves") is none
+  tab.click("Next customer")
+  expect browse(tab) == []
 }
 
 fn x_of(tab: BrowserTab, second: Int, last_tick: Int) -> F64 {

@@ -26,6 +26,7 @@ button {
   cursor: pointer;
 }
 
+.to-album { border-top: 3px double var(--soft-ink); border-radius: 0 }
 button::after { content: "→"; grid-area: 1 / 3 / 3; align-self: center; color: var(--vermilion) }
 button:hover { background: rgb(208 56 32 / 0.09) }
 strong { font-size: 1.15rem }

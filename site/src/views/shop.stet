@@ -4,6 +4,7 @@ import ../rules/customers { Customer, Regular }
 import ../state/game
 import ../state/records
 import ../state/sound
+import ./album { Album }
 
 // Rehearsing and painting a comet can take a second or so, so the page says so before it starts.
 action show_in(customer: Customer) {
@@ -15,6 +16,8 @@ action show_in(customer: Customer) {
 }
 
 pub view Shop() {
+  var is_album_open = false
+
   <section class="shop sheet">
     <h1>"A Close Shave " <span>"for Comets"</span></h1>
     <p>
@@ -28,8 +31,13 @@ pub view Shop() {
       for regular in Regular.all { <li><RegularButton regular={regular}/></li> }
       <li><StrangerButton/></li>
     </ul>
+    <button class="plain to-album" aria-label="The album" on.click={@is_album_open = true}>
+      <strong>"The album"</strong>
+      <small>"Your past shaves, to look at or take up again."</small>
+    </button>
     <tooltips.Tooltips/>
   </section>
+  if @is_album_open { <Album on.close={@is_album_open = false}/> }
 }
 
 view RegularButton(regular: Regular) {

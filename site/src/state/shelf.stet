@@ -1,0 +1,82 @@
+// Where the album's entries are stored. Each is a file of its own, so damage to one spares the
+// others, and two tabs can't write over each other's.
+import browser
+import page
+import ../rules/album
+import ../rules/entry { Entry, Label, from_file }
+
+pub const folder = "album/"
+
+// An entry as the list shows it. A damaged one has no label.
+pub data Page { key name: Text, label: Label? = none, picture: File? = none }
+
+// When the latest shave that the browser wouldn't keep ended.
+pub var refused: Moment? = none
+
+pub action keep(shave: Entry, scroll: HTMLCanvasElement?) {
+  queue if running
+
+  // Nothing makes way for a shave until it's safely stored.
+  claim before discard(_) { store returned true }
+
+  // A shave is worth keeping even if the browser won't give up its picture.
+  picture = (await encoded(scroll)) else []
+  if not await store(Entry { ..shave, picture }) {
+    @refused = shave.label.ended_at
+    return
+  }
+
+  pages = await read_pages() else return
+  for index in surplus_of(pages) { await discard(pages[index].name) }
+}
+
+const picture_type = "image/webp"
+
+fn encoded(sheet: HTMLCanvasElement?) -> List<u8>? {
+  blob = try await (try sheet).blob(picture_type)
+  await Files.read_bytes(File([blob], "scroll"))
+}
+
+// Files are numbered, since the clock may be put back.
+fn store(shave: Entry) -> Bool {
+  files = await Storage.files(folder) else return false
+  latest = files.filter_map(((name, _)) => name.strip_prefix(folder)?.cut('-').0.to_int()).max()
+  name = "{folder}{((latest else 0) + 1).zero_pad(9)}-{page.uuid()}"
+  await Storage.set_file(name, Files.from_bytes("shave", "", shave.to_file()))
+}
+
+// If this fails, the list leaves the entry out, and the next shave's tidying tries again.
+fn discard(name: Str) { _ = await Storage.set_file(name, none) }
+
+fn surplus_of(pages: [Page]) -> List<Int> { album.surplus(pages.map(it => it.label)) }
+
+// The album, newest first, or none if the browser won't let it be read.
+pub fn list() -> List<Page>? {
+  var pages = try await read_pages()
+  for index in reverse surplus_of(pages) { _ = pages.remove(index) }
+  pages.reversed()
+}
+
+// These are oldest first.
+fn read_pages() -> List<Page>? {
+  var pages = List<Page>()
+  for (name, file) in try await Storage.files(folder) {
+    pages.push(match await read(file) {
+      some(shave) => Page {
+        name,
+        label: shave.label,
+        picture: Files.from_bytes("scroll", picture_type, shave.picture),
+      }
+      none => Page { name }
+    })
+  }
+
+  pages
+}
+
+pub fn fetch(name: Str) -> Entry? {
+  :found(file) = await Storage.get_file(name) else return none
+  await read(file)
+}
+
+fn read(file: File) -> Entry? { from_file(try await Files.read_bytes(file)) }
