@@ -1,4 +1,4 @@
-import test_tabs { BrowserTab, becomes_true, css, wait }
+import test_tabs { BrowserTab, becomes_true, css, open_blank_tab, wait }
 import ../app { choose, fly, hold, open_shop, reading }
 import ../rules/booking
 import ../rules/customers { Regular }
@@ -54,7 +54,7 @@ test "a shave goes into the album as it ends, and opens again without adding an 
   tab.set_frame_rate(4)
   entries = browse(tab)
   expect entries == ["Little Tuft Neck 17% whole, {shave.hair.tail.size} strokes"]
-  expect tab.has_text(css(".album small"), "Mar 1, 2027")
+  expect tab.has_text(css(".album small"), "Mar 1, 2027") and tab.count(css(".album img")) == 1
 
   open_entry(tab, 1)
   expect tab.is_visible("You saved Little Tuft") and tab.is_visible("Shave again")
@@ -288,4 +288,42 @@ test "a shave that the browser won't keep says so, and can be replayed, taken up
   expect tab.is_visible("Little Tuft came apart") and not tab.is_visible(unkept)
   tab.click("Back to the shop")
   expect browse(tab) == [retouched_loss, loss]
+}
+
+test "on an upright phone, a finger opens the oldest entry, and slides a scroll that rests tall" {
+  set_time_limit(10m)
+  (width, height, is_calm) = each((390, 800, false), (320, 568, true))
+  lost = Entry(held(:tuft, [:up]), noon())
+  tab = open_blank_tab()
+  tab.add_touch_screen()
+  tab.resize(width, height)
+  tab.set_reduced_motion(is_calm)
+  tab.visit("/")
+  tab.set_frame_rate(4)
+  stock(tab, [Entry(held(:hoarfrost, [:down, :left]), noon())] + List.filled(19, lost))
+  tab.tap("The album")
+  expect becomes_true(5s, () => listed(tab).size == 20)
+  expect not tab.overflows_horizontally(css(".album"))
+
+  (first, oldest) = (css(".album li:first-child"), css(".album li:last-child button"))
+  top = tab.bounding_box(first).y
+  tab.finger_down(first, 100, 100)
+  tab.finger_move(first, 100, 10)
+  tab.finger_up()
+  expect tab.bounding_box(first).y < top - 40.0
+  tab.tap(oldest)
+  wait(12s)
+
+  (frame, rest) = (tab.bounding_box(css(".painting")), tab.bounding_box(css("#scroll")))
+  expect rest.height >= F64(height) / 3.0 and rest.width > 3.0 * F64(width)
+  expect frame.y <= rest.y and rest.y + rest.height <= frame.y + frame.height
+
+  // A tour ends at the mirror, and without one the scroll rests at its title.
+  slide = if is_calm { -100.0 } else { 100.0 }
+  tab.finger_down(css(".painting"), 150, frame.height / 2.0)
+  tab.finger_move(css(".painting"), 150.0 + slide, frame.height / 2.0)
+  tab.finger_up()
+  wait(2s)
+  slid = tab.bounding_box(css("#scroll"))
+  expect (slid.x - rest.x) / slide > 0.8 and slid.height.is_near(rest.height, 0.5)
 }

@@ -37,3 +37,9 @@ li::before {
 
 .role-driving::before { background: #e0553a }
 .role-braking::before { background: #5b92d8 }
+
+@media (max-width: 700px) and (orientation: portrait) {
+  .mirror { grid-template-rows: auto minmax(36vh, 1fr) auto auto; gap: 1.2vh; padding-block: 2vh }
+  h1 { font-size: clamp(1.4rem, min(6vmin, 4vh), 3rem) }
+  .legend { font-size: 0.9rem }
+}

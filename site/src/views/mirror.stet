@@ -2,7 +2,7 @@
 import browser
 import extra/zoomable { Zoom, Zoomable }
 import ../paint/tail
-import ../rules/geometry { ease, mix }
+import ../rules/geometry { Point, ease, mix }
 import ../rules/hair { Role }
 import ../rules/neck
 import ../state/game
@@ -82,20 +82,30 @@ view Painting() {
   var zoom = Zoom()
   var is_touring = not game.wants_calm()
 
-  // The view travels the length of the scroll, and then draws back to show it all.
+  live size = tail.size_for(game.chair.shave)
+  live resting = resting_scale(@size, game.picture.window)
+
+  // Without a tour, or once a phone has been turned, the scroll rests at its start.
+  task settle {
+    restart on @resting
+
+    @zoom = Zoom(scale: @resting, x: 0.5 / @resting)
+  }
+
+  // The view travels the length of the scroll, and then draws back to rest.
   task tour {
     run while @is_touring
 
-    (size, frame) = (tail.size_for(game.chair.shave), game.picture.window)
-    closest = (size.x / size.y * frame.y * 0.52 / frame.x).clamp(1.0, most_zoom)
+    frame = game.picture.window
+    closest = (@size.x / @size.y * frame.y * 0.52 / frame.x).clamp(1.0, most_zoom)
     start = await Window.next_frame()
     var seconds = 0.0
     while seconds < 10.0 {
-      @zoom = tour_stop(closest, seconds)
+      @zoom = tour_stop(closest, @resting, seconds)
       seconds = (await Window.next_frame() - start) / 1000.0
     }
 
-    @zoom = Zoom()
+    @zoom = tour_stop(closest, @resting, seconds)
   }
 
   <div
@@ -115,8 +125,15 @@ view Painting() {
   </div>
 }
 
-fn tour_stop(closest: F64, seconds: F64) -> Zoom {
-  scale = mix(closest, 1, ease(8, 10, seconds))
+// A scale of 1 shows the whole scroll, which on an upright phone would be a thin strip. There it
+// rests a little over a third of the screen high, within the mirror's margins.
+fn resting_scale(size: Point, window: Point) -> F64 {
+  if window.x > 700.0 or window.x > window.y { return 1.0 }
+  (size.x / size.y * window.y * 0.35 / (window.x - 32.0)).clamp(1.0, most_zoom)
+}
+
+fn tour_stop(closest: F64, resting: F64, seconds: F64) -> Zoom {
+  scale = mix(closest, resting, ease(8, 10, seconds))
   edge = 0.5 / scale
   Zoom(scale: scale, x: mix(edge, 1.0 - edge, ease(0.5, 7.5, seconds)))
 }
