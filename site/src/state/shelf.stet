@@ -37,6 +37,10 @@ fn encoded(sheet: HTMLCanvasElement?) -> List<u8>? {
   await Files.read_bytes(File([blob], "scroll"))
 }
 
+fn decoded(picture: [u8]) -> File? {
+  if picture.is_empty() { none } else { Files.from_bytes("scroll", picture_type, picture) }
+}
+
 // Files are numbered, since the clock may be put back.
 fn store(shave: Entry) -> Bool {
   files = await Storage.files(folder) else return false
@@ -65,7 +69,7 @@ fn read_pages() -> List<Page>? {
       some(shave) => Page {
         name,
         label: shave.label,
-        picture: Files.from_bytes("scroll", picture_type, shave.picture),
+        picture: decoded(shave.picture),
       }
       none => Page { name }
     })

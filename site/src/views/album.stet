@@ -56,7 +56,7 @@ pub view Album(on.close) {
             <li>
               if page.label is some(label) and not @spoiled.has(page.name) {
                 <button class="plain" on.click={open(page.name)}>
-                  <img file={page.picture} alt="The scroll"/>
+                  if page.picture is some(picture) { <img file={picture} alt=""/> }
                   <Caption label={label}/>
                 </button>
               } else {
