@@ -10,6 +10,7 @@ import ./face
 import ./ink { Pen }
 import ./land
 import ./locks
+import ./tint { Tint }
 
 // `ice` is the sheet that `land.prepare` made for this comet.
 pub fn paint(
@@ -17,16 +18,17 @@ pub fn paint(
   shave: Shave,
   ice: HTMLCanvasElement,
   clock: F64,
+  tints: [Tint],
   is_in_sight: fn(Point) -> Bool,
 ) {
   land.paint(pen, ice)
   collar.paint_cracks(pen, neck.share_cracked(shave.damage))
   face.paint(pen, shave, clock)
-  locks.paint_standing(pen, shave, clock, is_in_sight)
+  locks.paint_standing(pen, shave, clock, tints, is_in_sight)
 }
 
 // The head and the belly tumble away from each other as `apart` goes from 0 to 1.
-pub fn paint_split(pen: Pen, shave: Shave, ice: HTMLCanvasElement, clock: F64, apart: F64) {
+pub fn paint_split(pen: Pen, shave: Shave, ice: HTMLCanvasElement, clock: F64, tints: [Tint], apart: F64) {
   for side in [-1.0, 1.0] {
     ink.placed(pen, point(0, 190.0 * side * apart), -0.22 * side * apart, () => {
       pen.save()
@@ -35,7 +37,7 @@ pub fn paint_split(pen: Pen, shave: Shave, ice: HTMLCanvasElement, clock: F64, a
       collar.paint_cracks(pen, 1)
       pen.restore()
       if side < 0.0 { face.paint(pen, shave, clock) }
-      locks.paint_standing(pen, shave, clock, root => (root.y - neck_y) * side > 0.0)
+      locks.paint_standing(pen, shave, clock, tints, root => (root.y - neck_y) * side > 0.0)
     })
   }
 }

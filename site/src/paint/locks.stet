@@ -7,6 +7,7 @@ import ../rules/orbit { tick_seconds }
 import ../rules/shave { Shave, stump_after_cut }
 import ./brush { scatter }
 import ./ink { Ink, Pen }
+import ./tint { Tint }
 
 // A lock or a piece of one, lying along the x axis. Its seed gives it the same curl wherever it's
 // painted, and its phase is how far it has got in its swaying.
@@ -77,7 +78,14 @@ fn Wisp.strand(self, share: F64, lag: F64) -> List<Point> {
   path
 }
 
-pub fn color_of(lock: Lock, spin: Int) -> Ink { ink.ink_for(lock.role(spin)) }
+// `earlier` is the lock's tint on the last frame, if it was in one.
+pub fn color_of(lock: Lock, spin: Int, earlier: Tint? = none) -> Ink {
+  tint_of(lock, spin, earlier).color()
+}
+
+fn tint_of(lock: Lock, spin: Int, earlier: Tint?) -> Tint {
+  (earlier else Tint {}).after(lock.role(spin), 0)
+}
 
 fn is_drawn(follicle: Follicle, length: Length) -> Bool {
   claim if length >= 10 * per_pace { result }
@@ -93,14 +101,20 @@ fn is_drawn(follicle: Follicle, length: Length) -> Bool {
   length >= (if follicle.is_cowlick { follicle.shortest_cut() } else { 3 * per_pace })
 }
 
-pub fn paint_standing(pen: Pen, shave: Shave, clock: F64, is_wanted: fn(Point) -> Bool) {
+pub fn paint_standing(
+  pen: Pen,
+  shave: Shave,
+  clock: F64,
+  tints: [Tint],
+  is_wanted: fn(Point) -> Bool,
+) {
   spin = shave.hair.spin()
   for seed, follicle in shave.comet.follicles {
     lock = shave.hair.locks[seed]
     if not is_drawn(follicle, lock.length) or not is_wanted(follicle.root) { continue }
     wisp = Wisp {
       length: paces(lock.length),
-      color: color_of(lock, spin),
+      color: color_of(lock, spin, earlier: tints.get(seed)),
       seed,
       is_cowlick: follicle.is_cowlick,
       phase: clock * 3.0,

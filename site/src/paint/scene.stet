@@ -1,6 +1,7 @@
 // Puts together the picture that fills the window.
 import browser
 import ../rules/geometry { Point, ease, ease, point, turned }
+import ../rules/hair { Hair }
 import ../rules/shave { Shave }
 import ./barber
 import ./camera { Camera }
@@ -8,6 +9,7 @@ import ./ink { Pen }
 import ./figure
 import ./locks
 import ./sky
+import ./tint { Tint }
 
 // What a picture needs besides the shave itself. None of it affects the rules.
 pub data Scene {
@@ -19,6 +21,19 @@ pub data Scene {
   since_tick: F64 = 0.0,
   // The barber faces right at 1 and left at -1, and is turning round in between.
   facing: F64 = 1.0,
+  // One for each lock, once there has been a frame.
+  tints: List<Tint> = [],
+}
+
+// The picture is now of another moment, so nothing lingers from the last.
+pub fn Scene.start_afresh(edit self) {
+  @since_tick = 0.0
+  @tints.clear()
+}
+
+pub fn Scene.fade_locks(edit self, hair: Hair, seconds: F64) {
+  spin = hair.spin()
+  @tints = List.filled_by(hair.locks.size, i => (@tints.get(i) else Tint {}).after(hair.locks[i].role(spin), seconds))
 }
 
 // The razor is drawn between ticks, so that it moves smoothly at any frame rate.
@@ -59,10 +74,10 @@ fn Scene.apart(self, shave: Shave) -> F64 {
 
 fn Scene.paint_customer(self, pen: Pen, shave: Shave, ice: HTMLCanvasElement) {
   if shave.outcome() == :split {
-    figure.paint_split(pen, shave, ice, @clock, @apart(shave))
+    figure.paint_split(pen, shave, ice, @clock, @tints, @apart(shave))
   } else {
     sight = @window.length() / 2.0 / @camera.zoom(@window) + 300.0
-    figure.paint(pen, shave, ice, @clock, root => (root - @camera.center).length() < sight)
+    figure.paint(pen, shave, ice, @clock, @tints, root => (root - @camera.center).length() < sight)
   }
 }
 

@@ -145,10 +145,10 @@ fn paint_mirror(pen: Pen, shave: Shave, ice: HTMLCanvasElement) {
   pen.image_smoothing_quality = :high
   if shave.outcome() == :split {
     pen.scale(0.13, 0.13)
-    figure.paint_split(pen, shave, ice, 0, 1)
+    figure.paint_split(pen, shave, ice, 0, [], 1)
   } else {
     pen.scale(0.16, 0.16)
-    figure.paint(pen, shave, ice, 0, _ => true)
+    figure.paint(pen, shave, ice, 0, [], _ => true)
   }
 }
 

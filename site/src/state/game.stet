@@ -85,7 +85,7 @@ fn begin(first: Phase, take flier: Master?) {
   @handover = none
   @ended_at = none
   @chair.start_over()
-  @picture.since_tick = 0.0
+  @picture.start_afresh()
   controls.release_all()
 }
 
@@ -95,7 +95,7 @@ pub fn watch_again() {
   @playback = Replay(@chair)
   @is_playing = true
   @is_held = false
-  @picture.since_tick = 0.0
+  @picture.start_afresh()
 }
 
 pub fn toggle_playing() {
@@ -109,7 +109,7 @@ pub fn jump_to(tick: Int) {
   if edit @playback is some(playback) { playback.go_to(tick) }
   withdraw_offer()
   @jumps += 1
-  @picture.since_tick = 0.0
+  @picture.start_afresh()
 }
 
 pub fn return_to_mirror() {
@@ -133,7 +133,7 @@ pub action take_up(tick: Int) {
     @playback = none
     @offer = none
     @handover = Handover { tick, percent }
-    @picture.since_tick = 0.0
+    @picture.start_afresh()
     controls.release_all()
   } else {
     @offer = @playback.map(it => it.last_chance_before(tick))
@@ -173,6 +173,7 @@ pub fn advance(seconds: F64) {
   if is_time_passing() { run_ticks(seconds) }
   if @shave.outcome() is not none { wind_up() }
 
+  @picture.fade_locks(@shave.hair, seconds)
   @picture.turn_barber(@shave.razor.velocity, seconds)
   lag = if @phase is :flying | :paused | :replay and @shave.outcome() is none { 0.16 } else { 0.4 }
   @picture.camera.ease_toward(wanted_camera(), seconds / lag)

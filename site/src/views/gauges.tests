@@ -7,6 +7,7 @@ import ../rules/anatomy
 import ../rules/booking
 import ../rules/customers { Regular }
 import ../rules/geometry { Point, direction, point, turned }
+import ../rules/hair
 import ../rules/master { Master }
 import ../rules/shave { Shave }
 
@@ -186,4 +187,34 @@ test "the chart shows each forest's locks in their colors, and leaves the cowlic
   }
 
   expect forest_locks > 30 and cowlicks == 1
+}
+
+// How much more red than green the chart's reddest lock has.
+fn redness(tab: BrowserTab, shave: Shave) -> F64 {
+  colors = shave.comet.follicles.map(it => chart_color(tab, shave, it.stem(6000).to))
+  F64(colors.map(it => it.r - it.g).max() else 0)
+}
+
+test "on the chart, the red locks fade to gray over half a second once the haircut is even" {
+  set_time_limit(5m)
+  var shave = booking.book(Regular.tuft.customer())
+  var barber = Master()
+  var frames: List<Shave> = [shave]
+  while not hair.is_even(shave.hair.spin()) {
+    for _ in 0..15 { shave.advance(barber.steer(shave)) }
+    frames.push(shave)
+  }
+
+  tab = seat_calmly("Little Tuft")
+  tab.click("Pause")
+  tab.click("Watch the master")
+  wait(250ms * (frames.size - 2))
+  full = redness(tab, frames[frames.size - 2])
+  wait(250ms)
+  half = redness(tab, shave)
+  tab.press("escape")
+  wait(250ms)
+
+  // Vermilion has 152, but the chart's lines are too thin to cover a pixel exactly.
+  expect full > 135.0 and (half / full).is_near(0.5, 0.05) and redness(tab, shave) < 20.0
 }
