@@ -28,7 +28,14 @@ pub fn paint(
 }
 
 // The head and the belly tumble away from each other as `apart` goes from 0 to 1.
-pub fn paint_split(pen: Pen, shave: Shave, ice: HTMLCanvasElement, clock: F64, tints: [Tint], apart: F64) {
+pub fn paint_split(
+  pen: Pen,
+  shave: Shave,
+  ice: HTMLCanvasElement,
+  clock: F64,
+  tints: [Tint],
+  apart: F64,
+) {
   for side in [-1.0, 1.0] {
     ink.placed(pen, point(0, 190.0 * side * apart), -0.22 * side * apart, () => {
       pen.save()

@@ -13,8 +13,13 @@ import ./tint { Tint }
 // painted, and its phase is how far it has got in its swaying.
 pub data Wisp { length: F64, color: Ink, seed: Int, is_cowlick: Bool, phase: F64 = 0.0 }
 
-pub fn Wisp.paint(self, pen: Pen) {
+// Gray ink alone would be lost in the night, so it's laid over white, as much as the wisp is gray.
+pub fn Wisp.paint(self, pen: Pen, grayness: F64) {
   @paint_vapour(pen)
+  if grayness > 0.0 {
+    brush.wet(pen, @strand(1, 0), 5.0 + @width() * 0.55, ink.white.at(0.85 * grayness))
+  }
+
   @paint_strands(pen)
 }
 
@@ -112,16 +117,17 @@ pub fn paint_standing(
   for seed, follicle in shave.comet.follicles {
     lock = shave.hair.locks[seed]
     if not is_drawn(follicle, lock.length) or not is_wanted(follicle.root) { continue }
+    earlier = tints.get(seed)
     wisp = Wisp {
       length: paces(lock.length),
-      color: color_of(lock, spin, earlier: tints.get(seed)),
+      color: color_of(lock, spin, earlier: earlier),
       seed,
       is_cowlick: follicle.is_cowlick,
       phase: clock * 3.0,
     }
 
     ink.placed(pen, follicle.root, angle_of(follicle.heading), () => {
-      wisp.paint(pen)
+      wisp.paint(pen, tint_of(lock, spin, earlier).grayness())
       paint_exhaust(pen, wisp, clock)
     })
   }
@@ -158,7 +164,7 @@ pub fn paint_clippings(pen: Pen, shave: Shave, seconds: F64) {
     wisp = Wisp { ..wisp_of(clipping, shave.comet.follicles), phase: seconds * 6.0 }
     ink.placed(pen, at, angle, () => {
       pen.global_alpha = 0.45 * ease(seconds_adrift, 3, age) + 0.55 * ease(0.7, 0, age)
-      wisp.paint(pen)
+      wisp.paint(pen, if clipping.role == :resting { 1.0 } else { 0.0 })
     })
 
     if age < 0.6 { paint_spatter(pen, cut_at, wisp, age / 0.6) }

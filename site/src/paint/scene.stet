@@ -33,7 +33,10 @@ pub fn Scene.start_afresh(edit self) {
 
 pub fn Scene.fade_locks(edit self, hair: Hair, seconds: F64) {
   spin = hair.spin()
-  @tints = List.filled_by(hair.locks.size, i => (@tints.get(i) else Tint {}).after(hair.locks[i].role(spin), seconds))
+  @tints = List.filled_by(
+    hair.locks.size,
+    i => (@tints.get(i) else Tint {}).after(hair.locks[i].role(spin), seconds),
+  )
 }
 
 // The razor is drawn between ticks, so that it moves smoothly at any frame rate.

@@ -17,6 +17,10 @@ pub fn Tint.after(self, role: Role, seconds: F64) -> Tint {
 
 pub fn Tint.color(self) -> Ink { ink.gray.toward(ink.ink_for(@role), @strength) }
 
+pub fn Tint.grayness(self) -> F64 {
+  if @role == :resting { 1.0 } else { 1.0 - @strength }
+}
+
 test "a lock takes a color at once, and is gray again half a second after losing it" {
   (role, other) = each((Role.driving, Role.braking), (Role.braking, Role.driving))
   var tint = Tint {}.after(role, 0)

@@ -66,11 +66,7 @@ fn read_pages() -> List<Page>? {
   var pages = List<Page>()
   for (name, file) in try await Storage.files(folder) {
     pages.push(match await read(file) {
-      some(shave) => Page {
-        name,
-        label: shave.label,
-        picture: decoded(shave.picture),
-      }
+      some(shave) => Page { name, label: shave.label, picture: decoded(shave.picture) }
       none => Page { name }
     })
   }

@@ -229,3 +229,52 @@ test "whichever of three fingers are lifted, the latest that's left down steers"
     wait(2s)
   }
 }
+
+// How light the stage looks at a place, from 0 to 255, with the paper showing through it.
+fn lightness(tab: BrowserTab, at: Point) -> Int {
+  color = color_at(tab, at)
+  (color.g * color.a + 233 * (255 - color.a)) / 255
+}
+
+// The places on the stage that are half way up a gray lock, and deep in the night.
+fn gray_locks_at_night(shave: Shave) -> List<Point> {
+  lens = camera.chasing(shave.razor.position, 0, 0)
+  var spots = List<Point>()
+  for i, lock in shave.hair.locks {
+    at = shave.comet.follicles[i].stem(lock.length / 2).to
+    is_dark = [-150.0, 150.0].all(
+      aside => is_plainly_day(at + to_the_right(shave.sunward()) * aside, shave.sunward()) == false
+    )
+    if lock.role(shave.hair.spin()) != :resting or lock.length < 8000 or not is_dark { continue }
+
+    // The barber's glow would light it up.
+    spot = lens.on_screen(at, point(800, 600))
+    is_in_view = 10.0 < spot.x < 790.0 and 10.0 < spot.y < 590.0
+    if is_in_view and (at - shave.razor.position).length() > 150.0 { spots.push(spot) }
+  }
+
+  spots
+}
+
+test "gray locks stand out against the night" {
+  set_time_limit(5m)
+  var shave = booking.book(Regular.sleet.customer()), barber = Master()
+  while gray_locks_at_night(shave).size < 6 {
+    expect shave.outcome() is none
+    for _ in 0..15 { shave.advance(barber.steer(shave)) }
+  }
+
+  tab = open_shop()
+  choose(tab, "Auntie Sleet")
+  tab.click("Pause")
+  tab.click("Watch the master")
+  wait(250ms * (shave.tick / 15))
+
+  // The pause lets the camera settle. The night has a lightness of about 60.
+  tab.press("escape")
+  wait(3s)
+  for spot in gray_locks_at_night(shave) {
+    across = List.filled_by(9, i => lightness(tab, spot + point(F64(i - 4), 0)))
+    expect (across.max() else 0) > 170
+  }
+}
