@@ -30,8 +30,27 @@ fn is_spared(labels: [Label?], index: Int) -> Bool {
 }
 
 fn best_of(labels: [Label?], customer: Str) -> Int? {
+  claim if result is some(best) {
+    0 <= best < labels.size and merit(labels[best], customer) > 0 and every other, label in labels {
+      merit(label, customer) < merit(labels[best], customer)
+        or (merit(label, customer) == merit(labels[best], customer) and other >= best)
+    }
+  } else {
+    every label in labels { merit(label, customer) <= 0 }
+  }
+
   var best: Int? = none, most = 0
   for index, label in labels {
+    invariant every other in 0..index { merit(labels[other], customer) <= most }
+    invariant if best is some(found) {
+      0 <= found < index
+        and most == merit(labels[found], customer)
+        and most > 0
+        and every other in 0..found { merit(labels[other], customer) < most }
+    } else {
+      most == 0
+    }
+
     if merit(label, customer) > most { (best, most) = (index, merit(label, customer)) }
   }
 
@@ -42,8 +61,11 @@ fn best_of(labels: [Label?], customer: Str) -> Int? {
 pub fn surplus(labels: [Label?]) -> List<Int> {
   claim every index in result { 0 <= index < labels.size and not is_spared(labels, index) }
 
-  // None goes while there's room for it, and the oldest go first.
-  claim result.size <= max(labels.size - 20, 0)
+  // Just enough go to leave 20, and the oldest go first.
+  claim result.size == min(
+    max(labels.size - 20, 0),
+    range_list(0, labels.size).count(i => not is_spared(labels, i)),
+  )
   claim every index in result {
     every older in 0..index { result.has(older) or is_spared(labels, older) }
   }
@@ -60,7 +82,20 @@ pub fn surplus(labels: [Label?]) -> List<Int> {
 
   var going = List<Int>()
   for index in 0..labels.size {
+    invariant every gone in going { gone < index }
+    invariant every older in 0..index {
+      going.has(older)
+        or is_spared(labels, older)
+        or (labels.size - going.size <= capacity and every gone in going { gone < older })
+    }
+
     if labels.size - going.size > capacity and not is_spared(labels, index) { going.push(index) }
+  }
+
+  prove every regular in Regular.all {
+    if best_of(labels, regular.title) is some(best) {
+      is_spared(labels, best) and not going.has(best)
+    }
   }
 
   going

@@ -18,7 +18,7 @@ pub type Chair {
   pub readonly fingerprint: u32 = 0,
 }
   claim rehearse(@booked).outcome() == :saved and neck.percent_sound(rehearse(@booked).damage) >= 70
-  claim @booked.is_untouched()
+  claim @booked.is_untouched() and identical(@booked, book(@booked.comet.customer))
   // The shave that's under way starts as that one, and keeps its comet.
   claim @shave.tick > 0 or identical(@shave, @booked)
   claim identical(@shave.comet, @booked.comet)
@@ -29,6 +29,11 @@ pub type Chair {
   claim every tick, steering in @moves {
     @moments[tick].outcome() is none
       and identical(@moments[tick + 1], after_a_tick(@moments[tick], steering))
+  }
+  // From each moment to the next, the tail only gains what was cut on that tick.
+  claim every tick in 0..@moves.size {
+    (earlier, later) = (@moments[tick].hair.tail, @moments[tick + 1].hair.tail)
+    earlier.is_prefix_of(later) and every i in earlier.size..later.size { later[i].tick == tick }
   }
 
 pub fn Chair.new(customer: Customer) -> Chair {
@@ -42,9 +47,17 @@ pub fn Chair.new(customer: Customer) -> Chair {
 // Flies a shave's moves again. Any that come after its end are left out.
 pub fn reflown(customer: Customer, moves: [Point], is_retouched: Bool) -> Chair {
   claim identical(result.shave.comet.customer, customer) and result.is_retouched == is_retouched
+  claim result.moves.size <= moves.size and identical(result.moves, moves[..result.moves.size])
 
   var chair = Chair(customer)
-  for steering in moves { chair.advance(steering) }
+  for tick, steering in moves {
+    invariant chair.moves.size == tick
+      or (chair.moves.size < tick and chair.shave.outcome() is not none)
+    invariant identical(chair.moves, moves[..chair.moves.size])
+
+    chair.advance(steering)
+  }
+
   chair.is_retouched = is_retouched
   chair
 }
@@ -63,8 +76,11 @@ pub fn Chair.advance(edit self, steering: Point) {
   // The player gets the same ticks as the master did, one at a time, with their own steering.
   claim identical(@shave, after_a_tick(old @shave, steering))
 
-  // The new moment is noted, and no earlier one changes.
-  claim if old @shave.outcome() is none { identical(@moments, old @moments + [@shave]) }
+  // The move and the new moment are noted, and no earlier one changes.
+  claim if old @shave.outcome() is none {
+    identical(@moves, old @moves + [steering]) and identical(@moments, old @moments + [@shave])
+  }
+
   claim if old @shave.outcome() is not none { identical(self, old self) }
   claim @is_retouched == old @is_retouched
 
@@ -101,6 +117,7 @@ pub fn Chair.take_up(edit self, tick: Int) -> Int? {
       and every i, clipping in tail { (i < @shave.hair.tail.size) == (clipping.tick < tick) }
   }
 
+  proof tail_only_grows(self, tick, @moves.size)
   var moment = copy @booked, fingerprint = u32(0)
   for earlier in 0..tick {
     invariant identical(moment, @moments[earlier])
@@ -147,6 +164,27 @@ fn stamp(fingerprint: u32, shave: Shave) -> u32 {
   }
 
   crc.crc32(fingerprint, facts)
+}
+
+// A customer and the moves are all that it takes to bring back every moment of a shave.
+pub proof fn same_moves_give_the_same_shave(one: Chair, other: Chair, tick: Int) {
+  require identical(one.shave.comet.customer, other.shave.comet.customer)
+  require identical(one.moves, other.moves) and 0 <= tick <= one.moves.size
+  claim identical(one.moments[tick], other.moments[tick])
+
+  if tick > 0 { same_moves_give_the_same_shave(one, other, tick - 1) }
+}
+
+proof fn tail_only_grows(chair: Chair, earlier: Int, later: Int) {
+  require 0 <= earlier <= later <= chair.moves.size
+
+  spec (start, whole) = (chair.moments[earlier].hair.tail, chair.moments[later].hair.tail)
+  claim start.is_prefix_of(whole)
+  claim every i, clipping in whole { (i < start.size) == (clipping.tick < earlier) }
+
+  decreases later
+
+  if later > 0 { tail_only_grows(chair, min(earlier, later - 1), later - 1) }
 }
 
 fn after_a_tick(shave: Shave, steering: Point) -> Shave {

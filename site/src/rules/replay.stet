@@ -1,4 +1,5 @@
 // Goes back over a chair's shave, by flying its moves again.
+import ./booking { rehearse }
 import ./chair { Chair, forecast }
 import ./neck
 import ./orbit
@@ -58,7 +59,7 @@ pub fn Replay.go_to(edit self, tick: Int) {
 pub fn Replay.last_chance_before(self, tick: Int) -> Int {
   require 0 < tick <= @original.moves.size
   claim 0 <= result < tick and result % five_seconds == 0
-  claim forecast(@original.moments[result]) is not none
+  claim rehearse(@original.moments[result]).outcome() == :saved
   claim every i in result / five_seconds + 1..tick.ceil_div(five_seconds) {
     forecast(@original.moments[i * five_seconds]) is none
   }
@@ -79,6 +80,18 @@ pub fn cracking(spins: [Int]) -> List<Stretch> {
 
   var stretches = List<Stretch>()
   for tick, spin in spins {
+    invariant every stretch in stretches { stretch.from < stretch.to <= tick }
+    invariant every stretch in stretches {
+      every inside in 0..tick {
+        not (stretch.from <= inside < stretch.to) or neck.strain(spins[inside]) > 0
+      }
+    }
+
+    invariant every done in 0..tick {
+      neck.strain(spins[done]) == 0
+        or any stretch in stretches { stretch.from <= done < stretch.to }
+    }
+
     if neck.strain(spin) == 0 { continue }
     if edit stretches.last() is some(latest) and latest.to == tick {
       latest.to += 1
