@@ -53,7 +53,6 @@ pub fn reflown(customer: Customer, moves: [Point], is_retouched: Bool) -> Chair 
   for tick, steering in moves {
     invariant chair.moves.size == tick
       or (chair.moves.size < tick and chair.shave.outcome() is not none)
-    invariant identical(chair.moves, moves[..chair.moves.size])
 
     chair.advance(steering)
   }

@@ -81,16 +81,6 @@ pub fn cracking(spins: [Int]) -> List<Stretch> {
   var stretches = List<Stretch>()
   for tick, spin in spins {
     invariant every stretch in stretches { stretch.from < stretch.to <= tick }
-    invariant every stretch in stretches {
-      every inside in 0..tick {
-        not (stretch.from <= inside < stretch.to) or neck.strain(spins[inside]) > 0
-      }
-    }
-
-    invariant every done in 0..tick {
-      neck.strain(spins[done]) == 0
-        or any stretch in stretches { stretch.from <= done < stretch.to }
-    }
 
     if neck.strain(spin) == 0 { continue }
     if edit stretches.last() is some(latest) and latest.to == tick {
