@@ -7,8 +7,8 @@ import ../rules/entry { Entry, Label, from_file }
 
 pub const folder = "album/"
 
-// An entry as the list shows it. A damaged one has no label.
-pub data Page { key name: Text, label: Label? = none, picture: File? = none }
+// An entry as the list shows it. A damaged one has no label, and nor has one that couldn't be read.
+pub data Page { key name: Text, label: Label? = none, picture: File? = none, was_read: Bool = true }
 
 // When the latest shave that the browser wouldn't keep ended.
 pub var refused: Moment? = none
@@ -27,7 +27,10 @@ pub action keep(shave: Entry, scroll: HTMLCanvasElement?) {
   }
 
   pages = await read_pages() else return
-  for index in surplus_of(pages) { await discard(pages[index].name) }
+  for index in surplus_of(pages) {
+    // A file that couldn't be read this time may be a regular's best.
+    if pages[index].was_read { await discard(pages[index].name) }
+  }
 }
 
 const picture_type = "image/webp"
@@ -65,9 +68,11 @@ pub fn list() -> List<Page>? {
 fn read_pages() -> List<Page>? {
   var pages = List<Page>()
   for (name, file) in try await Storage.files(folder) {
-    pages.push(match await read(file) {
-      some(shave) => Page { name, label: shave.label, picture: decoded(shave.picture) }
-      none => Page { name }
+    contents = await Files.read_bytes(file)
+    pages.push(if contents is some(whole) and from_file(whole) is some(shave) {
+      Page { name, label: shave.label, picture: decoded(shave.picture) }
+    } else {
+      Page { name, was_read: contents is not none }
     })
   }
 
@@ -76,7 +81,5 @@ fn read_pages() -> List<Page>? {
 
 pub fn fetch(name: Str) -> Entry? {
   :found(file) = await Storage.get_file(name) else return none
-  await read(file)
+  from_file(try await Files.read_bytes(file))
 }
-
-fn read(file: File) -> Entry? { from_file(try await Files.read_bytes(file)) }
