@@ -44,6 +44,11 @@ small { grid-area: 2 / 1; font-style: italic; font-size: 0.92rem; color: var(--s
   font-weight: 700;
 }
 
+@media (max-height: 760px) {
+  .shop { padding-block: 1rem 0.4rem }
+  p { margin: 0.7rem 0 1rem }
+}
+
 @media (orientation: portrait) {
   .shop { inset: auto 0.75rem 0.75rem; translate: none; width: auto; max-height: 58%; padding: 1rem }
   h1 span { display: inline }

@@ -33,7 +33,6 @@ pub view Shop() {
     </ul>
     <button class="plain to-album" aria-label="The album" on.click={@is_album_open = true}>
       <strong>"The album"</strong>
-      <small>"Your past shaves, to look at or take up again."</small>
     </button>
     <tooltips.Tooltips/>
   </section>

@@ -50,3 +50,13 @@ test "the keyboard can find out what a seal means, as the mouse can" {
   // The tooltip lies over this button, and mustn't keep the pointer from it.
   tab.point_at("Lady Hoarfrost", 60, 20)
 }
+
+test "the album is in view in the shop, on a laptop and on a phone" {
+  set_time_limit(120s)
+  tab = open_shop()
+  for (width, height) in [(1280, 720), (800, 600), (390, 800)] {
+    tab.resize(width, height)
+    (shop, album) = (tab.bounding_box(css(".shop")), tab.bounding_box("The album"))
+    expect album.y + album.height < shop.y + shop.height
+  }
+}
