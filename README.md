@@ -58,7 +58,24 @@ It's written in Stet, whose pages are experimental. It has only been tried in Ch
 - Only tested, on all 104: that he can do as well with one finger on a small screen. That uses a model of the page's camera and pointer.
 - Neither proved nor tested: that a person can match either of them.
 
-The razor's handling, the controls, pausing, the gauges, the chart and the records are only tested, as is that nothing hides the barber in flight, in ten sizes of window. So are the cracks, which a test reads from the picture, and the face's worry, which is proved only to reach the painters of the brows and the mouth. A test hears the notes of cuts and cracks, with the sound on and off, but not what the browser makes of them. The proofs say nothing of a call that panics or never ends.
+**A kept or replayed shave is the very one that was flown.** The chair notes the steering of every tick, and an entry keeps that bit for bit, in a file of up to 130 KB and its picture.
+
+- Proved: after any jumps, a replay's shave is just as the chair's was on that tick, and a jump past either end stops there. The timeline is given the spin of each tick, and as cracking just the ticks on which the neck was strained. The same customer and the same steering always give the same shave, at every moment.
+- Checked on every opening: the file's checksum, and that flying it again ends the shave with the fingerprint, the neck and the number of strokes that were kept. The fingerprint covers the razor's place, the spin, the neck and the cuts on every tick. It's proved that no entry opens without that second check. Both sums have 32 bits, so they catch accidents and not forgery.
+- Only tested: that a file reads back as it was written, and that the page shows, sounds and draws the replay and its timeline as the rules have them, by keys, mouse and finger. A jump flies at most five seconds' ticks. How long that takes was only timed by hand.
+
+**A retouched tail has only locks that the player really cut, and the razor is never handed back on a comet that can't be saved.**
+
+- Checked on every call: the master flies from the moment to the end before the chair goes back to it. Proved: it goes back just when he saves the comet, and gives the neck that he left. The moment that's offered instead is the latest earlier multiple of five seconds from which he saves it.
+- Proved: the shave is then just as it was at that moment, and its tail has all the strokes cut before it, in order, and none cut since. It goes on by ordinary ticks. It's retouched unless the moment was the very start, and a retouched shave has no score for the records.
+- Only tested: that the page takes up the moment that's on show, waits for the player, marks the shave, goes by that score, and never offers to take up a lesson.
+
+**The album never gives up a regular's best shave.**
+
+- Proved: of the entries that it's given, the rule picks just enough to leave 20, oldest first, passing over each regular's best. No regular is left with a worse best than before. A new shave only has files discarded once the browser has said that it's stored.
+- Only tested: that the page stores the right shaves, lists them in order, and discards those that the rule picks, even with two tabs at once. Neither proved nor tested: what it does when the browser won't read its files.
+
+The razor's handling, the controls, pausing, the gauges, the chart and the records are only tested, as is that nothing hides the barber in flight or in a replay, in ten sizes of window with a mouse. So are the fade to gray, gray locks against the night, and the scroll on a phone. The same goes for the cracks, which a test reads from the picture, and the face's worry, which is proved only to reach the painters of the brows and the mouth. A test hears the notes of cuts and cracks, with the sound on and off, but not what the browser makes of them. The proofs say nothing of a call that panics or never ends.
 
 ## The code
 
@@ -66,11 +83,11 @@ Under site/src:
 
 - rules/ is the game, with no page in it. Start with hair.stet and shave.stet.
 - paint/ turns a shave into brushwork.
-- state/ has the shave that's under way, the controls, the records and the sound.
+- state/ has the shave that's under way, the controls, the records, the album's files and the sound.
 - views/ has the screens.
 
-A change to the rules can spoil the seeds in rules/customers.stet. The page then tries the next ones, which is slow, and the tests fail. This prints the strangers' new table, which then has to pass the tests of the keys and the pointer:
+A change to how a shave plays out makes players' entries say that they can't be opened, and a test in rules/entry.tests is there to warn of that. It can also spoil the seeds in rules/customers.stet. The page then tries the next ones, which is slow, and the tests fail. This prints the strangers' new table, which then has to pass the tests of the keys and the pointer:
 
     stet eval site/src/rules/booking.stet 'List.filled_by(99, i => book(customers.walk_in(i + 1)).comet.seed % 1000)'
 
-It uses Stet's look, icons, dialog, tooltips and extra/zoomable. It leaves out widgets/shortcuts, since steering needs held keys and Escape is the only shortcut, and widgets/toasts, since the customer's remarks stay beside their face for as long as they apply.
+It uses Stet's look, icons, dialog, tooltips and extra/zoomable. It leaves out widgets/shortcuts, since steering needs held keys, and the only shortcuts are Escape and a replay's Left and Right. It leaves out widgets/toasts, since remarks and notices stay in place for as long as they apply, extra/data_table, since the album is a list of pictures in one fixed order, and widgets/range_slider, since the timeline has one mark, which has to line up with its graph.

@@ -57,9 +57,10 @@ fn best_of(labels: [Label?], customer: Str) -> Int? {
   best
 }
 
-// The positions of the entries that have to go.
+// The positions of the entries that have to go, in order.
 pub fn surplus(labels: [Label?]) -> List<Int> {
   claim every index in result { 0 <= index < labels.size and not is_spared(labels, index) }
+  claim every i in 1..result.size { result[i - 1] < result[i] }
 
   // Just enough go to leave 20, and the oldest go first.
   claim result.size == min(

@@ -69,11 +69,13 @@ fn read_pages() -> List<Page>? {
   var pages = List<Page>()
   for (name, file) in try await Storage.files(folder) {
     contents = await Files.read_bytes(file)
-    pages.push(if contents is some(whole) and from_file(whole) is some(shave) {
-      Page { name, label: shave.label, picture: decoded(shave.picture) }
-    } else {
-      Page { name, was_read: contents is not none }
-    })
+    pages.push(
+      if contents is some(whole) and from_file(whole) is some(shave) {
+        Page { name, label: shave.label, picture: decoded(shave.picture) }
+      } else {
+        Page { name, was_read: contents is not none }
+      }
+    )
   }
 
   pages
