@@ -307,8 +307,8 @@ test "on an upright phone, a finger opens the oldest entry, and slides a scroll 
 
   (first, oldest) = (css(".album li:first-child"), css(".album li:last-child button"))
   top = tab.bounding_box(first).y
-  tab.finger_down(first, 100, 100)
-  tab.finger_move(first, 100, 10)
+  tab.finger_down(first, 100, 70)
+  tab.finger_move(first, 100, -20)
   tab.finger_up()
   expect tab.bounding_box(first).y < top - 40.0
   tab.tap(oldest)
