@@ -4,6 +4,7 @@ A game on a 2D canvas. You ride an open razor over an ink-brushed comet as it fa
 
 - **Fly** with the arrow keys or WASD, or press and hold where you want to go. Of several fingers, the latest steers. Escape pauses.
 - **Mow the red locks,** which drive the spin, and **spare the blue,** which brake it. When no red is left, the haircut is even, and the locks fade to gray over half a second. They take a color at once. One stays blue if losing it would start the neck cracking. Locks grow by day, and sink slowly by night.
+- **Fold the blade** by holding Space or the "Fold" button, and it passes through every lock without cutting.
 - **Cool your blade** in the night or in a cave. If it overheats, it folds shut.
 - **Hunt through the caves** for cowlicks, which push as hard as a whole forest and aren't on the chart. One shows once it's 10 paces long, and can be cut from then on. A forest's stubble, under 40 paces, can't.
 - If a customer seems hopeless, pause and choose **Watch the master**.
@@ -16,6 +17,13 @@ There are five regulars and ninety-nine strangers. The shop shows your best shav
     stet release        # writes the site to site/dist
 
 It's written in Stet, whose pages are experimental. It has only been tried in Chromium.
+
+## Folding
+
+- A folded razor flies and heats as an open one does. It opens as soon as Space and "Fold" are both let go, unless it's too hot. The gauge says "Folded", or "Too hot to cut" if it's that too.
+- Folding doesn't begin the fall, though the blade is shown shut while it waits. A pause, or leaving the window, lets go of the fold.
+- From the briefing to the mirror, Space presses no button unless the game is paused. A Space that's still held from then presses none in the pause menu or the mirror.
+- The master never folds, and nobody can fold his blade or a replay's. A replay shows the folds that were flown, and a shave that's taken up is folded only if you hold the fold again.
 
 ## The album, replays and retouching
 
