@@ -1,5 +1,5 @@
 import time
-import ./chair { held, hold_to_the_end }
+import ./chair { held, hold_to_the_end, let_the_master_finish }
 import ./customers { Regular }
 import ./geometry { direction, point }
 import ./shave { skimming }
@@ -55,4 +55,34 @@ test "an entry that doesn't play out as it was flown won't open, even if it ends
 // If this fails, what players have in their albums no longer opens.
 test "a shave has the fingerprint that it had when albums began" {
   expect held(:tuft, [:right, :down]).fingerprint == 3_510_718_535
+}
+
+test "a shave with no folds goes as it did before there were any, by keys or for the master" {
+  (regular, by_master, by_keys) = each(
+    (Regular.tuft, 994_746_042, 2_983_091_262),
+    (Regular.sleet, 71_027_553, 1_489_802_009),
+    (Regular.rime, 680_717_842, 1_545_409_464),
+    (Regular.hoarfrost, 3_894_821_186, 844_239_352),
+    (Regular.grazer, 268_095_035, 768_797_369),
+  )
+  var lesson = Chair(regular.customer())
+  let_the_master_finish(edit lesson)
+  expect lesson.fingerprint == by_master and held(regular, [:left, :down]).fingerprint == by_keys
+}
+
+// An entry as the first albums wrote it.
+data FirstEntry { label: Label, moves: List<Point>, fingerprint: u32, picture: List<u8> }
+FirstEntry is Bytes
+
+test "a file from before the blade could be folded still opens" {
+  flown = held(:tuft, [:right, :down])
+  Entry { label, moves, fingerprint, .. } = Entry(flown, noon())
+  body = bytes.encode(FirstEntry { label, moves, fingerprint, picture: [] })
+
+  // This is the checksum of the file that was written for this shave then.
+  var file = List<u8>()
+  file.put_be32(2_996_199_838)
+  file.extend(body)
+  opened = from_file(file)?.open() else panic("it opens")
+  expect opened.shave == flown.shave and opened.moves == flown.moves
 }
