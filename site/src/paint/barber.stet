@@ -13,7 +13,7 @@ pub fn paint(pen: Pen, blade: Razor, clock: F64) {
   ink.placed(
     pen,
     point(-26, -9),
-    if blade.is_open { 0.0 } else { -2.75 },
+    if blade.is_overheated { -2.75 } else { 0.0 },
     () => paint_blade(pen, blade.heat),
   )
   handle = curve([(-20.0, -8.0), (-52.0, -10.0), (-88.0, -32.0)])

@@ -23,7 +23,7 @@ pub data Razor {
   velocity: Point = point(0, 0),
   // At a heat of 1 the blade folds shut, and it stays shut until half of that has gone.
   heat: F64 = 0.0,
-  is_open: Bool = true,
+  is_overheated: Bool = false,
 }
 
 // A steering of length 1 asks for top speed. The drift carries the razor along whatever is asked.
@@ -70,6 +70,6 @@ fn Razor.rebuff(edit self, outward: Point, depth: F64) {
 pub fn Razor.bask(edit self, sunshine: F64) {
   rate = if sunshine > 0.0 { sunshine / seconds_to_overheat } else { -1.0 / seconds_to_cool }
   @heat = (@heat + rate * tick_seconds).clamp(0.0, 1.0)
-  if @heat >= 1.0 { @is_open = false }
-  if @heat <= 0.5 { @is_open = true }
+  if @heat >= 1.0 { @is_overheated = true }
+  if @heat <= 0.5 { @is_overheated = false }
 }

@@ -74,7 +74,9 @@ pub fn Shave.advance(edit self, steering: Point) {
 
   // The tail only grows at its end, by what an open blade cut on this tick.
   claim @hair.tail.size >= cuts and @hair.tail[..cuts] == old @hair.tail
-  claim every i in cuts..@hair.tail.size { @hair.tail[i].tick == old @tick and @razor.is_open }
+  claim every i in cuts..@hair.tail.size {
+    @hair.tail[i].tick == old @tick and not @razor.is_overheated
+  }
 
   // Each new clipping is just what its lock lost on this tick, down to the stump that stands.
   claim every i in cuts..@hair.tail.size {
@@ -111,7 +113,7 @@ pub fn Shave.advance(edit self, steering: Point) {
   @razor.fly(@comet.terrain, steering, @drift())
   @razor.bask(if @is_sheltered() { 0.0 } else { @warmth() })
   grow(edit @hair, @comet.follicles, @sunward(), @comet.customer.vigor * @warmth())
-  if @razor.is_open { mow(edit @hair, @comet.follicles, @razor.position, @tick) }
+  if not @razor.is_overheated { mow(edit @hair, @comet.follicles, @razor.position, @tick) }
   @turn += @turning_speed() * tick_seconds
   @damage = min(@damage + neck.strain(@hair.spin()), neck.breaking_point)
   @tick += 1

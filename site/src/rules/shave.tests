@@ -197,7 +197,7 @@ test "each clipping is a piece that a lock lost where the open blade was" {
 
     for clipping in fresh {
       stem = shave.comet.follicles[clipping.lock].stem(clipping.stump + clipping.length)
-      expect shave.razor.is_open and stem.distance(shave.razor.position) < 1.5 * reach
+      expect not shave.razor.is_overheated and stem.distance(shave.razor.position) < 1.5 * reach
     }
   }
 
@@ -220,12 +220,12 @@ test "however it's flown, the razor stays out of the ice and under the ceiling" 
 test "the sun folds the blade, and shelter opens it again" {
   var blade = Razor { position: point(0, 0) }
   for _ in 0..650 { blade.bask(1) }
-  expect blade.is_open
+  expect not blade.is_overheated
   for _ in 0..20 { blade.bask(1) }
   for _ in 0..80 { blade.bask(0) }
-  expect not blade.is_open
+  expect blade.is_overheated
   for _ in 0..20 { blade.bask(0) }
-  expect blade.is_open
+  expect not blade.is_overheated
 }
 
 test "level flight keeps its height" {

@@ -12,7 +12,7 @@ pub fn remark(shave: Shave) -> Text {
   if shave.outcome() == :saved { return "Is it over? Oh, do let me see!" }
   if shave.outcome() == :split { return "I said a little off the top." }
   if shave.tick == 0 { return shave.comet.customer.remark }
-  if not shave.razor.is_open {
+  if shave.razor.is_overheated {
     return "Your blade has folded! Cool it in the night, or in a cave."
   }
 
@@ -49,7 +49,7 @@ pub fn day_length(turning_speed: F64) -> Text {
 }
 
 pub fn blade_state(shave: Shave) -> Text {
-  if not shave.razor.is_open { return "Too hot to cut" }
+  if shave.razor.is_overheated { return "Too hot to cut" }
   if shave.is_sheltered() { "In the shade" } else { "In the sun" }
 }
 

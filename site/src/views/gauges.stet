@@ -24,7 +24,7 @@ pub view Gauges() {
       <Gauge
         name="Blade"
         reading={words.blade_state(game.shave)}
-        is_urgent={not game.shave.razor.is_open}
+        is_urgent={game.shave.razor.is_overheated}
       >
         <Bar percent={game.shave.razor.heat * 100.0}/>
       </Gauge>
