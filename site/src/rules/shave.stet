@@ -1,4 +1,4 @@
-// One comet's whole visit, a tick at a time. The same steering always gives the same shave.
+// One comet's whole visit, a tick at a time. The same moves always give the same shave.
 import math { tau }
 import ./anatomy
 import ./comet { Comet, Follicle, Way, least_length, paces }
@@ -69,13 +69,20 @@ pub fn Shave.is_sheltered(self) -> Bool {
   not anatomy.is_day(@razor.position, @sunward()) or @comet.terrain.is_in_cave(@razor.position)
 }
 
-pub fn Shave.advance(edit self, steering: Point) {
+// The player holds the blade folded a tick at a time, so a shave has no memory of it.
+pub fn Shave.advance(edit self, steering: Point, is_folded: Bool = false) {
   spec cuts = old @hair.tail.size
 
   // The tail only grows at its end, by what an open blade cut on this tick.
   claim @hair.tail.size >= cuts and @hair.tail[..cuts] == old @hair.tail
   claim every i in cuts..@hair.tail.size {
     @hair.tail[i].tick == old @tick and not @razor.is_overheated
+  }
+
+  // A folded blade adds no stroke, and leaves every lock as if the razor had been nowhere near it.
+  claim if is_folded { @hair.tail == old @hair.tail }
+  claim if is_folded {
+    every index, lock in @hair.locks { lock.length == (old self).uncut_length(index) }
   }
 
   // Each new clipping is just what its lock lost on this tick, down to the stump that stands.
@@ -113,10 +120,24 @@ pub fn Shave.advance(edit self, steering: Point) {
   @razor.fly(@comet.terrain, steering, @drift())
   @razor.bask(if @is_sheltered() { 0.0 } else { @warmth() })
   grow(edit @hair, @comet.follicles, @sunward(), @comet.customer.vigor * @warmth())
-  if not @razor.is_overheated { mow(edit @hair, @comet.follicles, @razor.position, @tick) }
+  if not is_folded and not @razor.is_overheated {
+    mow(edit @hair, @comet.follicles, @razor.position, @tick)
+  }
+
   @turn += @turning_speed() * tick_seconds
   @damage = min(@damage + neck.strain(@hair.spin()), neck.breaking_point)
   @tick += 1
+}
+
+// Folding the blade changes neither where the razor goes on that tick, nor how hot it gets.
+pub proof fn folded_razor_flies_and_heats_the_same(shave: Shave, steering: Point) {
+  claim identical(razor_after(shave, steering, true), razor_after(shave, steering, false))
+}
+
+spec fn razor_after(shave: Shave, steering: Point, is_folded: Bool) -> Razor {
+  var next = shave
+  next.advance(steering, is_folded: is_folded)
+  next.razor
 }
 
 // How far a spin turns the comet in a tick, in radians.

@@ -87,6 +87,24 @@ test "flying through the root of a 15-pace cowlick cuts it to nothing, and takes
   expect shave.hair.tail.map(it => (it.lock, it.length)) == [(cowlick, uncut.length)]
 }
 
+test "a folded blade passes through a cowlick, and cuts it on the tick that it's let go" {
+  var shave = seated(:rime)
+  cowlick = cowlicks_of(shave)[each(0, 1)]
+  root = shave.comet.follicles[cowlick].root
+  enter_chamber(edit shave, cowlick, 100 * per_pace)
+  var chances = 0
+  for _ in 0..60 {
+    var opened = copy shave
+    opened.advance(toward(shave, root))
+    shave.advance(toward(shave, root), is_folded: true)
+    expect shave.razor == opened.razor
+    chances += opened.hair.tail.count(it => it.lock == cowlick)
+  }
+
+  expect chances > 0 and shave.hair.tail.is_empty()
+  expect shave.hair.locks[cowlick].length > 100 * per_pace
+}
+
 // A cowlick that's long enough to cut is no use if the cave's floor keeps the razor from it.
 test "the razor can reach and cut every customer's cowlicks, at any length from 10 paces" {
   set_time_limit(10m)
