@@ -6,12 +6,15 @@ import ./geometry { Point }
 import ./neck
 import ./shave { Shave }
 
-// The moves are the steering on each tick so far. The moments are the shave as it has been, at the
-// start and after each of those ticks, and only proofs have them.
+// What the barber did on one tick.
+pub data Move { steering: Point, is_folded: Bool }
+
+// There's a move for each tick so far. The moments are the shave as it has been, at the start and
+// after each of those ticks, and only proofs have them.
 pub type Chair {
   pub readonly booked: Shave,
   pub readonly shave: Shave,
-  pub readonly moves: List<Point> = [],
+  pub readonly moves: List<Move> = [],
   pub readonly moments: ProofOnly<List<Shave>>,
   pub readonly is_retouched: Bool = false,
   // A checksum of every moment so far, to tell whether the moves still play out as they did.
@@ -26,14 +29,18 @@ pub type Chair {
   claim @moments.size == @moves.size + 1
   claim identical(@moments[0], @booked) and identical(@moments[@moves.size], @shave)
   claim every tick, moment in @moments { moment.tick == tick }
-  claim every tick, steering in @moves {
+  claim every tick, move in @moves {
     @moments[tick].outcome() is none
-      and identical(@moments[tick + 1], after_a_tick(@moments[tick], steering))
+      and identical(@moments[tick + 1], after_a_tick(@moments[tick], move))
   }
   // From each moment to the next, the tail only gains what was cut on that tick.
   claim every tick in 0..@moves.size {
     (earlier, later) = (@moments[tick].hair.tail, @moments[tick + 1].hair.tail)
     earlier.is_prefix_of(later) and every i in earlier.size..later.size { later[i].tick == tick }
+  }
+  // No stroke in the tail was cut while the barber held the blade folded.
+  claim every clipping in @shave.hair.tail {
+    0 <= clipping.tick < @moves.size and not @moves[clipping.tick].is_folded
   }
 
 pub fn Chair.new(customer: Customer) -> Chair {
@@ -45,16 +52,16 @@ pub fn Chair.new(customer: Customer) -> Chair {
 }
 
 // Flies a shave's moves again. Any that come after its end are left out.
-pub fn reflown(customer: Customer, moves: [Point], is_retouched: Bool) -> Chair {
+pub fn reflown(customer: Customer, moves: [Move], is_retouched: Bool) -> Chair {
   claim identical(result.shave.comet.customer, customer) and result.is_retouched == is_retouched
   claim result.moves.size <= moves.size and identical(result.moves, moves[..result.moves.size])
 
   var chair = Chair(customer)
-  for tick, steering in moves {
+  for tick, move in moves {
     invariant chair.moves.size == tick
       or (chair.moves.size < tick and chair.shave.outcome() is not none)
 
-    chair.advance(steering)
+    chair.advance(move.steering, is_folded: move.is_folded)
   }
 
   chair.is_retouched = is_retouched
@@ -71,22 +78,24 @@ pub fn Chair.start_over(edit self) {
   @moments = proof_only([@booked])
 }
 
-pub fn Chair.advance(edit self, steering: Point) {
-  // The player gets the same ticks as the master did, one at a time, with their own steering.
-  claim identical(@shave, after_a_tick(old @shave, steering))
+pub fn Chair.advance(edit self, steering: Point, is_folded: Bool = false) {
+  spec move = Move { steering, is_folded }
+
+  // The player gets the same ticks as the master did, one at a time, with their own moves.
+  claim identical(@shave, after_a_tick(old @shave, move))
 
   // The move and the new moment are noted, and no earlier one changes.
   claim if old @shave.outcome() is none {
-    identical(@moves, old @moves + [steering]) and identical(@moments, old @moments + [@shave])
+    identical(@moves, old @moves + [move]) and identical(@moments, old @moments + [@shave])
   }
 
   claim if old @shave.outcome() is not none { identical(self, old self) }
   claim @is_retouched == old @is_retouched
 
   if @shave.outcome() is not none { return }
-  @shave.advance(steering)
-  @moves.push(steering)
-  @fingerprint = stamp(@fingerprint, @shave)
+  @shave.advance(steering, is_folded: is_folded)
+  @moves.push(Move { steering, is_folded })
+  @fingerprint = stamp(@fingerprint, @shave, is_folded)
   @moments = proof_only(@moments + [@shave])
 }
 
@@ -121,8 +130,9 @@ pub fn Chair.take_up(edit self, tick: Int) -> Int? {
   for earlier in 0..tick {
     invariant identical(moment, @moments[earlier])
 
-    moment.advance(@moves[earlier])
-    fingerprint = stamp(fingerprint, moment)
+    move = @moves[earlier]
+    moment.advance(move.steering, is_folded: move.is_folded)
+    fingerprint = stamp(fingerprint, moment, move.is_folded)
   }
 
   percent = try forecast(moment)
@@ -154,9 +164,10 @@ pub fn Chair.score(self) -> Int? {
 
 // Adds a moment to a fingerprint. The album has these, so a change here would spoil all its
 // entries.
-fn stamp(fingerprint: u32, shave: Shave) -> u32 {
+fn stamp(fingerprint: u32, shave: Shave, is_folded: Bool) -> u32 {
   at = shave.razor.position
   var facts = "{at.x} {at.y} {shave.hair.spin()} {shave.damage};"
+  if is_folded { facts.add("folded;") }
   for cut in reverse shave.hair.tail {
     if cut.tick < shave.tick - 1 { break }
     facts.add("{cut.lock} {cut.length} {cut.stump} {Int(cut.role)};")
@@ -186,8 +197,8 @@ proof fn tail_only_grows(chair: Chair, earlier: Int, later: Int) {
   if later > 0 { tail_only_grows(chair, min(earlier, later - 1), later - 1) }
 }
 
-fn after_a_tick(shave: Shave, steering: Point) -> Shave {
+fn after_a_tick(shave: Shave, move: Move) -> Shave {
   var next = shave
-  next.advance(steering)
+  next.advance(move.steering, is_folded: move.is_folded)
   next
 }

@@ -1,5 +1,6 @@
 import ./apprentice { Key }
 import ./customers { Regular }
+import ./geometry { point }
 import ./master { Master }
 import ./shave { skimming }
 
@@ -12,6 +13,43 @@ pub fn held(regular: Regular, keys: [Key]) -> Chair {
   var chair = Chair(regular.customer())
   hold_to_the_end(edit chair, keys)
   chair
+}
+
+// Holds Right and Down all through Little Tuft's shave, and the fold from one tick up to another.
+pub fn folded(from: Int, to: Int) -> Chair {
+  var chair = Chair(Regular.tuft.customer())
+  while chair.shave.outcome() is none {
+    steering = apprentice.steering([:right, :down], chair.shave)
+    chair.advance(steering, is_folded: from <= chair.shave.tick < to)
+  }
+
+  chair
+}
+
+test "a fold from 1.75 s to 6 s spares Little Tuft's blue, and one throughout spares everything" {
+  (from, to, lasted, red, blue) =
+    each((0, 0, 58, 16, 17), (105, 360, 67, 15, 0), (0, 4200, 65, 0, 0))
+  shave = folded(from, to).shave
+  expect shave.outcome() == :split and shave.tick / 60 == lasted
+  expect shave.hair.tail.size == red + blue
+  expect shave.hair.tail.count(it => it.role == :driving) == red
+  expect shave.hair.tail.count(it => it.role == :braking) == blue
+}
+
+test "a shave that's taken up in a fold keeps the folds so far, and goes on with an open blade" {
+  var chair = folded(105, 360)
+  expect chair.take_up(200) is not none
+  hold_to_the_end(edit chair, [:right, :down])
+  straight = folded(105, 200)
+  expect chair.shave == straight.shave and chair.shave != folded(105, 360).shave
+  expect chair.moves == straight.moves and chair.fingerprint == straight.fingerprint
+}
+
+test "a shave with folds scores like any other" {
+  var chair = Chair(Regular.tuft.customer())
+  chair.advance(point(0, 1), is_folded: true)
+  let_the_master_finish(edit chair)
+  expect chair.score() == neck.percent_sound(chair.shave.damage)
 }
 
 test "a chair runs its shave, and starting over puts back the one that was booked" {

@@ -1,7 +1,7 @@
 // A finished shave, as the album keeps it.
 import bytes { Bytes }
 import crc
-import ./chair { Chair, reflown }
+import ./chair { Chair, Move, reflown }
 import ./customers
 import ./geometry { Point }
 import ./neck
@@ -9,16 +9,42 @@ import ./neck
 // What the album's list says of a shave. The percent is the neck's, so it's 0 if the comet split.
 pub data Label { customer: Text, ended_at: Moment, percent: Int, strokes: Int, is_retouched: Bool }
 
-// The moves are kept bit for bit, since the least difference would grow into another shave. The
-// picture is a small one of the scroll, as the browser encoded it.
-pub data Entry { label: Label, moves: List<Point>, fingerprint: u32, picture: List<u8> = [] }
+// The moves are the steering, bit for bit, since the least difference would grow into another
+// shave. The folds are kept beside them, since older files have none. The picture is a small one of
+// the scroll, as the browser encoded it.
+pub data Entry {
+  label: Label,
+  moves: List<Point>,
+  fingerprint: u32,
+  picture: List<u8> = [],
+  folded_ticks: Set<Int> = Set(),
+}
+
 Entry is Bytes
 
 pub fn Entry.new(chair: Chair, ended_at: Moment) -> Entry {
-  claim identical(result.moves, chair.moves) and result.fingerprint == chair.fingerprint
+  claim identical(result.flight(), chair.moves) and result.fingerprint == chair.fingerprint
   claim result.label == label_of(chair, ended_at)
 
-  Entry { label: label_of(chair, ended_at), moves: chair.moves, fingerprint: chair.fingerprint }
+  var folded_ticks = Set<Int>()
+  for tick, move in chair.moves {
+    if move.is_folded { folded_ticks.add(tick) }
+  }
+
+  Entry {
+    label: label_of(chair, ended_at),
+    moves: chair.moves.map(move => move.steering),
+    fingerprint: chair.fingerprint,
+    folded_ticks,
+  }
+}
+
+// The moves as a chair has them, each with its fold.
+fn Entry.flight(self) -> List<Move> {
+  List.filled_by(@moves.size, tick => Move {
+    steering: @moves[tick],
+    is_folded: @folded_ticks.has(tick),
+  })
 }
 
 fn label_of(chair: Chair, ended_at: Moment) -> Label {
@@ -34,14 +60,14 @@ fn label_of(chair: Chair, ended_at: Moment) -> Label {
 // Returns none if the shave no longer plays out as it was flown.
 pub fn Entry.open(self) -> Chair? {
   claim if result is some(chair) {
-    identical(chair.moves, @moves)
+    identical(chair.moves, @flight())
       and chair.shave.outcome() is not none
       and chair.fingerprint == @fingerprint
       and label_of(chair, @label.ended_at) == @label
   }
 
   customer = try customers.everyone().first_where(it => it.name == @label.customer)
-  chair = reflown(customer, @moves, @label.is_retouched)
+  chair = reflown(customer, @flight(), @label.is_retouched)
   if chair.shave.outcome() is none or chair.moves.size != @moves.size { return none }
   if chair.fingerprint != @fingerprint or label_of(chair, @label.ended_at) != @label { return none }
   chair

@@ -1,5 +1,5 @@
 import time
-import ./chair { held, hold_to_the_end, let_the_master_finish }
+import ./chair { folded, held, hold_to_the_end, let_the_master_finish }
 import ./customers { Regular }
 import ./geometry { direction, point }
 import ./shave { skimming }
@@ -22,6 +22,18 @@ test "a kept shave opens as the very one that was flown, retouched or not" {
   opened = from_file(Entry(chair, noon()).to_file())?.open() else panic("it opens")
   expect opened.shave == chair.shave and opened.moves == chair.moves
   expect opened.is_retouched == chair.is_retouched and chair.shave.hair.tail.size > 10
+}
+
+test "a kept shave opens with its folds" {
+  chair = folded(each(105, 0), each(360, 4200))
+  opened = from_file(Entry(chair, noon()).to_file())?.open() else panic("it opens")
+  expect opened.shave == chair.shave and opened.moves == chair.moves
+}
+
+test "an entry whose folds have changed won't open, even where there was nothing to cut" {
+  var entry = Entry(folded(105, 360), noon())
+  if each(false, true) { entry.folded_ticks.add(0) } else { entry.folded_ticks = Set() }
+  expect entry.open() is none
 }
 
 test "a file with any byte changed, or cut short anywhere, is damaged" {

@@ -28,10 +28,10 @@ pub fn Replay.new(original: Chair) -> Replay {
   claim identical(result.original, original) and result.shave.tick == 0
 
   var shave = copy original.booked, spins = List<Int>(), stills: List<Shave> = [original.booked]
-  for tick, steering in original.moves {
+  for tick, move in original.moves {
     invariant identical(shave, original.moments[tick])
 
-    shave.advance(steering)
+    shave.advance(move.steering, is_folded: move.is_folded)
     spins.push(shave.hair.spin())
     if shave.tick % five_seconds == 0 { stills.push(shave) }
   }
@@ -50,7 +50,8 @@ pub fn Replay.go_to(edit self, tick: Int) {
   while @shave.tick < goal {
     invariant 0 <= @shave.tick <= goal and identical(@shave, @original.moments[@shave.tick])
 
-    @shave.advance(@original.moves[@shave.tick])
+    move = @original.moves[@shave.tick]
+    @shave.advance(move.steering, is_folded: move.is_folded)
   }
 }
 

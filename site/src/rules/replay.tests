@@ -19,7 +19,8 @@ test "after any jumps, a replay is just as the shave was at that moment" (jumps:
   set_time_limit(2m)
   var chair = Chair(Regular.tuft.customer()), moments: List<Shave> = [chair.shave]
   for tick in 0..1000 {
-    chair.advance(skimming(chair.shave) + direction(F64(tick) / 7.0) * 0.3)
+    steering = skimming(chair.shave) + direction(F64(tick) / 7.0) * 0.3
+    chair.advance(steering, is_folded: tick % 140 < 30)
     moments.push(chair.shave)
   }
 
