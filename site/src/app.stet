@@ -13,6 +13,7 @@ with Speaker = WebAudio {}
 
 fn press_key(event: KeyEvent) {
   if game.phase == :replay { return playback.press_key(event) }
+  if event.code == "Space" { return controls.hold_space(event, game.has_razor) }
   if game.phase is not :ready | :flying { return }
   if event.key == "Escape" {
     // Otherwise the same press would close the dialog that it opens.

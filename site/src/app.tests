@@ -125,7 +125,7 @@ test "the game stays paused if Escape is held a little too long" {
 
 test "a key that pauses or carries on does so once, however long it's held" {
   set_time_limit(120s)
-  key = each("enter", "space", "escape")
+  key = each("enter", "escape")
   tab = open_shop()
   choose(tab, "Little Tuft")
   hold(tab, "up", 1s)
@@ -136,6 +136,24 @@ test "a key that pauses or carries on does so once, however long it's held" {
       for _ in 0..repeats { tab.key_repeat(key) }
       tab.key_up(key)
       expect tab.is_visible("Paused") == should_pause
+    }
+  }
+}
+
+test "Space doesn't press Pause, but it carries on, once, however long it's held" {
+  set_time_limit(120s)
+  tab = open_shop()
+  choose(tab, "Little Tuft")
+  hold(tab, "up", 1s)
+  for repeats in 0..4 {
+    tab.focus("Pause")
+    for is_paused in [false, true] {
+      if is_paused { tab.press("enter") }
+      expect tab.is_visible("Paused") == is_paused
+      tab.key_down("space")
+      for _ in 0..repeats { tab.key_repeat("space") }
+      tab.key_up("space")
+      expect not tab.is_visible("Paused") and reading(tab, "Blade") == "In the sun"
     }
   }
 }

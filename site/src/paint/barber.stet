@@ -6,14 +6,14 @@ import ../rules/razor { Razor }
 import ./brush { curve }
 import ./ink { Pen, black }
 
-pub fn paint(pen: Pen, blade: Razor, clock: F64) {
+pub fn paint(pen: Pen, blade: Razor, is_folded: Bool, clock: F64) {
   // A glow keeps him in sight against the night and the black cliffs.
   brush.bloom(pen, point(-10, -22), 115, ink.white, 0.85)
   brush.bloom(pen, point(10, 0), 75, ink.gold, ease(0.5, 1, blade.heat))
   ink.placed(
     pen,
     point(-26, -9),
-    if blade.is_overheated { -2.75 } else { 0.0 },
+    if is_folded or blade.is_overheated { -2.75 } else { 0.0 },
     () => paint_blade(pen, blade.heat),
   )
   handle = curve([(-20.0, -8.0), (-52.0, -10.0), (-88.0, -32.0)])

@@ -50,7 +50,7 @@ pub fn Scene.turn_barber(edit self, velocity: Point, seconds: F64) {
   @facing = (@facing + (seconds * 12.0).copysign(way)).clamp(-1.0, 1.0)
 }
 
-pub fn Scene.paint(self, pen: Pen, shave: Shave, ice: HTMLCanvasElement) {
+pub fn Scene.paint(self, pen: Pen, shave: Shave, ice: HTMLCanvasElement, is_folded: Bool) {
   zoom = @camera.zoom(@window)
   ink.placed(pen, @window / 2.0, -@camera.angle, () => {
     pen.scale(zoom, zoom)
@@ -61,7 +61,7 @@ pub fn Scene.paint(self, pen: Pen, shave: Shave, ice: HTMLCanvasElement) {
     sky.paint_stars(pen, shave.sunward(), shave.turn, shave.turning_speed())
     @paint_customer(pen, shave, ice)
     locks.paint_clippings(pen, shave, shave.seconds() + @since_tick)
-    @paint_barber(pen, shave)
+    @paint_barber(pen, shave, is_folded)
   })
 
   // The sun goes behind everything, but comes last so that the night can't rub it out.
@@ -93,10 +93,10 @@ fn Scene.paint_sun(self, pen: Pen, shave: Shave) {
   sky.paint_sun(pen, at, min(@window.x, @window.y) * (0.02 + 0.1 * shave.warmth()))
 }
 
-fn Scene.paint_barber(self, pen: Pen, shave: Shave) {
+fn Scene.paint_barber(self, pen: Pen, shave: Shave, is_folded: Bool) {
   dive = turned(shave.razor.velocity, -@camera.angle).y / 1100.0
   ink.placed(pen, @rider(shave), @camera.angle + dive * @facing, () => {
     pen.scale(max(@facing.abs(), 0.2).copysign(@facing), 1)
-    barber.paint(pen, shave.razor, @clock)
+    barber.paint(pen, shave.razor, is_folded, @clock)
   })
 }

@@ -41,6 +41,12 @@ pub fn Replay.new(original: Chair) -> Replay {
 
 pub fn Replay.last_tick(self) -> Int { @original.moves.size }
 
+// Whether the blade was held folded on the tick that led to this moment, or at the start, on the
+// first.
+pub fn Replay.is_folded(self) -> Bool {
+  @original.moves.get(max(@shave.tick - 1, 0)) is some(move) and move.is_folded
+}
+
 // It stops at either end.
 pub fn Replay.go_to(edit self, tick: Int) {
   claim @shave.tick == min(max(tick, 0), @original.moves.size)

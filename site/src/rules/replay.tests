@@ -1,4 +1,4 @@
-import ./chair { held }
+import ./chair { folded, held }
 import ./customers { Regular }
 import ./geometry { direction }
 import ./neck
@@ -10,6 +10,16 @@ test "a neglected Little Tuft's neck is 47% whole at 50 s, 61% at 45 s and 31% a
   for (second, percent) in [(50, 47), (45, 61), (55, 31), (-5, 100), (70, 0)] {
     replay.go_to(second * 60)
     expect neck.percent_sound(replay.shave.damage) == percent
+  }
+}
+
+test "a replay's blade is folded after each tick that was flown so, and at a folded start" {
+  (from, shown) =
+    each((105, [false, false, true, true, false]), (0, [true, true, true, true, false]))
+  var replay = Replay(folded(from, 360))
+  for i, tick in [0, 105, 106, 360, 361] {
+    replay.go_to(tick)
+    expect replay.is_folded() == shown[i]
   }
 }
 

@@ -48,8 +48,9 @@ pub fn day_length(turning_speed: F64) -> Text {
   if seconds > 300.0 { "Nearly still" } else { "A turn in {seconds.round()} s" }
 }
 
-pub fn blade_state(shave: Shave) -> Text {
+pub fn blade_state(shave: Shave, is_folded: Bool) -> Text {
   if shave.razor.is_overheated { return "Too hot to cut" }
+  if is_folded { return "Folded" }
   if shave.is_sheltered() { "In the shade" } else { "In the sun" }
 }
 

@@ -11,6 +11,13 @@ var held_keys = Set<Text>()
 // Several fingers may be down at once. They're in the order that they came, and the last steers.
 var presses: List<Press> = []
 
+var is_space_held = false
+
+// Whether the latest press of Space was for the blade, even if a pause has since let go of it.
+var was_space_for_blade = false
+
+pub live is_folding = @is_space_held
+
 // These are places on the keyboard, so the letters are in the same spot in any layout.
 table way_of(code: Str) -> Point? {
   "ArrowLeft" or "KeyA"  => point(-1, 0)
@@ -26,7 +33,18 @@ pub fn hold_key(event: KeyEvent) {
   @held_keys.add(event.code)
 }
 
-pub fn release_key(event: KeyEvent) { @held_keys.swap_remove(event.code) }
+pub fn release_key(event: KeyEvent) {
+  @held_keys.swap_remove(event.code)
+  if event.code == "Space" { @is_space_held = false }
+}
+
+// A Space that's for the blade mustn't press the button that has the focus, even if it's still
+// repeating when a menu comes up.
+pub fn hold_space(event: KeyEvent, has_razor: Bool) {
+  @was_space_for_blade = has_razor or (@was_space_for_blade and event.repeat)
+  if @was_space_for_blade { event.prevent_default() }
+  if has_razor and not (event.ctrl or event.meta or event.alt) { @is_space_held = true }
+}
 
 pub fn hold_pointer(event: PointerEvent) {
   if event.button == 0 {
@@ -45,6 +63,7 @@ pub fn release_pointer(event: PointerEvent) { @presses.retain(press => press.id 
 pub fn release_all() {
   @held_keys = Set<Text>()
   @presses.clear()
+  @is_space_held = false
 }
 
 // The way that the keys point, where x is along the horizon and y is toward the ground.

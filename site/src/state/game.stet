@@ -53,6 +53,16 @@ pub live is_unkept = @ended_at is not none and shelf.refused == @ended_at
 // The shave that's on the stage.
 pub live shave = if @playback is some(playback) { playback.shave } else { @chair.shave }
 
+// Whether the razor is the player's, and the game isn't paused.
+pub live has_razor = not @is_lesson and @phase is :ready | :flying | :farewell
+
+// Whether the barber on the stage is holding his blade folded.
+pub live is_folded = if @playback is some(playback) {
+  playback.is_folded()
+} else {
+  @has_razor and controls.is_folding
+}
+
 pub fn seat(customer: Customer) {
   if customer != @chair.shave.comet.customer {
     @chair = Chair(customer)
@@ -213,7 +223,7 @@ fn fly() {
     player_steering()
   }
 
-  @chair.advance(steering)
+  @chair.advance(steering, is_folded: @is_folded)
 }
 
 const farewell_seconds = 4.0

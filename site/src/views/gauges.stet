@@ -23,7 +23,7 @@ pub view Gauges() {
       </Gauge>
       <Gauge
         name="Blade"
-        reading={words.blade_state(game.shave)}
+        reading={words.blade_state(game.shave, game.is_folded)}
         is_urgent={game.shave.razor.is_overheated}
       >
         <Bar percent={game.shave.razor.heat * 100.0}/>

@@ -19,12 +19,12 @@ pub view Briefing() {
 }
 
 pub view PauseMenu() {
-  // The Escape that opened it may still be held down, and that mustn't close it.
+  // The Escape that opened it may still be held down, or the Space that was folding the blade, and neither may close it.
   <dialog.Dialog
     class="sheet"
     aria-label="Paused"
     on.close={game.resume()}
-    on.keydown={if event.repeat and event.key == "Escape" { event.prevent_default() }}
+    on.keydown={if event.repeat and event.key is "Escape" | " " { event.prevent_default() }}
   >
     <h2>"Paused"</h2>
     <Advice/>

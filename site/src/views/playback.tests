@@ -43,7 +43,7 @@ test "a lesson plays again as it was flown, can be paused or left, and ends at i
     for _ in 0..300 { shave.advance(barber.steer(shave)) }
     expect reading(tab, "Spin") == words.day_length(shave.turning_speed())
     expect reading(tab, "Neck") == "{neck.percent_sound(shave.damage)}% whole"
-    expect reading(tab, "Blade") == words.blade_state(shave)
+    expect reading(tab, "Blade") == words.blade_state(shave, false)
   }
 
   wait(5s)

@@ -38,7 +38,7 @@ fn paint(pen: ink.Pen, detail: F64) {
   sharpness = detail * min(window.device_pixel_ratio, (most_pixels / (size.x * size.y)).sqrt())
   ink.fresh_sheet(pen, size * sharpness)
   pen.scale(sharpness, sharpness)
-  game.picture.paint(pen, game.shave, ice)
+  game.picture.paint(pen, game.shave, ice, game.is_folded)
 }
 
 pub view Stage() {
