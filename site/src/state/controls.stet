@@ -16,7 +16,10 @@ var is_space_held = false
 // Whether the latest press of Space was for the blade, even if a pause has since let go of it.
 var was_space_for_blade = false
 
-pub live is_folding = @is_space_held
+// The pointers that went down on the Fold button, wherever they are now.
+var fold_pointers = Set<Int>()
+
+pub live is_folding = @is_space_held or not @fold_pointers.is_empty()
 
 // These are places on the keyboard, so the letters are in the same spot in any layout.
 table way_of(code: Str) -> Point? {
@@ -60,10 +63,17 @@ pub fn move_pointer(event: PointerEvent) {
 
 pub fn release_pointer(event: PointerEvent) { @presses.retain(press => press.id != event.id) }
 
+pub fn hold_fold(event: PointerEvent) {
+  if event.button == 0 { @fold_pointers.add(event.id) }
+}
+
+pub fn release_fold(event: PointerEvent) { @fold_pointers.swap_remove(event.id) }
+
 pub fn release_all() {
   @held_keys = Set<Text>()
   @presses.clear()
   @is_space_held = false
+  @fold_pointers = Set<Int>()
 }
 
 // The way that the keys point, where x is along the horizon and y is toward the ground.

@@ -62,6 +62,7 @@ test "holding Space from 1.75 s to 6 s spares the blue, and the album replays it
   }
 
   // Space can't fold a replay's blade, and still presses its buttons.
+  expect not tab.is_visible("Fold")
   tab.focus("Pause")
   tab.key_down("space")
   wait(3s)
@@ -165,15 +166,87 @@ test "Space folds the blade, and doesn't switch the sound that was last clicked"
   expect tab.is_visible("Turn the sound on")
 }
 
-test "Space can't fold the master's blade" {
+test "a second finger on Fold shuts the blade until it's lifted, and the first goes on steering" {
+  set_time_limit(5m)
+  tab = seat_tuft()
+  tab.resize(390, 800)
+
+  // The second flight reaches the night just when the first, with one finger, did.
+  var flights = List<List<Text>>()
+  for folds in [false, true] {
+    wait(8s)
+    var lights = List<Text>()
+    tab.finger_down(css("#stage"), 380, 250)
+    wait(500ms)
+    if folds { tab.finger_down("Fold", 10, 10, finger: 2) }
+    wait(500ms)
+    expect is_folded(tab) == folds
+    if folds { tab.finger_move("Fold", -200, -300, finger: 2) }
+    wait(1s)
+    expect is_folded(tab) == folds
+    if folds { tab.finger_up(finger: 2) }
+    for _ in 0..32 {
+      expect is_open(tab)
+      lights.push(reading(tab, "Blade"))
+      wait(250ms)
+    }
+
+    flights.push(lights)
+    tab.finger_up()
+    tab.click("Pause")
+    tab.click("Start over")
+  }
+
+  expect flights[0] == flights[1] and flights[0].has("In the shade")
+}
+
+test "the blade stays folded until Space and Fold are both let go, in either order" {
+  set_time_limit(120s)
+  tab = seat_tuft()
+  for is_space_first in [true, false] {
+    tab.key_down("space")
+    tab.point_at("Fold", 10, 10)
+    tab.pointer_down()
+    tab.point_at("Fold", -300, -300)
+    if is_space_first { tab.key_up("space") } else { tab.pointer_up() }
+    wait(1s)
+    expect is_folded(tab)
+    if is_space_first { tab.pointer_up() } else { tab.key_up("space") }
+    expect is_open(tab)
+  }
+
+  expect reading(tab, "Orbit") == "70 s to go"
+}
+
+test "Fold is let go by the last of two fingers, an interrupted touch or a pause" {
+  set_time_limit(120s)
+  tab = seat_tuft()
+  for finger in [1, 2] {
+    tab.finger_down("Fold", 10.0 * F64(finger), 10, finger: finger)
+  }
+
+  tab.finger_up(finger: 2)
+  expect is_folded(tab)
+  tab.cancel_touch()
+  expect is_open(tab)
+
+  tab.finger_down("Fold", 10, 10)
+  expect is_folded(tab)
+  tab.press("escape")
+  tab.press("enter")
+  expect not tab.is_visible("Paused") and is_open(tab)
+}
+
+test "a lesson has no Fold button, and Space can't fold the master's blade" {
   set_time_limit(10m)
   tab = seat_tuft()
+  expect tab.is_visible("Fold")
   tab.click("Pause")
   tab.click("Watch the master")
   tab.key_down("space")
   for _ in 0..14 {
     wait(5s)
-    expect not is_folded(tab)
+    expect not is_folded(tab) and not tab.is_visible("Fold")
   }
 
   wait(5s)

@@ -22,6 +22,7 @@ canvas {
 .chart { align-self: end; width: clamp(7.5rem, 26vmin, 14rem) }
 .chart.waiting { visibility: hidden }
 .buttons { place-self: end; pointer-events: auto }
+.fold { touch-action: none }
 
 .customer p {
   max-width: 16rem;

@@ -6,6 +6,7 @@ import ../rules/hair
 import ../rules/neck
 import ../rules/orbit
 import ../rules/words
+import ../state/controls
 import ../state/game
 import ../state/sound
 import ./playback { ReplayButtons, TakeUpButton }
@@ -51,6 +52,8 @@ view Buttons() {
       <button on.click={game.start_over()}>"My turn"</button>
     } else if game.phase == :replay {
       <TakeUpButton/>
+    } else {
+      <FoldButton/>
     }
     <button
       class="icon"
@@ -72,6 +75,21 @@ view Buttons() {
       </button>
     }
   </div>
+}
+
+// Having a handler for moves makes it follow a pointer that slides off it.
+view FoldButton() {
+  <button
+    class="fold"
+    class.primary={game.is_folded}
+    on.pointerdown={controls.hold_fold(event)}
+    on.pointermove={}
+    on.pointerup={controls.release_fold(event)}
+    on.pointercancel={controls.release_fold(event)}
+    on.contextmenu={event.prevent_default()}
+  >
+    "Fold"
+  </button>
 }
 
 view Gauge(name: Str, reading: Str, is_urgent: Bool, children: view()) {

@@ -1,15 +1,19 @@
 import math { pi }
-import test_tabs { BoundingBox, BrowserTab, TestColor, becomes_true, css, wait }
+import test_tabs { BoundingBox, BrowserTab, TestColor, becomes_true, css, open_blank_tab, wait }
 import ../app { choose, fly, hold, open_shop, reading }
 import ../paint/camera
 import ../paint/tail { role_shown }
 import ../rules/anatomy
 import ../rules/booking
+import ../rules/chair { held }
 import ../rules/customers { Regular }
+import ../rules/entry { Entry, noon }
 import ../rules/geometry { Point, direction, point, turned }
 import ../rules/hair
 import ../rules/master { Master }
 import ../rules/shave { Shave }
+import ./album
+import ./playback
 
 with test_tabs
 
@@ -103,6 +107,33 @@ test "in a window of any shape, the barber is in view, with nothing over him" {
   expect becomes_true(40s, () => tab.has_text(css(".customer"), "Your blade has folded!"))
   tab.press("escape")
   check_barber_is_clear(tab)
+}
+
+test "on a touch screen of any shape, Fold is clear of the barber and of the instructions" {
+  set_time_limit(5m)
+  tab = open_blank_tab()
+  tab.add_touch_screen()
+  tab.resize(800, 600)
+  tab.visit("/")
+  tab.set_frame_rate(4)
+  album.stock(tab, [Entry(held(:tuft, [:up]), noon())])
+  if each(false, true) {
+    _ = album.browse(tab)
+    album.open_entry(tab, 1)
+    tab.click("Watch it again")
+    playback.take_up(tab)
+  } else {
+    choose(tab, "Little Tuft")
+    expect tab.is_visible("Hold Space or “Fold” to cut nothing.")
+  }
+
+  for (width, height) in windows[..] + [(901, 600), (1081, 600)] {
+    tab.resize(width, height)
+    button = tab.bounding_box("Fold")
+    expect button.x + button.width <= F64(width) and button.y + button.height <= F64(height)
+    expect not button.overlaps(tab.bounding_box(css(".briefing")))
+    expect not barber_boxes(point(F64(width), F64(height))).any(box => button.overlaps(box))
+  }
 }
 
 pub fn check_barber_is_clear(tab: BrowserTab) {

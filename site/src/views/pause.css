@@ -8,6 +8,11 @@
   pointer-events: none;
 }
 
+/* In a narrower window it would lie over the buttons. */
+@media (max-width: 1080px) {
+  .briefing { bottom: 3.9rem }
+}
+
 @media (max-width: 900px) {
   .briefing { bottom: 3.6rem; padding: 0.6rem 1rem; font-size: 0.92rem }
 }
@@ -29,5 +34,5 @@ li { margin: 0.2rem 0 }
 }
 
 @media (max-height: 480px) and (orientation: landscape) {
-  .handover { bottom: 0.5rem }
+  .handover { bottom: 0.5rem; left: calc(50% - 1.5rem); padding-inline: 0.5rem }
 }

@@ -19,7 +19,8 @@ pub view Briefing() {
 }
 
 pub view PauseMenu() {
-  // The Escape that opened it may still be held down, or the Space that was folding the blade, and neither may close it.
+  // The Escape that opened it may still be held down, or the Space that was folding the blade, and
+  // neither may close it.
   <dialog.Dialog
     class="sheet"
     aria-label="Paused"
@@ -44,6 +45,7 @@ view Advice() {
       <b class="red">"Mow the red locks,"</b> " which drive the spin. "
       <b class="blue">"Spare the blue,"</b> " which brake it."
     </li>
+    <li><b>"Hold Space or “Fold”"</b> " to cut nothing."</li>
     <li>
       <b>"Stop when no red is left."</b> " Then the haircut is even, until more of it grows."
     </li>
