@@ -28,6 +28,10 @@ pub fn Entry.new(chair: Chair, ended_at: Moment) -> Entry {
 
   var folded_ticks = Set<Int>()
   for tick, move in chair.moves {
+    invariant every i in 0..chair.moves.size {
+      folded_ticks.has(i) == (i < tick and chair.moves[i].is_folded)
+    }
+
     if move.is_folded { folded_ticks.add(tick) }
   }
 

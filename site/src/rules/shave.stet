@@ -85,6 +85,9 @@ pub fn Shave.advance(edit self, steering: Point, is_folded: Bool = false) {
     every index, lock in @hair.locks { lock.length == (old self).uncut_length(index) }
   }
 
+  // The razor flies and heats the same, whether it's folded or not.
+  claim if old @outcome() is none { identical(@razor, (old self).razor_after(steering)) }
+
   // Each new clipping is just what its lock lost on this tick, down to the stump that stands.
   claim every i in cuts..@hair.tail.size {
     clipping = @hair.tail[i]
@@ -129,14 +132,11 @@ pub fn Shave.advance(edit self, steering: Point, is_folded: Bool = false) {
   @tick += 1
 }
 
-// Folding the blade changes neither where the razor goes on that tick, nor how hot it gets.
-pub proof fn folded_razor_flies_and_heats_the_same(shave: Shave, steering: Point) {
-  claim identical(razor_after(shave, steering, true), razor_after(shave, steering, false))
-}
-
-spec fn razor_after(shave: Shave, steering: Point, is_folded: Bool) -> Razor {
-  var next = shave
-  next.advance(steering, is_folded: is_folded)
+// The razor after the next tick's flight and sunshine, in which a fold has no say.
+fn Shave.razor_after(self, steering: Point) -> Razor {
+  var next = self
+  next.razor.fly(@comet.terrain, steering, @drift())
+  next.razor.bask(if next.is_sheltered() { 0.0 } else { @warmth() })
   next.razor
 }
 
