@@ -54,9 +54,15 @@ It's written in Stet, whose pages are experimental. It has only been tried in Ch
 
 **Every stroke in the tail is a lock you really cut, in the order you cut it.** A lock that's cut twice makes two strokes. A blade that meets a cowlick near its tip takes 40 paces, or all of a short one. A later stroke's strands may cross an earlier one, but its vapour lies underneath. A curl may run under the scroll's border.
 
-- Proved: every shave starts with no tail, even on a second try. Each piece that a tick adds is just what its lock lost after that tick's growth. No lock gets shorter without leaving a piece, except by sinking less than a pace, and no loss is counted twice. A folded blade adds nothing, and play never changes what's already there.
+- Proved: every shave starts with no tail, even on a second try. Each piece that a tick adds is just what its lock lost after that tick's growth. No lock gets shorter without leaving a piece, except by sinking less than a pace, and no loss is counted twice. An overheated blade adds nothing, and play never changes what's already there.
 - Proved: the scroll's layout has one stroke for each piece and no other, from left to right in that order, and the painter is called once for the vapour of each, and then once for its strands, in that order and with its place. The proof stops at those calls.
 - Only tested: that a lock is cut where the blade meets it, and what the ink looks like. Tests read the saved picture after a lesson, a player's save, a split, a packed tail, a young cowlick, "Try again" and "My turn". They check that every stroke's color shows somewhere. They look for it wherever no strand of another color crosses it, and for ink where no stroke belongs, and compare the file with the canvas at 200 pixels. They take a stroke's lane, slant and curl from the painter's own code.
+
+**A blade that you've folded cuts nothing, and a shave with no folds goes as it always has.**
+
+- Proved: a tick that's flown folded adds no stroke, and leaves every lock just as it grew or sank. No stroke in a tail was cut on such a tick, even in a shave that's retouched or opened from the album. On each tick the razor flies and heats the same, folded or not.
+- Only tested: that Space and "Fold" decide which ticks those are, that they can't fold the master's blade, that the blade cuts again once it's let go, and that it's drawn shut and the gauge says so, in a replay too.
+- Only tested, on the five regulars: that the master's shave and one by keys have the fingerprints that they had before there was folding. An album's file from then still opens.
 
 **Every comet can be saved.** That's from the moment it sits down. Cracks never heal, so a neglected comet can get past saving.
 
@@ -66,10 +72,10 @@ It's written in Stet, whose pages are experimental. It has only been tried in Ch
 - Only tested, on all 104: that he can do as well with one finger on a small screen. That uses a model of the page's camera and pointer.
 - Neither proved nor tested: that a person can match either of them.
 
-**A kept or replayed shave is the very one that was flown.** The chair notes the steering of every tick, and an entry keeps that bit for bit, in a file of up to 130 KB and its picture.
+**A kept or replayed shave is the very one that was flown.** The chair notes the steering and the fold of every tick, and an entry keeps those bit for bit, in a file of up to about 150 KB and its picture.
 
-- Proved: after any jumps, a replay's shave is just as the chair's was on that tick, and a jump past either end stops there. The timeline is given the spin of each tick, and as cracking just the ticks on which the neck was strained. The same customer and the same steering always give the same shave, at every moment.
-- Checked on every opening: the file's checksum, and that flying it again ends the shave with the fingerprint, the neck and the number of strokes that were kept. The fingerprint covers the razor's place, the spin, the neck and the cuts on every tick. It's proved that no entry opens without that second check. Both sums have 32 bits, so they catch accidents and not forgery.
+- Proved: after any jumps, a replay's shave is just as the chair's was on that tick, and a jump past either end stops there. The timeline is given the spin of each tick, and as cracking just the ticks on which the neck was strained. The same customer, steering and folds always give the same shave, at every moment.
+- Checked on every opening: the file's checksum, and that flying it again ends the shave with the fingerprint, the neck and the number of strokes that were kept. The fingerprint covers the razor's place, the spin, the neck, the fold and the cuts on every tick. It's proved that no entry opens without that second check. Both sums have 32 bits, so they catch accidents and not forgery.
 - Only tested: that a file reads back as it was written, and that the page shows, sounds and draws the replay and its timeline as the rules have them, by keys, mouse and finger. A jump flies at most five seconds' ticks. How long that takes was only timed by hand.
 
 **A retouched tail has only locks that the player really cut, and the razor is never handed back on a comet that can't be saved.**
@@ -83,7 +89,7 @@ It's written in Stet, whose pages are experimental. It has only been tried in Ch
 - Proved: of the entries that it's given, the rule picks just enough to leave 20, oldest first, passing over each regular's best. No regular is left with a worse best than before. A new shave only has files discarded once the browser has said that it's stored.
 - Only tested: that the page stores the right shaves, lists them in order, and discards those that the rule picks, even with two tabs at once. Neither proved nor tested: what it does when the browser won't read its files.
 
-The razor's handling, the controls, pausing, the gauges, the chart and the records are only tested, as is that nothing hides the barber in flight or in a replay, in ten sizes of window with a mouse. So are the fade to gray, gray locks against the night, and the scroll on a phone. The same goes for the cracks, which a test reads from the picture, and the face's worry, which is proved only to reach the painters of the brows and the mouth. A test hears the notes of cuts and cracks, with the sound on and off, but not what the browser makes of them. The proofs say nothing of a call that panics or never ends.
+The razor's handling, the controls, pausing, the gauges, the chart and the records are only tested, as is that nothing hides the barber in flight or in a replay, in ten sizes of window with a mouse. So are the fade to gray, gray locks against the night, the scroll on a phone, and that "Fold" stays clear of the barber on a touch screen. The same goes for the cracks, which a test reads from the picture, and the face's worry, which is proved only to reach the painters of the brows and the mouth. A test hears the notes of cuts and cracks, with the sound on and off, but not what the browser makes of them. The proofs say nothing of a call that panics or never ends.
 
 ## The code
 
@@ -98,4 +104,4 @@ A change to how a shave plays out makes players' entries say that they can't be 
 
     stet eval site/src/rules/booking.stet 'List.filled_by(99, i => book(customers.walk_in(i + 1)).comet.seed % 1000)'
 
-It uses Stet's look, icons, dialog, tooltips and extra/zoomable. It leaves out widgets/shortcuts, since steering needs held keys, and the only shortcuts are Escape and a replay's Left and Right. It leaves out widgets/toasts, since remarks and notices stay in place for as long as they apply, extra/data_table, since the album is a list of pictures in one fixed order, and widgets/range_slider, since the timeline has one mark, which has to line up with its graph.
+It uses Stet's look, icons, dialog, tooltips and extra/zoomable. It leaves out widgets/shortcuts, since steering and folding need held keys, and the only shortcuts are Escape and a replay's Left and Right. It leaves out widgets/toasts, since remarks and notices stay in place for as long as they apply, extra/data_table, since the album is a list of pictures in one fixed order, and widgets/range_slider, since the timeline has one mark, which has to line up with its graph.
