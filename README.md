@@ -43,53 +43,70 @@ It's written in Stet, whose pages are experimental. It has only been tried in Ch
 
 ## The rules that it keeps
 
+A shave runs in ticks, 60 to the second. The master is the game's own pilot, who flies the player's razor and can only steer it. The neck's gauge rounds up.
+
+The proofs are about the game's rules. That the page follows those rules, in what it draws, sounds and stores and in how it takes the controls, is only tested, except where a line below says more. No proof covers a call that panics or never ends.
+
 **The spin comes only from the locks still standing, so a thoughtful cut always helps.** The comet has no momentum, so a cut takes effect at once.
 
-- Proved: the spin is the sum of the standing locks' pushes, and each tick turns the comet by that sum alone. A cut takes away exactly the push of the piece that came off. Any cut of a lock that's driving the spin slows it, and any cut of one that's braking it speeds it up. One cut of a gray or a red lock never starts the neck cracking, though several gray ones together can. An uneven haircut always has a driving lock standing, though it may be too short for the blade. The neck is hurt just while the spin is too fast, and a slower spin never strains it more.
-- Proved: the sun moves over a still comet, faster over an uneven one, either way round, and faster again as the spin grows. That's the sun's own swing less the comet's turn in a tick. An even comet's slow clockwise spin can still hold it back.
-- Proved: no lock, not even a cowlick, turns the comet against the way that a rocket with its root and heading would. Only a lock's length ever changes. A cowlick is far stronger than such a rocket, on purpose.
-- Proved: while the neck is cracking, some red lock is long enough for the blade to take off at the root. That rests on a check of every new comet, which is replanted if its stubble alone could crack the neck. A lock of 10 paces is long enough to be drawn, and a cowlick that's long enough to be drawn gets shorter at whatever height the blade meets it. The proof stops short of the meeting and the drawing.
-- Only tested, on all 104 customers: that the razor can reach each cowlick from its chamber and meet it, that the sun's place in the sky moves at those speeds, that every lock does push, that it turns the comet away from its lean, and that a forest's lock pushes as hard as a rocket would.
-- Only tested, on one or two: that the sun crosses the sky as the comet turns, that the sky is painted dark where it's night, that a young cowlick is painted, that driving locks are painted red and braking ones blue, at full strength, and that the customer only asks for the red while there is some.
+- Proved: the spin is the sum of the standing locks' pushes, and nothing else turns the comet. A cut takes away exactly the push of the piece that came off.
+- Proved: cutting a red lock slows the spin, and cutting a blue one speeds it up. One cut of a gray or a red lock never starts the neck cracking, though several gray ones together can.
+- Proved: the neck is hurt when the spin is too fast, and at no other time. A slower spin never strains it more.
+- Proved: an uneven haircut always has a red lock. While the neck is cracking, some red lock is long enough to cut at the root. A comet is replanted if its stubble alone could crack the neck.
+- Proved: a lock of 10 paces is long enough to be drawn, and a cowlick that's drawn gets shorter wherever the blade meets it.
+- Proved: an uneven spin, either way round, makes the sun cross the sky faster than it does over a still comet, and more so as the spin grows. An even comet's slow clockwise spin can still hold the sun back.
+- Proved: no lock turns the comet the opposite way to a rocket in its place, and only a lock's length ever changes. A cowlick is far stronger than such a rocket, on purpose.
+- Only tested, on all 104 customers: that the razor can reach and cut each cowlick from its chamber, and that the sun's place follows those speeds. The tests also check that every lock turns the comet away from its lean, and that a forest's lock pushes as hard as a rocket would.
+- Only tested, on one or two: the painting of the sun, the night, a young cowlick and the locks' colors, and that the customer only asks for the red while there is some.
 
 **Every stroke in the tail is a lock you really cut, in the order you cut it.** A lock that's cut twice makes two strokes. A blade that meets a cowlick near its tip takes 40 paces, or all of a short one. A later stroke's strands may cross an earlier one, but its vapour lies underneath. A curl may run under the scroll's border.
 
-- Proved: every shave starts with no tail, even on a second try. Each piece that a tick adds is just what its lock lost after that tick's growth. No lock gets shorter without leaving a piece, except by sinking less than a pace, and no loss is counted twice. An overheated blade adds nothing, and play never changes what's already there.
-- Proved: the scroll's layout has one stroke for each piece and no other, from left to right in that order, and the painter is called once for the vapour of each, and then once for its strands, in that order and with its place. The proof stops at those calls.
-- Only tested: that a lock is cut where the blade meets it, and what the ink looks like. Tests read the saved picture after a lesson, a player's save, a split, a packed tail, a young cowlick, "Try again" and "My turn". They check that every stroke's color shows somewhere. They look for it wherever no strand of another color crosses it, and for ink where no stroke belongs, and compare the file with the canvas at 200 pixels. They take a stroke's lane, slant and curl from the painter's own code.
+- Proved: every shave starts with no tail, even on a second try, and flying only adds to the tail's end. An overheated blade adds nothing.
+- Proved: each piece in the tail is just what its lock lost, and no loss is counted twice. A lock can't get shorter without leaving a piece, except by sinking less than a pace in a tick.
+- Proved: the scroll has one stroke for each piece and no other, from left to right in the order of cutting. The painter is told to paint each in its place, all the vapour first and then the strands.
+- Only tested: that a lock is cut where the blade meets it, and what the ink looks like. Tests read the saved picture of several kinds of shave. They check that every stroke's color shows, that there's no ink where no stroke belongs, and that the file matches the screen at 200 pixels. They take a stroke's shape from the painter's own code.
 
 **A blade that you've folded cuts nothing, and a shave with no folds goes as it always has.**
 
-- Proved: a tick that's flown folded adds no stroke, and leaves every lock just as it grew or sank. No stroke in a tail was cut on such a tick, even in a shave that's retouched or opened from the album. On each tick the razor flies and heats the same, folded or not.
-- Only tested: that Space and "Fold" decide which ticks those are, that they can't fold the master's blade, that the blade cuts again once it's let go, and that it's drawn shut and the gauge says so, in a replay too.
-- Only tested, on the five regulars: that the master's shave and one by keys have the fingerprints that they had before there was folding. An album's file from then still opens.
+- Proved: while the blade is folded, it cuts no lock and adds no stroke. No tail has a stroke from a folded tick, even in a shave that's retouched or opened from the album. On each tick the razor flies and heats the same, folded or not.
+- Only tested: that Space and "Fold" fold your blade and never the master's, that it cuts again once it's let go, and that the picture and the gauge show the fold, in a replay too.
+- Only tested, on the five regulars: that the master's shave and one by keys play out as they did before there was folding. An album's file from then still opens.
 
 **Every comet can be saved.** That's from the moment it sits down. Cracks never heal, so a neglected comet can get past saving.
 
-- Checked on every call: before a comet is seated, the master flies the whole shave with the player's razor, only by steering. The comet is turned away unless he brings it past the sun with the neck's gauge at 70% or more. The gauge rounds up, here and below.
-- Proved: booking returns no comet that fails this check, and every shave in the chair starts as the very one that passed it, for the customer who was asked for, and goes on by the same ticks. The compiler lets only booking make a shave (package.stet). A comet counts as saved only once its whole time has run with some of its neck left.
-- Only tested, on all 104 customers: that booking passes the first comet that it tries, that no booking takes over twice as long as Old Sungrazer's (timed as native code, without painting the ice), and that the arrow keys are enough to save the comet with half of its neck. A scripted apprentice does that with four moves a second, in up to ten tries. He flies the rules and not the page, so a page test checks that the real keys steer as his do in all eight directions.
-- Only tested, on all 104: that he can do as well with one finger on a small screen. That uses a model of the page's camera and pointer.
-- Neither proved nor tested: that a person can match either of them.
+- Checked on every call: before a comet is seated, the master rehearses the whole shave. The comet is turned away unless he saves it with the neck's gauge at 70% or more.
+- Proved: no comet is seated without passing that check. Your shave starts as the very one that passed, and runs by the same rules as his. A comet counts as saved only once its whole time has run with some of its neck left.
+- Only tested, on all 104 customers: that the first comet tried passes, and that none takes over twice as long to seat as Old Sungrazer (timed as native code, without painting the ice).
+- Only tested, on all 104: that a scripted apprentice can save half of the neck with the arrow keys, at four moves a second, in up to ten tries. He can do as well with one finger on a small screen. He flies a model of the controls, and a page test checks that the real keys steer as his do.
+- Neither proved nor tested: that a person can match the master or the apprentice.
 
-**A kept or replayed shave is the very one that was flown.** The chair notes the steering and the fold of every tick, and an entry keeps those bit for bit, in a file of up to about 150 KB and its picture.
+**A kept or replayed shave is the very one that was flown.** An entry keeps the steering and the fold of every tick, in a file of up to about 150 KB and its picture.
 
-- Proved: after any jumps, a replay's shave is just as the chair's was on that tick, and a jump past either end stops there. The timeline is given the spin of each tick, and as cracking just the ticks on which the neck was strained. The same customer, steering and folds always give the same shave, at every moment.
-- Checked on every opening: the file's checksum, and that flying it again ends the shave with the fingerprint, the neck and the number of strokes that were kept. The fingerprint covers the razor's place, the spin, the neck, the fold and the cuts on every tick. It's proved that no entry opens without that second check. Both sums have 32 bits, so they catch accidents and not forgery.
-- Only tested: that a file reads back as it was written, and that the page shows, sounds and draws the replay and its timeline as the rules have them, by keys, mouse and finger. A jump flies at most five seconds' ticks. How long that takes was only timed by hand.
+- Proved: the same customer, steering and folds always give the same shave. After any jumps, a replay is just as the shave was at that moment, and a jump past either end stops there. The timeline is given each tick's spin, and just the stretches in which the neck was cracking.
+- Checked on every opening: the file's checksum, and that flying the shave again gives the neck, the number of strokes and the fingerprint that were kept. It's proved that no entry opens without that second check.
+- Only tested: that a sound entry reads back and opens, and that the fingerprint notices a shave that plays out differently. It's a checksum of the razor's place, the spin, the neck, the fold and the cuts on every tick. Both checksums have 32 bits, so they catch accidents and not forgery.
+- Only timed by hand: how long a jump takes. It flies at most five seconds' ticks.
 
 **A retouched tail has only locks that the player really cut, and the razor is never handed back on a comet that can't be saved.**
 
-- Checked on every call: the master flies from the moment to the end before the chair goes back to it. Proved: it goes back just when he saves the comet, and gives the neck that he left. The moment that's offered instead is the latest earlier multiple of five seconds from which he saves it.
-- Proved: the shave is then just as it was at that moment, and its tail has all the strokes cut before it, in order, and none cut since. It goes on by ordinary ticks. It's retouched unless the moment was the very start, and a retouched shave has no score for the records.
+- Checked on every call: the master rehearses before the razor is handed back. That he starts from the moment you chose is only tested.
+- Proved: the razor is handed back if he saves the comet in that rehearsal, and not otherwise, and you're told the neck that he left. The moment that's offered instead is the latest earlier multiple of five seconds whose rehearsal he wins.
+- Proved: the shave is then just as it was at that moment. Its tail has all the strokes cut before then, in order, and none cut since. It's retouched unless the moment was the very start, and a retouched shave has no score for the records.
 - Only tested: that the page takes up the moment that's on show, waits for the player, marks the shave, goes by that score, and never offers to take up a lesson.
 
-**The album never gives up a regular's best shave.**
+**The album never gives up a regular's best shave.** It goes by what each entry says of itself, so the best may be one that no longer opens. A tab that still runs a build from before folding takes newer entries for damaged ones, and can discard even a best.
 
-- Proved: of the entries that it's given, the rule picks just enough to leave 20, oldest first, passing over each regular's best. No regular is left with a worse best than before. A new shave only has files discarded once the browser has said that it's stored.
-- Only tested: that the page stores the right shaves, lists them in order, and discards those that the rule picks, even with two tabs at once. Neither proved nor tested: what it does when the browser won't read its files.
+- Proved: the rule picks just enough entries to leave 20, oldest first, and never a regular's best.
+- Only tested: that the page stores the right shaves with the right customer, neck and "Retouched" mark, lists them in order, and discards those that the rule picks, even with two tabs at once. A test also checks that nothing is discarded for a shave that the browser wouldn't keep.
+- Neither proved nor tested: what it does when the browser won't read its files.
 
-The razor's handling, the controls, pausing, the gauges, the chart and the records are only tested, as is that nothing hides the barber in flight or in a replay, in ten sizes of window with a mouse. So are the fade to gray, gray locks against the night, the scroll on a phone, and that "Fold" stays clear of the barber on a touch screen. The same goes for the cracks, which a test reads from the picture, and the face's worry, which is proved only to reach the painters of the brows and the mouth. A test hears the notes of cuts and cracks, with the sound on and off, but not what the browser makes of them. The proofs say nothing of a call that panics or never ends.
+**The rest is only tested:**
+
+- The razor's handling, the controls, pausing, the gauges, the chart and the records.
+- That nothing hides the barber in flight or in a replay, in ten sizes of window with a mouse, and that "Fold" stays clear of him on a touch screen.
+- The fade to gray, gray locks against the night, the cracks, and the scroll on an upright phone.
+- The face's worry, though it's proved to reach the painters of the brows and the mouth.
+- Which notes are played for cuts and cracks, with the sound on and off. No test hears whether the browser sounds them.
 
 ## The code
 
