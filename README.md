@@ -13,7 +13,7 @@ There are five regulars and ninety-nine strangers. The shop shows your best shav
 
     stet run --watch    # serves it, and needs Node 22.15 or later
     stet prove
-    stet test --scripts # the page's tests need Chromium
+    stet test --scripts # needs Chromium and Python 3
     stet release        # writes the site to site/dist
 
 It's written in Stet, whose pages are experimental. It has only been tried in Chromium.
@@ -30,6 +30,7 @@ It's written in Stet, whose pages are experimental. It has only been tried in Ch
 - **The album,** in the shop, keeps each shave that you fly to its end, newest first. It holds 20. The oldest goes first, but never a regular's best saved shave there that isn't retouched. Best goes by the neck's gauge, and of two that are equal, the earlier is best.
 - If the browser won't keep a shave, the mirror says so, and no older one makes way for it.
 - A damaged entry says in the list that it can't be opened. It takes up one of the 20 places, and is nobody's best. One that no longer plays out as it was flown is only found out when you open it, and keeps its place like any other.
+- **The album waits five seconds** for its entries, all at once. One that hasn't been read by then is listed like a damaged one, and is tried again the next time. It's never discarded while it can't be read, though the list leaves it out if its turn to go has come. A new shave is stored without waiting for any other.
 - **Watch it again,** on any mirror, replays the shave. Press or drag on the timeline to go to the nearest tenth of a second, or use Left and Right for five seconds. Escape pauses and plays. A replay that's paused at its end stays there.
 - **Take it from here** hands back the razor, if the master can save the comet from that moment. If he can't, you're offered the latest earlier multiple of five seconds from which he can. A lesson can't be taken up.
 - A shave that's taken up after its very start is **Retouched,** and sets no record. "Start over", "Try again" and "Shave again" begin an ordinary one.
@@ -98,7 +99,9 @@ The proofs are about the game's rules. That the page follows those rules, in wha
 
 - Proved: the rule picks just enough entries to leave 20, oldest first, and never a regular's best.
 - Only tested: that the page stores the right shaves with the right customer, neck and "Retouched" mark, lists them in order, and discards those that the rule picks, even with two tabs at once. A test also checks that nothing is discarded for a shave that the browser wouldn't keep.
-- Neither proved nor tested: what it does when the browser won't read its files.
+- Proved: tidying up after a shave discards only entries that it has read.
+- Only tested, in a real Chromium: that an entry that's emptied on disk, slow, or never read holds up neither the list nor a new shave.
+- Neither proved nor tested: what it does when the browser won't list its files at all.
 
 **The rest is only tested:**
 

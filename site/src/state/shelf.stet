@@ -7,6 +7,9 @@ import ../rules/entry { Entry, Label, from_file }
 
 pub const folder = "album/"
 
+// The browser may never answer a read, so a file is given up on for now after this long.
+const patience = 5s
+
 // An entry as the list shows it. A damaged one has no label, and nor has one that couldn't be read.
 pub data Page { key name: Text, label: Label? = none, picture: File? = none, was_read: Bool = true }
 
@@ -26,10 +29,19 @@ pub action keep(shave: Entry, scroll: HTMLCanvasElement?) {
     return
   }
 
+  tidy()
+}
+
+// This waits for the other entries, so it's apart from `keep`, where the next shave would wait too.
+action tidy() {
+  queue if running
+
+  // A file that couldn't be read this time may be a regular's best.
+  claim before discard(going) { going.was_read }
+
   pages = await read_pages() else return
   for index in surplus_of(pages) {
-    // A file that couldn't be read this time may be a regular's best.
-    if pages[index].was_read { await discard(pages[index].name) }
+    if pages[index].was_read { await discard(pages[index]) }
   }
 }
 
@@ -53,7 +65,7 @@ fn store(shave: Entry) -> Bool {
 }
 
 // If this fails, the list leaves the entry out, and the next shave's tidying tries again.
-fn discard(name: Str) { _ = await Storage.set_file(name, none) }
+fn discard(going: Page) { _ = await Storage.set_file(going.name, none) }
 
 fn surplus_of(pages: [Page]) -> List<Int> { album.surplus(pages.map(it => it.label)) }
 
@@ -64,24 +76,37 @@ pub fn list() -> List<Page>? {
   pages.reversed()
 }
 
-// These are oldest first.
+// These are oldest first. They're read side by side, so that their waits don't add up.
 fn read_pages() -> List<Page>? {
-  var pages = List<Page>()
-  for (name, file) in try await Storage.files(folder) {
-    contents = await Files.read_bytes(file)
-    pages.push(
-      if contents is some(whole) and from_file(whole) is some(shave) {
-        Page { name, label: shave.label, picture: decoded(shave.picture) }
-      } else {
-        Page { name, was_read: contents is not none }
-      }
-    )
-  }
+  files = try await Storage.files(folder)
+  await all_of(files, ((name, file)) => page_of(name, await read_in_time(file)))
+}
 
-  pages
+fn page_of(name: Str, contents: List<u8>?) -> Page {
+  claim result.name == name and result.was_read == (contents is not none)
+
+  whole = contents else return Page { name, was_read: false }
+  shave = from_file(whole) else return Page { name }
+  Page { name, label: shave.label, picture: decoded(shave.picture) }
 }
 
 pub fn fetch(name: Str) -> Entry? {
   :found(file) = await Storage.get_file(name) else return none
-  from_file(try await Files.read_bytes(file))
+  from_file(try await read_in_time(file))
+}
+
+fn read_in_time(file: File) -> List<u8>? {
+  await race(
+    () => await streamed(file),
+    () => {
+      await sleep(patience)
+      none
+    },
+  )
+}
+
+// If a file has been emptied on disk, its stream ends at once, where Chromium's other reads hang.
+fn streamed(file: File) -> List<u8>? {
+  buffer = await Response(file.stream()).array_buffer() catch _ { return none }
+  buffer.list()
 }
