@@ -35,23 +35,32 @@ def visit(browser, **mishaps):
         seen[moment] = digest(browser.run(PICTURES).encode())
 
     browser.call("Browser.setDownloadBehavior", behavior="allow", downloadPath=browser.profile)
+    look("shop")
     browser.seat_tuft()
     browser.press(["Right", "Down"])
     browser.wait(10)
     look("flight")
+    browser.wait(47)
+    reach("last_second")
     browser.fly_to_mirror(["Right", "Down"])
     look("mirror")
     expect([it.split(",")[0] for it in browser.texts(".legend li")], ["16 red", "17 blue", "0 gray"])
 
+    reach("saving")
     browser.click("Save the scroll")
     saved = f"{browser.profile}/The tail of Little Tuft.png"
     eventually(lambda: os.path.exists(saved), True)
     with open(saved, "rb") as file:
         seen["saved"] = digest(file.read())
 
+    reach("leaving")
+    browser.click("Watch it again")
+    look("replay")
+    browser.click("Back to the mirror")
     browser.click("Try again")
     look("briefing")
     browser.click("Pause")
+    look("pause")
     browser.click("Back to the shop")
     eventually(browser.browse, ["Neck 0% whole, 33 strokes"])
     seen["album"] = digest(browser.run(SMALL_PICTURE).encode())
