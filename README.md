@@ -7,6 +7,7 @@ A game on a 2D canvas. You ride an open razor over an ink-brushed comet as it fa
 - **Fold the blade** by holding Space or the "Fold" button, and it passes through every lock without cutting.
 - **Cool your blade** in the night or in a cave. If it overheats, it folds shut.
 - **Hunt through the caves** for cowlicks, which push as hard as a whole forest and aren't on the chart. One shows once it's 10 paces long, and can be cut from then on. A forest's stubble, under 40 paces, can't.
+- If the browser resets its graphics, every picture is painted again, and the shave goes on unchanged.
 - If a customer seems hopeless, pause and choose **Watch the master**.
 
 There are five regulars and ninety-nine strangers. The shop shows your best shave of each regular.
@@ -107,6 +108,7 @@ The proofs are about the game's rules. That the page follows those rules, in wha
 
 - The razor's handling, the controls, pausing, the gauges, the chart and the records.
 - That nothing hides the barber in flight or in a replay, in ten sizes of window with a mouse, and that "Fold" stays clear of him on a touch screen.
+- That losing the canvases, on any screen or as a picture is made, changes no pixel of what's shown, saved or put in the album. The tests stage those losses, and slow/graphics_reset.py, which is run by hand, causes real ones in flight and at the mirror.
 - The fade to gray, gray locks against the night, the cracks, and the scroll on an upright phone.
 - The face's worry, though it's proved to reach the painters of the brows and the mouth.
 - Which notes are played for cuts and cracks, with the sound on and off. No test hears whether the browser sounds them.

@@ -13,6 +13,7 @@ import ./locks
 import ./sky
 
 const height = 640.0
+pub const full_sharpness = 1.5
 
 // The left margin holds the title and the tips of the first strokes, and the right the whole
 // of the mirror, whose rim could otherwise hide a young cowlick's stroke.
@@ -25,20 +26,13 @@ pub fn size_for(shave: Shave) -> Point {
   point(x_of(Scroll(shave.hair.tail).length) + right_margin, height)
 }
 
-// The scroll on a small sheet of its own.
-pub fn miniature(shave: Shave, ice: HTMLCanvasElement, is_retouched: Bool) -> HTMLCanvasElement? {
-  sheet = try document.create_element("canvas").as<HTMLCanvasElement>()
-  paint(try sheet.get_context("2d"), shave, ice, is_retouched, sharpness: 0.2)
-  sheet
-}
-
 // The canvas gets `sharpness` pixels across each of the scroll's.
 pub fn paint(
   pen: Pen,
   shave: Shave,
   ice: HTMLCanvasElement,
   is_retouched: Bool,
-  sharpness: F64 = 1.5,
+  sharpness: F64 = full_sharpness,
 ) {
   // The brush makes one stroke for each clipping, in the order of cutting, and no other. Each is
   // given the place that the layout has for it.

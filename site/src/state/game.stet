@@ -3,7 +3,6 @@ import browser
 import ../paint/camera { Camera }
 import ../paint/land
 import ../paint/scene { Scene }
-import ../paint/tail
 import ../rules/anatomy
 import ../rules/chair { Chair }
 import ../rules/customers { Customer, Regular }
@@ -70,6 +69,15 @@ pub fn seat(customer: Customer) {
   }
 
   start_over()
+}
+
+// After the browser resets its graphics, it gives the sheet back blank.
+task restore_ice {
+  restart on @ice
+
+  sheet = @ice else return
+  _ = await sheet.next_contextrestored()
+  @ice = land.prepare(@chair.shave.comet.terrain)
 }
 
 // Shows the mirror of a shave from the album.
@@ -245,14 +253,8 @@ fn finish() {
   }
 
   now = Clock.now()
-  sheet = if @ice is some(ice) {
-    tail.miniature(@chair.shave, ice, @chair.is_retouched)
-  } else {
-    none
-  }
-
   @ended_at = now
-  shelf.keep(Entry(@chair, now), sheet)
+  shelf.keep(@chair, now, @ice)
 }
 
 fn player_steering() -> Point {

@@ -2,7 +2,9 @@
 // others, and two tabs can't write over each other's.
 import browser
 import page
+import ../paint/print { Format }
 import ../rules/album
+import ../rules/chair { Chair }
 import ../rules/entry { Entry, Label, from_file }
 
 pub const folder = "album/"
@@ -16,16 +18,16 @@ pub data Page { key name: Text, label: Label? = none, picture: File? = none, was
 // When the latest shave that the browser wouldn't keep ended.
 pub var refused: Moment? = none
 
-pub action keep(shave: Entry, scroll: HTMLCanvasElement?) {
+pub action keep(chair: Chair, ended_at: Moment, ice: HTMLCanvasElement?) {
   queue if running
 
   // Nothing makes way for a shave until it's safely stored.
   claim before discard(_) { store returned true }
 
   // A shave is worth keeping even if the browser won't give up its picture.
-  picture = (await encoded(scroll)) else []
-  if not await store(Entry { ..shave, picture }) {
-    @refused = shave.label.ended_at
+  picture = (await encoded(chair, ice)) else []
+  if not await store(Entry { ..Entry(chair, ended_at), picture }) {
+    @refused = ended_at
     return
   }
 
@@ -45,15 +47,17 @@ action tidy() {
   }
 }
 
-const picture_type = "image/webp"
-
-fn encoded(sheet: HTMLCanvasElement?) -> List<u8>? {
-  blob = try await (try sheet).blob(picture_type)
+fn encoded(chair: Chair, ice: HTMLCanvasElement?) -> List<u8>? {
+  blob = try await print.of_scroll(chair, try ice, :miniature)
   await Files.read_bytes(File([blob], "scroll"))
 }
 
 fn decoded(picture: [u8]) -> File? {
-  if picture.is_empty() { none } else { Files.from_bytes("scroll", picture_type, picture) }
+  if picture.is_empty() {
+    none
+  } else {
+    Files.from_bytes("scroll", Format.miniature.media_type, picture)
+  }
 }
 
 // Files are numbered, since the clock may be put back.

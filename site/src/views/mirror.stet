@@ -1,6 +1,7 @@
 // The last screen, where the barber holds up the mirror.
 import browser
 import extra/zoomable { Zoom, Zoomable }
+import ../paint/print
 import ../paint/tail
 import ../rules/geometry { Point, ease, mix }
 import ../rules/hair { Role }
@@ -85,6 +86,18 @@ view Painting() {
   live size = tail.size_for(game.chair.shave)
   live resting = resting_scale(@size, game.picture.window)
 
+  // A reset of the browser's graphics wipes the scroll and the ice, and either may come back first.
+  task keep_painted {
+    restart on game.ice
+
+    await next_draw()
+    canvas = document.element("canvas#scroll")
+    loop {
+      paint(canvas)
+      _ = await canvas.next_contextrestored()
+    }
+  }
+
   // Without a tour, or once a phone has been turned, the scroll rests at its start.
   task settle {
     restart on @resting
@@ -119,7 +132,6 @@ view Painting() {
         id="scroll"
         role="img"
         aria-label="A tail of {game.chair.shave.hair.tail.size.with_noun("stroke", "strokes")}"
-        on.mount={paint(element)}
       ></canvas>
     </Zoomable>
   </div>
@@ -145,9 +157,11 @@ fn paint(canvas: HTMLCanvasElement) {
 }
 
 fn save_painting() {
-  canvas = document.element("canvas#scroll")
   name = "The tail of {game.chair.shave.comet.customer.name}.png"
-  duplicate = OffscreenCanvas(canvas.width, canvas.height)
-  duplicate.get_context("2d")?.draw_image(canvas, 0, 0)
-  Files.download(File([await duplicate.convert_to_blob()], name))
+  (ice, shown) = (game.ice else fail Unprinted {}, document.element("canvas#scroll"))
+  picture = await print.of_scroll(game.chair, ice, :full, shown: shown) else fail Unprinted {}
+  Files.download(File([picture], name))
 }
+
+// The page's own notice tells the player of this.
+data Unprinted {}
