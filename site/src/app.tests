@@ -1,4 +1,4 @@
-import test_tabs { BrowserTab, css, open_blank_tab, wait }
+import test_tabs { BoundingBox, BrowserTab, css, open_blank_tab, wait }
 import ./rules/apprentice { Key }
 import ./rules/shave { Shave }
 
@@ -37,6 +37,18 @@ pub fn fly_frames(tab: BrowserTab, edit shave: Shave, keys: [Key], frames: Int) 
   for key in keys { tab.key_down(key.name) }
   wait(250ms * (shave.tick - start).ceil_div(15))
   for key in keys { tab.key_up(key.name) }
+}
+
+// Half a pixel is allowed for rounding.
+pub fn is_inside(box: BoundingBox, outer: BoundingBox) -> Bool {
+  box.x > outer.x - 0.5
+    and box.y > outer.y - 0.5
+    and box.x + box.width < outer.x + outer.width + 0.5
+    and box.y + box.height < outer.y + outer.height + 0.5
+}
+
+pub fn is_in_window(box: BoundingBox, width: Int, height: Int) -> Bool {
+  is_inside(box, BoundingBox { x: 0, y: 0, width: F64(width), height: F64(height) })
 }
 
 test "the instructions stay until the player steers, even after a pause" {

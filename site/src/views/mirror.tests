@@ -1,5 +1,5 @@
-import test_tabs { BrowserTab, css, wait }
-import ../app { choose, fly, fly_frames, hold, open_shop, reading }
+import test_tabs { BrowserTab, becomes_true, css, wait }
+import ../app { choose, fly, fly_frames, hold, is_in_window, is_inside, open_shop, reading }
 import ../rules/apprentice { Key, keys_toward }
 import ../rules/booking
 import ../rules/customers { Regular }
@@ -177,4 +177,45 @@ test "a neglected comet comes apart, and can be tried again" {
   tab.click("Try again")
   expect reading(tab, "Neck") == "100% whole" and reading(tab, "Orbit") == "70 s to go"
   expect tab.count(css(".urgent")) == 0 and tab.stored(:local, "best-shaves") is none
+}
+
+// All four edges of the scroll are inside both its frame and the window.
+fn is_scroll_whole(tab: BrowserTab, width: Int, height: Int) -> Bool {
+  scroll = tab.bounding_box(css("#scroll"))
+  scroll.height > 30.0
+    and is_inside(scroll, tab.bounding_box(css(".painting")))
+    and is_in_window(scroll, width, height)
+}
+
+fn check_show_all(tab: BrowserTab, width: Int, height: Int) {
+  for _ in 0..2 { tab.click("Zoom in") }
+  wait(1s)
+  expect not is_scroll_whole(tab, width, height)
+  tab.click("Show all")
+  expect becomes_true(2s, () => is_scroll_whole(tab, width, height))
+}
+
+test "in a low, wide window the scroll rests wholly in view, and on an upright phone it rests tall" {
+  set_time_limit(10m)
+  tab = open_shop()
+  choose(tab, "Little Tuft")
+  tab.key_down("right")
+  hold(tab, "down", 64s)
+  for (width, height) in [(568, 320), (844, 340), (844, 390), (1366, 657)] {
+    tab.resize(width, height)
+    show_afresh(tab)
+    wait(11s)
+    expect is_scroll_whole(tab, width, height)
+    check_show_all(tab, width, height)
+  }
+
+  tab.resize(390, 844)
+  show_afresh(tab)
+  wait(11s)
+  expect tab.bounding_box(css("#scroll")).height >= 844.0 / 3.0
+}
+
+fn show_afresh(tab: BrowserTab) {
+  tab.click("Watch it again")
+  tab.click("Back to the mirror")
 }
