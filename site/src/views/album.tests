@@ -188,7 +188,7 @@ test "a stranger flown by keys and pointer is the same after a reload and any ju
 }
 
 // Little Tuft's neglect is the newest entry, and this gets ready to lose him again from 55 s.
-fn prepare_to_lose(tab: BrowserTab) {
+pub fn prepare_to_lose(tab: BrowserTab) {
   _ = browse(tab)
   open_entry(tab, 1)
   retouch(tab, 55, neglected_ticks)
@@ -241,7 +241,7 @@ test "two tabs that finish at the same moment both keep their shaves, and a thir
 }
 
 const unopened = "This shave can't be opened."
-const unkept = "This shave wasn't kept, since the browser won't store it."
+pub const unkept = "This shave wasn't kept, since the browser won't store it."
 
 test "an entry that's damaged, or plays out differently, says so, and the others still open" {
   set_time_limit(10m)

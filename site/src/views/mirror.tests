@@ -2,9 +2,12 @@ import test_tabs { BrowserTab, becomes_true, css, wait }
 import ../app { choose, fly, fly_frames, hold, is_in_window, is_inside, open_shop, reading }
 import ../rules/apprentice { Key, keys_toward }
 import ../rules/booking
+import ../rules/chair { held }
 import ../rules/customers { Regular }
+import ../rules/entry { Entry, noon }
 import ../rules/hair { Clipping }
 import ../rules/shave { Shave }
+import ./album
 import ./picture { Picture }
 
 with test_tabs
@@ -218,4 +221,41 @@ test "in a low, wide window the scroll rests wholly in view, and on an upright p
 fn show_afresh(tab: BrowserTab) {
   tab.click("Watch it again")
   tab.click("Back to the mirror")
+}
+
+const widths = [320, 480, 568, 700, 701, 844, 1366, 2560]
+const heights = [240, 320, 390, 481, 568, 657, 701, 1024]
+
+test "in a window of any shape, Show all shows all of a scroll, which is how it rests unless upright" {
+  set_time_limit(10m)
+
+  // The shortest scroll has the most words over it, and the other is the longest that there is.
+  is_short = each(true, false)
+  tab = open_shop()
+  tab.set_reduced_motion(true)
+  chair = if is_short { held(:tuft, [:up]) } else { held(:hoarfrost, [:down, :left]) }
+  album.stock(tab, [Entry(chair, noon())])
+  if is_short {
+    tab.set_storage_full(true)
+    album.prepare_to_lose(tab)
+    hold(tab, "up", 16s)
+    expect tab.is_visible("Retouched") and tab.is_visible(album.unkept)
+  } else {
+    _ = album.browse(tab)
+    album.open_entry(tab, 1)
+    expect tail.size_for(chair.shave).x > 3900.0
+  }
+
+  for width in widths {
+    for height in heights {
+      tab.resize(width, height)
+      wait(250ms)
+
+      // The mirror opens with the focus on this button, which scrolls it into view.
+      tab.focus(css(".zoomable-frame"))
+      tab.focus("Try again")
+      expect is_scroll_whole(tab, width, height) or (width <= 700 and width <= height)
+      check_show_all(tab, width, height)
+    }
+  }
 }
