@@ -35,7 +35,7 @@ It's written in Stet, whose pages are experimental. It has only been tried in Ch
 - **Watch it again,** on any mirror, replays the shave. Press or drag on the timeline to go to the nearest tenth of a second, or use Left and Right for five seconds. Escape pauses and plays. A replay that's paused at its end stays there.
 - **Take it from here** hands back the razor, if the master can save the comet from that moment. If he can't, you're offered the latest earlier multiple of five seconds from which he can. A lesson can't be taken up.
 - A shave that's taken up after its very start is **Retouched,** and sets no record. "Start over", "Try again" and "Shave again" begin an ordinary one.
-- On an upright phone, up to 700 pixels wide, the scroll rests at least a third of the screen high, and slides sideways.
+- The scroll comes to rest wholly in view. On an upright phone, up to 700 pixels wide, it rests at least a third of the screen high instead, and slides sideways. "Show all" shows all of it in any window.
 
 ## Limits
 
@@ -109,7 +109,7 @@ The proofs are about the game's rules. That the page follows those rules, in wha
 - The razor's handling, the controls, pausing, the gauges, the chart and the records.
 - That nothing hides the barber in flight or in a replay, in ten sizes of window with a mouse, and that "Fold" stays clear of him on a touch screen.
 - That losing the canvases, on any screen or as a picture is made, changes no pixel of what's shown, saved or put in the album. The tests stage those losses, and slow/graphics_reset.py, which is run by hand, causes real ones in flight and at the mirror.
-- The fade to gray, gray locks against the night, the cracks, and the scroll on an upright phone.
+- The fade to gray, gray locks against the night, the cracks, the scroll on an upright phone, and that all of the scroll can be seen in 64 sizes of window.
 - The face's worry, though it's proved to reach the painters of the brows and the mouth.
 - Which notes are played for cuts and cracks, with the sound on and off. No test hears whether the browser sounds them.
 

@@ -18,7 +18,6 @@ h1 { font-size: clamp(1.6rem, 6vmin, 3rem); color: inherit }
 p { margin: 0.3rem 0 0; font-style: italic }
 .painting { position: relative; min-height: 0 }
 .painting :global(.zoomable-frame) { background: none; border: 0 }
-canvas { display: block; max-width: 100%; max-height: 100% }
 .row, ul { justify-content: center }
 .primary { background: var(--vermilion); border-color: var(--vermilion) }
 
@@ -42,4 +41,15 @@ li::before {
   .mirror { grid-template-rows: auto minmax(36vh, 1fr) auto auto; gap: 1.2vh; padding-block: 2vh }
   h1 { font-size: clamp(1.4rem, min(6vmin, 4vh), 3rem) }
   .legend { font-size: 0.9rem }
+}
+
+/* In a low window the words give way, so that the scroll is never pushed out of view. */
+@media (max-height: 560px) and (orientation: landscape) {
+  .mirror { grid-template-rows: minmax(0, auto) minmax(25vh, 1fr) minmax(0, auto) auto; gap: 1.5vh; padding-block: 2vh; font-size: 0.85rem }
+  header, .legend { overflow-y: auto }
+  h1 { font-size: 1.25rem; line-height: 1.35 }
+  h1, p, ul { margin: 0 }
+  ul { column-gap: 0.75rem }
+  .row { gap: 0.3rem }
+  .row button { padding-inline: 0.4rem; font-size: inherit }
 }
