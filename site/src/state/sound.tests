@@ -3,6 +3,7 @@ import ../app { choose, fly, open_shop, reading }
 import ../rules/booking
 import ../rules/customers { Regular }
 import ../rules/neck
+import ../views/album
 import ../views/playback { go_to }
 
 // It plays nothing, and the tests read its calls.
@@ -80,4 +81,46 @@ test "a replay sounds as the flight did, but its jumps are silent"
   tab.click("Play")
   wait(64s)
   expect Speaker.play.calls[flight.size..].map(call => call.args.note) == flight
+}
+
+// Reloads, and begins something from the mirror of the album's newest entry. The browser plays
+// nothing until the speaker has been woken since the reload.
+fn begin_from_album(tab: BrowserTab, button: Str) {
+  tab.reload()
+  tab.set_frame_rate(4)
+  wakes = Speaker.wake.calls.size
+  _ = album.browse(tab)
+  album.open_entry(tab, 1)
+
+  // Opening it took 30 ms of a frame.
+  wait(220ms)
+  tab.click(button)
+  expect Speaker.wake.calls.size > wakes
+}
+
+fn notes_of_flight(tab: BrowserTab) -> List<Note> {
+  earlier = Speaker.play.calls.size
+  var shave = booking.book(Regular.tuft.customer())
+  fly(tab, edit shave, [:down, :right], 70)
+  wait(6s)
+  Speaker.play.calls[earlier..].map(call => call.args.note)
+}
+
+test "a shave or a lesson that's begun from the album sounds as usual, unless the sound is off"
+    with test_tabs, Speaker = Listener {} {
+  set_time_limit(10m)
+  tab = open_shop()
+  choose(tab, "Little Tuft")
+  flight = notes_of_flight(tab)
+  expect flight.size == 141
+  for is_on in [true, false] {
+    begin_from_album(tab, "Try again")
+    expect notes_of_flight(tab) == (if is_on { flight } else { [] })
+
+    begin_from_album(tab, "Watch the master")
+    earlier = Speaker.play.calls.size
+    wait(5s)
+    expect Speaker.play.calls[earlier..].any(call => call.args.note.frequency > 80.0) == is_on
+    if is_on { tab.click("Turn the sound off") }
+  }
 }
