@@ -1,7 +1,10 @@
-import test_tabs { BrowserTab, wait }
-import ../app { choose, fly, open_shop, reading }
+import test_tabs { BrowserTab, css, wait }
+import ../app { choose, fly, hold, open_shop, reading }
+import ../rules/apprentice { Key }
 import ../rules/booking
+import ../rules/chair { held }
 import ../rules/customers { Regular }
+import ../rules/entry { Entry, noon }
 import ../rules/neck
 import ../views/album
 import ../views/playback { go_to }
@@ -83,17 +86,20 @@ test "a replay sounds as the flight did, but its jumps are silent"
   expect Speaker.play.calls[flight.size..].map(call => call.args.note) == flight
 }
 
-// Reloads, and begins something from the mirror of the album's newest entry. The browser plays
-// nothing until the speaker has been woken since the reload.
-fn begin_from_album(tab: BrowserTab, button: Str) {
+fn reopen_newest(tab: BrowserTab) {
   tab.reload()
   tab.set_frame_rate(4)
-  wakes = Speaker.wake.calls.size
   _ = album.browse(tab)
   album.open_entry(tab, 1)
 
   // Opening it took 30 ms of a frame.
   wait(220ms)
+}
+
+// The browser plays nothing until the speaker has been woken since the reload.
+fn begin_from_album(tab: BrowserTab, button: Str) {
+  wakes = Speaker.wake.calls.size
+  reopen_newest(tab)
   tab.click(button)
   expect Speaker.wake.calls.size > wakes
 }
@@ -123,4 +129,36 @@ test "a shave or a lesson that's begun from the album sounds as usual, unless th
     expect Speaker.play.calls[earlier..].any(call => call.args.note.frequency > 80.0) == is_on
     if is_on { tab.click("Turn the sound off") }
   }
+}
+
+test "whichever of a mirror's buttons is pressed first, and however, no note comes before the waking"
+    with test_tabs, Speaker = Listener {} {
+  set_time_limit(10m)
+  (is_saved, buttons, sounding) = each((false, 5, 3), (true, 4, 2))
+  keys: List<Key> = if is_saved { [:right] } else { [:right, :down] }
+  tab = open_shop()
+  album.stock(tab, [Entry(held(:tuft, keys), noon())])
+  var heard = 0
+  for number in 1..=buttons {
+    (wakes, notes) = (Speaker.wake.calls.size, Speaker.play.calls.size)
+    reopen_newest(tab)
+    expect tab.count(css(".mirror > .row button")) == buttons
+    button = css(".mirror > .row button:nth-child({number})")
+    match number % 3 {
+      0 => tab.click(button)
+      1 => tab.tap(button)
+      else => tab.press_in(button, "enter")
+    }
+
+    is_awake = Speaker.wake.calls.size > wakes
+    tab.key_down("right")
+    hold(tab, "down", 5s)
+    tab.key_up("right")
+    if Speaker.play.calls.size > notes {
+      expect is_awake
+      heard += 1
+    }
+  }
+
+  expect heard == sounding
 }
