@@ -111,7 +111,7 @@ The proofs are about the game's rules. That the page follows those rules, in wha
 - That losing the canvases, on any screen or as a picture is made, changes no pixel of what's shown, saved or put in the album. The tests stage those losses, and slow/graphics_reset.py, which is run by hand, causes real ones in flight and at the mirror.
 - The fade to gray, gray locks against the night, the cracks, the scroll on an upright phone, and that all of the scroll can be seen in 64 sizes of window.
 - The face's worry, though it's proved to reach the painters of the brows and the mouth.
-- Which notes are played for cuts and cracks, with the sound on and off. No test hears whether the browser sounds them.
+- Which notes are played for cuts and cracks, with the sound on and off, and that the speaker is woken first, however a shave, a lesson or a replay is begun. No test hears whether the browser sounds them.
 
 ## The code
 

@@ -108,7 +108,6 @@ fn begin(first: Phase, take flier: Master?) {
 }
 
 pub fn watch_again() {
-  sound.wake()
   @phase = :replay
   @playback = Replay(@chair)
   @is_playing = true

@@ -9,8 +9,14 @@ pub live is_muted = @muted.value
 
 pub fn toggle() { @muted.set(not @is_muted) }
 
-// A browser allows sound only once this has been called from a click.
-pub fn wake() { Speaker.wake() }
+// A browser allows sound only once the speaker has been woken by a click. Every shave, lesson and
+// replay is begun by one, even if it comes from a key or a finger.
+task wake_speaker {
+  loop {
+    await Window.wait_for(["click"])
+    Speaker.wake()
+  }
+}
 
 // A longer lock sounds a lower note, and one that should have been spared is out of tune.
 pub fn snip(clipping: Clipping) {

@@ -152,7 +152,7 @@ test "whichever of a mirror's buttons is pressed first, and however, no note com
 
     is_awake = Speaker.wake.calls.size > wakes
     tab.key_down("right")
-    hold(tab, "down", 5s)
+    hold(tab, "down", 11s)
     tab.key_up("right")
     if Speaker.play.calls.size > notes {
       expect is_awake

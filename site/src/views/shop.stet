@@ -3,14 +3,12 @@ import widgets/tooltips
 import ../rules/customers { Customer, Regular }
 import ../state/game
 import ../state/records
-import ../state/sound
 import ./album { Album }
 
 // Rehearsing and painting a comet can take a second or so, so the page says so before it starts.
 action show_in(customer: Customer) {
   skip if running
 
-  sound.wake()
   await sleep(30ms)
   game.seat(customer)
 }
