@@ -13,6 +13,15 @@ pub fn open_shop() -> BrowserTab {
   tab
 }
 
+pub fn open_phone(width: Int, height: Int) -> BrowserTab {
+  tab = open_blank_tab()
+  tab.add_touch_screen()
+  tab.resize(width, height)
+  tab.visit("/")
+  tab.set_frame_rate(4)
+  tab
+}
+
 pub fn choose(tab: BrowserTab, name: Str) {
   tab.click(name)
   expect tab.is_visible("Showing them in…")

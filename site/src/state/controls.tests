@@ -1,5 +1,5 @@
-import test_tabs { BrowserTab, css, wait }
-import ../app { choose, hold, open_shop, reading }
+import test_tabs { BrowserTab, becomes_true, css, wait }
+import ../app { choose, hold, open_phone, open_shop, reading }
 import ../paint/camera
 import ../rules/booking
 import ../rules/customers { Regular }
@@ -275,4 +275,59 @@ test "the blade is drawn shut for as long as it's folded" {
   expect not is_drawn_open(tab)
   tab.key_up("space")
   expect is_drawn_open(tab)
+}
+
+fn seat_on_phone() -> BrowserTab {
+  tab = open_phone(390, 844)
+  choose(tab, "Little Tuft")
+  tab
+}
+
+fn tap_with_second(tab: BrowserTab, button: Str) {
+  tab.finger_down(button, 20, 20, finger: 2)
+  tab.finger_up(finger: 2)
+}
+
+test "a second finger turns the sound off and pauses, while the first steers or folds" {
+  set_time_limit(5m)
+  is_steering = each(true, false)
+  tab = seat_on_phone()
+  wait(8s)
+  if is_steering {
+    tab.finger_down(css("#stage"), 380, 250)
+  } else {
+    tab.finger_down("Fold", 20, 20)
+  }
+
+  wait(250ms)
+  tap_with_second(tab, "Turn the sound off")
+  expect tab.is_visible("Turn the sound on")
+  expect if is_steering {
+    becomes_true(10s, () => reading(tab, "Blade") == "In the shade")
+  } else {
+    is_folded(tab)
+  }
+
+  tap_with_second(tab, "Pause")
+  expect tab.is_visible("Paused")
+  orbit = reading(tab, "Orbit")
+  tab.finger_up()
+  wait(2s)
+  expect tab.is_visible("Paused") and reading(tab, "Orbit") == orbit
+}
+
+test "one finger's tap changes the sound once, and a steering finger that lifts on Pause doesn't pause" {
+  set_time_limit(120s)
+  tab = seat_on_phone()
+  tab.tap("Turn the sound off")
+  wait(1s)
+  expect tab.is_visible("Turn the sound on")
+  for is_alone in [true, false] {
+    if not is_alone { tab.finger_down("Fold", 20, 20, finger: 2) }
+    tab.finger_down(css("#stage"), 380, 250)
+    tab.finger_move("Pause", 20, 20)
+    tab.finger_up()
+    wait(1s)
+    expect not tab.is_visible("Paused")
+  }
 }
