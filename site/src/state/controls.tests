@@ -2,7 +2,9 @@ import test_tabs { BrowserTab, becomes_true, css, wait }
 import ../app { choose, hold, open_phone, open_shop, reading }
 import ../paint/camera
 import ../rules/booking
+import ../rules/chair { held }
 import ../rules/customers { Regular }
+import ../rules/entry { Entry, noon }
 import ../views/album
 import ../views/playback
 
@@ -330,4 +332,64 @@ test "one finger's tap changes the sound once, and a steering finger that lifts 
     wait(1s)
     expect not tab.is_visible("Paused")
   }
+}
+
+// When another finger is on the picture, as against the tap.
+type Company = never_there | throughout | at_its_start | in_its_middle | at_its_end
+
+fn tap_in(company: Company, tab: BrowserTab, button: Str) {
+  stage = css("#stage")
+  if company is :throughout | :at_its_start { tab.finger_down(stage, 300, 300) }
+  tab.finger_down(button, 20, 20, finger: 2)
+  if company is :in_its_middle | :at_its_end { tab.finger_down(stage, 300, 300) }
+  if company is :at_its_start | :in_its_middle { tab.finger_up() }
+  tab.finger_up(finger: 2)
+  wait(250ms)
+  if company is :throughout | :at_its_end { tab.finger_up() }
+  wait(750ms)
+}
+
+test "each button of a flight, a lesson or a replay answers a tap once, whatever another finger does" {
+  set_time_limit(10m)
+  tab = open_phone(390, 844)
+  album.stock(tab, [Entry(held(:tuft, [:up]), noon())])
+  for company in Company.all {
+    _ = album.browse(tab)
+    album.open_entry(tab, 1)
+    tab.click("Watch it again")
+
+    // Each step has a button, what then shows, and any button to click to go on.
+    steps: List<(Str, Str, Str?)> = [
+      ("Pause", "Play", none),
+      ("Play", "Pause", none),
+      ("Back to the mirror", "Little Tuft came apart", "Watch it again"),
+      ("Take it from here", "Fold", none),
+      ("Turn the sound off", "Turn the sound on", none),
+      ("Pause", "Paused", "Watch the master"),
+      ("Turn the sound on", "Turn the sound off", none),
+      ("My turn", "Little Tuft is in the chair", "Pause"),
+    ]
+    for (button, answer, next) in steps {
+      tap_in(company, tab, button)
+      expect tab.is_visible(answer)
+      if next is some(onward) { tab.click(onward) }
+    }
+
+    tab.click("Back to the shop")
+  }
+}
+
+test "with a thumb left on the picture, the pause menu answers too, but no finger that slides off does" {
+  set_time_limit(120s)
+  tab = seat_on_phone()
+  tab.finger_down(css("#stage"), 380, 250)
+  tab.finger_down("Pause", 20, 20, finger: 2)
+  tab.finger_move("Pause", -80, -200, finger: 2)
+  tab.finger_up(finger: 2)
+  expect not tab.is_visible("Paused")
+  tap_with_second(tab, "Pause")
+  wait(1s)
+  expect tab.is_visible("Paused")
+  tap_with_second(tab, "Carry on")
+  expect not tab.is_visible("Paused")
 }
