@@ -2,7 +2,7 @@
 
 A game on a 2D canvas. You ride an open razor over an ink-brushed comet as it falls past the sun. Daylight grows its hair, every lock pushes like a rocket, and too much spin cracks its neck. At the end you hold up the mirror, and see all that you cut as one scroll painting, which you can save.
 
-- **Fly** with the arrow keys or WASD, or press and hold where you want to go. Of several fingers, the latest steers. Escape pauses.
+- **Fly** with the arrow keys or WASD, or press and hold where you want to go. Of several fingers, the latest steers, and a button answers a tap whatever the others are doing. Escape pauses.
 - **Mow the red locks,** which drive the spin, and **spare the blue,** which brake it. When no red is left, the haircut is even, and the locks fade to gray over half a second. They take a color at once. One stays blue if losing it would start the neck cracking. Locks grow by day, and sink slowly by night.
 - **Fold the blade** by holding Space or the "Fold" button, and it passes through every lock without cutting.
 - **Cool your blade** in the night or in a cave. If it overheats, it folds shut.
@@ -106,7 +106,7 @@ The proofs are about the game's rules. That the page follows those rules, in wha
 
 **The rest is only tested:**
 
-- The razor's handling, the controls, pausing, the gauges, the chart and the records.
+- The razor's handling, the controls, taps with a second finger, pausing, the gauges, the chart and the records.
 - That nothing hides the barber in flight or in a replay, in ten sizes of window with a mouse, and that "Fold" stays clear of him on a touch screen.
 - That losing the canvases, on any screen or as a picture is made, changes no pixel of what's shown, saved or put in the album. The tests stage those losses, and slow/graphics_reset.py, which is run by hand, causes real ones in flight and at the mirror.
 - The fade to gray, gray locks against the night, the cracks, the scroll on an upright phone, and that all of the scroll can be seen in 64 sizes of window.

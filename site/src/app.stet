@@ -1,7 +1,9 @@
 // A game in which a barber flies a razor over a comet, to keep its hair from spinning it apart.
+import browser
 import ./state/controls
 import ./state/game
 import ./state/speaker { Speaker, WebAudio }
+import ./state/taps
 import ./views/gauges { Gauges }
 import ./views/mirror { Mirror }
 import ./views/pause { Briefing, PauseMenu }
@@ -25,7 +27,12 @@ fn press_key(event: KeyEvent) {
 }
 
 view Page() {
-  <main class="light" on.keydown={press_key(event)} on.keyup={controls.release_key(event)}>
+  <main
+    class="light"
+    on.mount={taps.listen(element)}
+    on.keydown={press_key(event)}
+    on.keyup={controls.release_key(event)}
+  >
     <Stage/>
     if game.phase is not :shop | :mirror { <Gauges/> }
     match game.phase {

@@ -334,7 +334,7 @@ test "one finger's tap changes the sound once, and a steering finger that lifts 
   }
 }
 
-// When another finger is on the picture, as against the tap.
+// When another finger is moving over the picture, as against the tap.
 type Company = never_there | throughout | at_its_start | in_its_middle | at_its_end
 
 fn tap_in(company: Company, tab: BrowserTab, button: Str) {
@@ -342,6 +342,7 @@ fn tap_in(company: Company, tab: BrowserTab, button: Str) {
   if company is :throughout | :at_its_start { tab.finger_down(stage, 300, 300) }
   tab.finger_down(button, 20, 20, finger: 2)
   if company is :in_its_middle | :at_its_end { tab.finger_down(stage, 300, 300) }
+  if company != :never_there { tab.finger_move(stage, 100, 200) }
   if company is :at_its_start | :in_its_middle { tab.finger_up() }
   tab.finger_up(finger: 2)
   wait(250ms)
@@ -392,4 +393,16 @@ test "with a thumb left on the picture, the pause menu answers too, but no finge
   expect tab.is_visible("Paused")
   tap_with_second(tab, "Carry on")
   expect not tab.is_visible("Paused")
+}
+
+test "a pinch with one finger on a customer seats nobody" {
+  set_time_limit(120s)
+  tab = open_phone(390, 844)
+  title = css(".shop h1")
+  tab.finger_down("Little Tuft", 20, 20)
+  tab.finger_down(title, 100, 10, finger: 2)
+  tab.finger_move(title, 250, -150, finger: 2)
+  for finger in [1, 2] { tab.finger_up(finger: finger) }
+  wait(1s)
+  expect tab.is_visible("Who's next?")
 }
