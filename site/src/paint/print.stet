@@ -10,9 +10,14 @@ pub table Format | media_type: Str | sharpness: F64 {
   miniature      | "image/webp"    | 0.2
 }
 
-// `shown` is a canvas that has this scroll already. Returns none if the browser won't give up a whole
-// picture.
-pub fn of_scroll(chair: Chair, ice: HTMLCanvasElement, format: Format, shown: HTMLCanvasElement? = none) -> Blob? {
+// `shown` is a canvas that has this scroll already. Returns none if the browser won't give up a
+// whole picture.
+pub fn of_scroll(
+  chair: Chair,
+  ice: HTMLCanvasElement,
+  format: Format,
+  shown: HTMLCanvasElement? = none,
+) -> Blob? {
   sheet = if shown is none { painted(chair, ice, format) } else { shown }
   if await checked(try sheet, ice, format) is some(picture) { return picture }
   fresh_ice = try land.prepare(chair.shave.comet.terrain)
