@@ -32,3 +32,17 @@ test "on a phone, the pause menu's four buttons are whole and in view, and the a
   choose(tab, "Little Tuft")
   check_menu(tab, width, height)
 }
+
+test "the pause menu fits any screen from 320 by 568 up, held either way" {
+  set_time_limit(5m)
+  tab = open_phone(320, 568)
+  choose(tab, "Little Tuft")
+  for short in [320, 344, 375, 430, 481, 568] {
+    for long in [568, 667, 932] {
+      for (width, height) in [(short, long), (long, short)] {
+        tab.resize(width, height)
+        check_menu(tab, width, height)
+      }
+    }
+  }
+}
