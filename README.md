@@ -107,6 +107,7 @@ The proofs are about the game's rules. That the page follows those rules, in wha
 **The rest is only tested:**
 
 - The razor's handling, the controls, taps with a second finger, pausing, the gauges, the chart and the records.
+- That the pause menu's four buttons are whole and in view on touch screens from 320 by 568 up, held either way. Its advice scrolls if it has to.
 - That nothing hides the barber in flight or in a replay, in ten sizes of window with a mouse, and that "Fold" stays clear of him on a touch screen.
 - That losing the canvases, on any screen or as a picture is made, changes no pixel of what's shown, saved or put in the album. The tests stage those losses, and slow/graphics_reset.py, which is run by hand, causes real ones in flight and at the mirror.
 - The fade to gray, gray locks against the night, the cracks, the scroll on an upright phone, and that all of the scroll can be seen in 64 sizes of window.

@@ -28,6 +28,18 @@ li { margin: 0.2rem 0 }
 .cue { margin: 0; font-style: italic; color: var(--soft-ink) }
 .row { display: grid; grid-template-columns: 1fr 1fr; margin-top: 1rem }
 
+/* On a small screen the advice scrolls, and the buttons stay in view. */
+.menu[open] { display: flex; flex-direction: column }
+.menu ul { margin: 0; overflow-y: auto }
+.menu button { padding-inline: 0.25rem; white-space: normal }
+
+@media (max-width: 374px), (max-height: 480px) {
+  .menu { padding: 0.6rem 0.75rem }
+  .menu h2 { margin: 0 }
+  .menu button { font-size: 0.95rem }
+  .row { margin-top: 0.5rem }
+}
+
 /* This one leaves the chart and the gauges in view. */
 @media (max-width: 700px) and (orientation: portrait) {
   .handover { bottom: 8.5rem }

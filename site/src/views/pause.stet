@@ -22,7 +22,7 @@ pub view PauseMenu() {
   // The Escape that opened it may still be held down, or the Space that was folding the blade, and
   // neither may close it.
   <dialog.Dialog
-    class="sheet"
+    class="menu sheet"
     aria-label="Paused"
     on.close={game.resume()}
     on.keydown={if event.repeat and event.key is "Escape" | " " { event.prevent_default() }}
