@@ -42,6 +42,13 @@ It's written in Stet, whose pages are experimental. It has only been tried in Ch
 - **Old Sungrazer is hard by keys.** The scripted apprentice keeps half of his neck in only four tries of ten.
 - **A scroll that isn't in the album is lost** on leaving its mirror, on taking it up, or on a reload, without asking. That's a lesson's, or one that the browser wouldn't keep.
 - **A very dense tail may hide a stroke** under later ones. That has been seen in a tail of 272.
+- **A tab that still runs a build from before folding** takes newer entries for damaged ones, and can discard even a regular's best.
+- **An entry that no longer plays out can still count as a regular's best,** so a sound but lesser save of his may be discarded.
+- **"Take it from here" is refused at a few moments that could be saved,** mostly in caves, since the master starts afresh.
+- **At 568 by 320, the instructions hide the barber** and the Blade gauge until the fall begins.
+- **A reload just as a shave ends can lose its entry,** though not its record, since storing it takes about a second, or a few on a slow machine.
+- **A double click on "Try again", "Start over" or "Take it from N s" begins the fall,** since its second press lands on the picture and steers.
+- **A dark high-contrast mode isn't supported,** and in one the day is black and the gauges lose their bars.
 
 ## The rules that it keeps
 
@@ -96,7 +103,7 @@ The proofs are about the game's rules. That the page follows those rules, in wha
 - Proved: the shave is then just as it was at that moment. Its tail has all the strokes cut before then, in order, and none cut since. It's retouched unless the moment was the very start, and a retouched shave has no score for the records.
 - Only tested: that the page takes up the moment that's on show, waits for the player, marks the shave, goes by that score, and never offers to take up a lesson.
 
-**The album never gives up a regular's best shave.** It goes by what each entry says of itself, so the best may be one that no longer opens. A tab that still runs a build from before folding takes newer entries for damaged ones, and can discard even a best.
+**The album never gives up a regular's best shave.** It goes by what each entry says of itself, and Limits has two ways in which that can go wrong.
 
 - Proved: the rule picks just enough entries to leave 20, oldest first, and never a regular's best.
 - Only tested: that the page stores the right shaves with the right customer, neck and "Retouched" mark, lists them in order, and discards those that the rule picks, even with two tabs at once. A test also checks that nothing is discarded for a shave that the browser wouldn't keep.
@@ -120,8 +127,10 @@ Under site/src:
 
 - rules/ is the game, with no page in it. Start with hair.stet and shave.stet.
 - paint/ turns a shave into brushwork.
-- state/ has the shave that's under way, the controls, the records, the album's files and the sound.
+- state/ has the shave that's under way, the controls and taps, the records, the album's files and the sound.
 - views/ has the screens.
+
+The Python scripts in test/ and slow/ drive the built site in Chromium, to do what a page test can't: empty or stall a file, and lose a canvas.
 
 A change to how a shave plays out makes players' entries say that they can't be opened, and a test in rules/entry.tests is there to warn of that. It can also spoil the seeds in rules/customers.stet. The page then tries the next ones, which is slow, and the tests fail. This prints the strangers' new table, which then has to pass the tests of the keys and the pointer:
 
