@@ -103,12 +103,12 @@ The proofs are about the game's rules. That the page follows those rules, in wha
 - Proved: the shave is then just as it was at that moment. Its tail has all the strokes cut before then, in order, and none cut since. It's retouched unless the moment was the very start, and a retouched shave has no score for the records.
 - Only tested: that the page takes up the moment that's on show, waits for the player, marks the shave, goes by that score, and never offers to take up a lesson.
 
-**The album never gives up a regular's best shave.** It goes by what each entry says of itself, and Limits has two ways in which that can go wrong.
+**The album never gives up a regular's best shave.** It goes by what each entry says of itself, and Limits has two ways in which that can go wrong. An entry that can't be read is nobody's best for the time being, so a lesser shave may be spared as well, and a newer one go instead.
 
 - Proved: the rule picks just enough entries to leave 20, oldest first, and never a regular's best.
 - Only tested: that the page stores the right shaves with the right customer, neck and "Retouched" mark, lists them in order, and discards those that the rule picks, even with two tabs at once. A test also checks that nothing is discarded for a shave that the browser wouldn't keep.
 - Proved: tidying up after a shave discards only entries that it has read.
-- Only tested, in a real Chromium: that an entry that's emptied on disk, slow, or never read holds up neither the list nor a new shave.
+- Only tested, in a real Chromium: that with entries emptied on disk, slow or never read, the list still comes within ten seconds, and new shaves are kept.
 - Neither proved nor tested: what it does when the browser won't list its files at all.
 
 **The rest is only tested:**
