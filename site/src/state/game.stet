@@ -6,7 +6,6 @@ import ../paint/scene { Scene }
 import ../rules/anatomy
 import ../rules/chair { Chair }
 import ../rules/customers { Customer, Regular }
-import ../rules/entry { Entry }
 import ../rules/geometry { Point, point, to_the_right, turned }
 import ../rules/master { Master }
 import ../rules/neck
