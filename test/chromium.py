@@ -1,16 +1,16 @@
 # Drives the built site in a real Chromium, for what a page test can't do to a browser. The page gets
-# a frame only when the script gives it one, and each counts as a quarter of a second.
+# a frame only when the script gives it one, and each usually counts as a quarter of a second.
 import functools, http.server, json, os, select, shutil, subprocess, tempfile, threading, time
 
 FRAMES = """
   let waiting = new Map(), last = 0, now = 0, isUnseen = false
   window.requestAnimationFrame = paint => { waiting.set(++last, paint); return last }
   window.cancelAnimationFrame = id => waiting.delete(id)
-  window.giveFrames = async count => {
+  window.giveFrames = async (count, gapMs = 250) => {
     for (let i = 1; i <= count && !document.querySelector(".mirror"); i++) {
       const due = waiting
       waiting = new Map()
-      now += 250
+      now += gapMs
       isUnseen = i < count
       for (const paint of due.values()) paint(now)
       await new Promise(resolve => setTimeout(resolve))
@@ -46,8 +46,8 @@ def eventually(question, wanted, seconds=60):
 
 
 class Chromium:
-    def __init__(self, *flags):
-        self.flags = flags
+    def __init__(self, *flags, window=(640, 480)):
+        self.flags, self.window = flags, window
 
     def __enter__(self):
         site = functools.partial(Site, directory=os.environ["SITE"])
@@ -76,7 +76,7 @@ class Chromium:
         self.call("Page.enable")
         self.call("Page.addScriptToEvaluateOnNewDocument", source=FRAMES)
         self.call("Emulation.setDeviceMetricsOverride",
-                  width=640, height=480, deviceScaleFactor=1, mobile=False)
+                  width=self.window[0], height=self.window[1], deviceScaleFactor=1, mobile=False)
         self.reload()
 
     def quit(self):

@@ -406,3 +406,18 @@ test "a pinch with one finger on a customer seats nobody" {
   wait(1s)
   expect tab.is_visible("Who's next?")
 }
+
+// test/held_and_stalled.py has the right mouse button, which a page test can't hold down.
+test "Down doesn't begin the fall while Ctrl, Alt or Meta is held" {
+  set_time_limit(120s)
+  tab = seat_tuft()
+  for modifier in ["ctrl", "alt", "meta"] {
+    tab.key_down(modifier)
+    hold(tab, "down", 1s)
+    expect reading(tab, "Orbit") == "70 s to go" and reading(tab, "Blade") == "In the sun"
+    tab.key_up(modifier)
+  }
+
+  hold(tab, "down", 1s)
+  expect reading(tab, "Orbit") == "69 s to go"
+}

@@ -259,3 +259,44 @@ test "in a window of any shape, Show all shows all of a scroll, which is how it 
     }
   }
 }
+
+test "the farewell can't be paused, and leads to a mirror whose scroll is as long as its tail" {
+  set_time_limit(5m)
+  tab = open_shop()
+  choose(tab, "Little Tuft")
+  hold(tab, "up", 65s)
+  expect not tab.is_disabled("Pause")
+  hold(tab, "up", 1s)
+  expect reading(tab, "Neck") == "0% whole" and tab.is_disabled("Pause")
+  tab.press("escape")
+  expect not tab.is_visible("Paused")
+  hold(tab, "up", 2s)
+  expect not tab.is_visible("Little Tuft came apart")
+  hold(tab, "up", 2s)
+  expect tab.is_visible("Little Tuft came apart")
+  wait(11s)
+  bare = save_scroll(tab)
+  expect (bare.width, bare.height) == (2055, 960)
+
+  tab.click("Try again")
+  var shave = booking.book(Regular.tuft.customer())
+  finish(tab, edit shave, [:right, :down])
+  inked = save_scroll(tab)
+  expect (inked.width, inked.height) == (2995, 960)
+}
+
+test "a click on the scroll stops its tour where it is" {
+  set_time_limit(5m)
+  tab = open_shop()
+  choose(tab, "Little Tuft")
+  for key in ["right", "down"] { tab.key_down(key) }
+  expect becomes_true(70s, () => tab.is_visible("Save the scroll"))
+  wait(2s)
+  earlier = tab.bounding_box(css("#scroll"))
+  wait(1s)
+  stop = tab.bounding_box(css("#scroll"))
+  expect stop.x < earlier.x
+  tab.click(css(".painting"))
+  wait(10s)
+  expect tab.bounding_box(css("#scroll")) == stop
+}

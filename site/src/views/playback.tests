@@ -223,3 +223,53 @@ test "a retouched scroll has the strokes up to the moment and then the new ones,
   finish(tab, edit shave, [:left])
   check_mirror(tab, shave, is_retouched: true)
 }
+
+test "neither Ctrl with Right nor the right mouse button moves a replay" {
+  set_time_limit(5m)
+  tab = replay_neglect()
+  go_to(tab, 40, neglected_ticks)
+  tab.press("ctrl+right")
+  expect now(tab) == "40 s"
+  tab.point_at(css(".timeline"), x_of(tab, 10, neglected_ticks), 20)
+  tab.right_click(css(".timeline"))
+  expect now(tab) == "40 s"
+}
+
+test "playing on or going back to the mirror withdraws the master's offer" {
+  set_time_limit(5m)
+  offer = "Take it from 35 s"
+  tab = replay_neglect()
+  go_to(tab, 40, neglected_ticks)
+  take_up(tab)
+  expect tab.is_visible(offer)
+  tab.click("Play")
+  expect not tab.is_visible(offer)
+  wait(2s)
+  expect now(tab) == "42 s" and not tab.is_visible(offer)
+
+  tab.click("Pause")
+  go_to(tab, 40, neglected_ticks)
+  take_up(tab)
+  expect tab.is_visible(offer)
+  tab.click("Back to the mirror")
+  expect tab.is_visible("Little Tuft came apart") and not tab.is_visible("Retouched")
+  tab.click("Watch it again")
+  expect now(tab) == "0 s" and not tab.is_visible(offer)
+  wait(2s)
+  expect now(tab) == "2 s" and not tab.is_visible(offer)
+}
+
+test "My turn, in a lesson's replay, seats the customer afresh" {
+  set_time_limit(5m)
+  tab = open_shop()
+  choose(tab, "Little Tuft")
+  tab.click("Pause")
+  tab.click("Watch the master")
+  wait(76s)
+  tab.click("Watch it again")
+  wait(10s)
+  expect now(tab) == "10 s" and tab.count(css(".timeline")) == 1
+  tab.click("My turn")
+  expect tab.is_visible("Little Tuft is in the chair") and reading(tab, "Orbit") == "70 s to go"
+  expect tab.is_visible("Fold") and tab.count(css(".timeline")) == 0
+}
