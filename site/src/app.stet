@@ -14,7 +14,7 @@ import ./views/stage { Stage }
 with Speaker = WebAudio {}
 
 fn press_key(event: KeyEvent) {
-  if game.phase == :replay { return playback.press_key(event) }
+  if game.phase is :replay(_) { return playback.press_key(event) }
   if event.code == "Space" { return controls.hold_space(event, game.has_razor) }
   if game.phase is not :ready | :flying { return }
   if event.key == "Escape" {
@@ -40,7 +40,7 @@ view Page() {
       :ready => <Briefing/>
       :paused => <PauseMenu/>
       :mirror => <Mirror/>
-      :replay => <Verdict/>
+      :replay(viewing) => <Verdict status={viewing.status}/>
       :flying | :farewell => {}
     }
   </main>

@@ -1,5 +1,7 @@
 // The keys and the pointers that are being held.
-import ../rules/geometry { Point, point }
+import ../paint/scene { Scene }
+import ../rules/anatomy
+import ../rules/geometry { Point, point, to_the_right, turned }
 
 // The razor eases off once it's within this many pixels of the pointer.
 const slowing_distance = 110.0
@@ -76,14 +78,24 @@ pub fn release_all() {
   @fold_pointers = Set<Int>()
 }
 
+// The way that the player is steering a razor that's at this place in the picture.
+pub fn steering(razor: Point, picture: Scene) -> Point {
+  if toward_pointer(picture.camera.on_screen(razor, picture.window)) is some(way) {
+    return turned(way, picture.camera.angle)
+  }
+
+  // The keys go by the true horizon, since the camera lags and lurches.
+  along_keys().rotate(to_the_right(anatomy.up(razor)))
+}
+
 // The way that the keys point, where x is along the horizon and y is toward the ground.
-pub fn along_keys() -> Point {
+fn along_keys() -> Point {
   var way = point(0, 0)
   for code in @held_keys { way += way_of(code) else point(0, 0) }
   way
 }
 
 // The way to the pointer from the razor's place on the screen, or none if it isn't pressed.
-pub fn toward_pointer(razor: Point) -> Point? {
+fn toward_pointer(razor: Point) -> Point? {
   @presses.last().map(it => (it.at - razor) / slowing_distance)
 }

@@ -1,7 +1,8 @@
 // Each cut plucks a string, and a cracking neck knocks.
 import storage
 import ../rules/hair { Clipping }
-import ../rules/shave { Outcome }
+import ../rules/neck { Damage }
+import ../rules/shave { Outcome, Shave }
 import ./speaker { Note, Speaker }
 
 live muted = storage.slot("muted", false)
@@ -18,15 +19,22 @@ task wake_speaker {
   }
 }
 
+// Sounds the tick that has just run, before which the shave had this many cuts and this damage.
+pub fn play_tick(shave: Shave, cuts: Int, damage: Damage) {
+  for clipping in shave.hair.tail[cuts..] { snip(clipping) }
+  if neck.percent_sound(shave.damage) < neck.percent_sound(damage) { crack() }
+  if shave.outcome() is some(outcome) { farewell(outcome) }
+}
+
 // A longer lock sounds a lower note, and one that should have been spared is out of tune.
-pub fn snip(clipping: Clipping) {
+fn snip(clipping: Clipping) {
   note = pentatonic(12 - clipping.length / 5000 + clipping.lock % 3)
   pluck(if clipping.role == :braking { note * 0.48 } else { note }, volume: 0.06, seconds: 1.1)
 }
 
-pub fn crack() { pluck(62, volume: 0.3, seconds: 0.14) }
+fn crack() { pluck(62, volume: 0.3, seconds: 0.14) }
 
-pub fn farewell(outcome: Outcome) {
+fn farewell(outcome: Outcome) {
   for beat in 0..8 {
     step = if outcome == :saved { 3 + beat } else { 7 - beat }
     pluck(pentatonic(step), volume: 0.08, seconds: 2.2, delay: 0.13 * F64(beat))

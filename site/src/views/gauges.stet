@@ -8,6 +8,8 @@ import ../rules/orbit
 import ../rules/words
 import ../state/controls
 import ../state/game
+import ../state/ice
+import ../state/scenery
 import ../state/sound
 import ./playback { ReplayButtons, TakeUpButton }
 import ./timeline { Timeline }
@@ -15,7 +17,7 @@ import ./timeline { Timeline }
 pub view Gauges() {
   live soundness = neck.percent_sound(game.shave.damage)
 
-  <div class="overlay" class.replaying={game.phase == :replay}>
+  <div class="overlay" class.replaying={game.phase is :replay(_)}>
     <Customer/>
     <dl class="sheet">
       <SpinGauge/>
@@ -36,13 +38,13 @@ pub view Gauges() {
     </dl>
     <canvas
       class="chart"
-      class.waiting={game.phase == :ready and game.handover is none}
+      class.waiting={game.phase is :ready and game.handover is none}
       role="img"
       aria-label="A chart of the haircut"
       on.mount={await keep_chart(element)}
     ></canvas>
     <Buttons/>
-    if game.phase == :replay { <div class="reel sheet"><Timeline/></div> }
+    if game.phase is :replay(_) { <div class="reel sheet"><Timeline/></div> }
   </div>
 }
 
@@ -50,7 +52,7 @@ view Buttons() {
   <div class="buttons row">
     if game.is_lesson {
       <button on.click={game.start_over()}>"My turn"</button>
-    } else if game.phase == :replay {
+    } else if game.phase is :replay(_) {
       <TakeUpButton/>
     } else {
       <FoldButton/>
@@ -62,13 +64,13 @@ view Buttons() {
     >
       <Icon name={if sound.is_muted { icons.volume_x } else { icons.volume_2 }}/>
     </button>
-    if game.phase == :replay {
-      <ReplayButtons/>
+    if game.phase is :replay(viewing) {
+      <ReplayButtons is_playing={viewing.status == :playing}/>
     } else {
       <button
         class="icon"
         aria-label="Pause"
-        disabled={game.phase == :farewell}
+        disabled={game.phase is :farewell}
         on.click={game.pause()}
       >
         <Icon name={icons.pause}/>
@@ -123,7 +125,7 @@ view Customer() {
 
   // A remark stays up long enough to be read, unless the red that it may speak of has gone.
   task chat {
-    restart on game.phase, game.jumps
+    restart on game.phase.name, game.viewing?.jumps
 
     loop {
       @remark = words.remark(game.shave)
@@ -132,7 +134,7 @@ view Customer() {
     }
   }
 
-  <div class="customer" class.waiting={game.phase == :ready}>
+  <div class="customer" class.waiting={game.phase is :ready}>
     <canvas
       role="img"
       aria-label="The face of {game.shave.comet.customer.name}"
@@ -145,7 +147,7 @@ view Customer() {
 fn keep_portrait(canvas: HTMLCanvasElement) {
   pen = canvas.get_context("2d") else return
   loop {
-    insets.paint_portrait(pen, game.shave, game.picture)
+    insets.paint_portrait(pen, game.shave, scenery.picture)
     _ = await Window.next_frame()
   }
 }
@@ -153,7 +155,7 @@ fn keep_portrait(canvas: HTMLCanvasElement) {
 fn keep_chart(canvas: HTMLCanvasElement) {
   pen = canvas.get_context("2d") else return
   loop {
-    if game.ice is some(ice) { insets.paint_chart(pen, game.shave, game.picture, ice) }
+    if ice.sheet is some(sheet) { insets.paint_chart(pen, game.shave, scenery.picture, sheet) }
     _ = await Window.next_frame()
   }
 }

@@ -7,6 +7,8 @@ import ../rules/geometry { Point, ease, mix }
 import ../rules/hair { Role }
 import ../rules/neck
 import ../state/game
+import ../state/ice
+import ../state/scenery
 
 const most_zoom = 8.0
 
@@ -81,14 +83,14 @@ view Legend() {
 
 view Painting() {
   var zoom = Zoom()
-  var is_touring = not game.wants_calm()
+  var is_touring = not scenery.wants_calm()
 
   live size = tail.size_for(game.chair.shave)
-  live resting = resting_scale(@size, game.picture.window)
+  live resting = resting_scale(@size, scenery.picture.window)
 
   // A reset of the browser's graphics wipes the scroll and the ice, and either may come back first.
   task keep_painted {
-    restart on game.ice
+    restart on ice.sheet
 
     await next_draw()
     canvas = document.element("canvas#scroll")
@@ -109,7 +111,7 @@ view Painting() {
   task tour {
     run while @is_touring
 
-    frame = game.picture.window
+    frame = scenery.picture.window
     closest = (@size.x / @size.y * frame.y * 0.52 / frame.x).clamp(1.0, most_zoom)
     start = await Window.next_frame()
     var seconds = 0.0
@@ -151,15 +153,15 @@ fn tour_stop(closest: F64, resting: F64, seconds: F64) -> Zoom {
 }
 
 fn paint(canvas: HTMLCanvasElement) {
-  if canvas.get_context("2d") is some(pen) and game.ice is some(ice) {
-    tail.paint(pen, game.chair.shave, ice, game.chair.is_retouched)
+  if canvas.get_context("2d") is some(pen) and ice.sheet is some(sheet) {
+    tail.paint(pen, game.chair.shave, sheet, game.chair.is_retouched)
   }
 }
 
 fn save_painting() {
   name = "The tail of {game.chair.shave.comet.customer.name}.png"
-  (ice, shown) = (game.ice else fail Unprinted {}, document.element("canvas#scroll"))
-  picture = await print.of_scroll(game.chair, ice, :full, shown: shown) else fail Unprinted {}
+  (sheet, shown) = (ice.sheet else fail Unprinted {}, document.element("canvas#scroll"))
+  picture = await print.of_scroll(game.chair, sheet, :full, shown: shown) else fail Unprinted {}
   Files.download(File([picture], name))
 }
 

@@ -3,6 +3,7 @@ import icons { Icon }
 import ../rules/replay { five_seconds }
 import ../rules/words
 import ../state/game
+import ../state/viewing { Status }
 
 pub fn press_key(event: KeyEvent) {
   if event.ctrl or event.meta or event.alt { return }
@@ -16,16 +17,16 @@ pub fn press_key(event: KeyEvent) {
   event.prevent_default()
 }
 
-pub view ReplayButtons() {
+pub view ReplayButtons(is_playing: Bool) {
   <button
     class="icon"
     autofocus
-    aria-label={if game.is_playing { "Pause" } else { "Play" }}
+    aria-label={if is_playing { "Pause" } else { "Play" }}
     on.click={game.toggle_playing()}
   >
-    <Icon name={if game.is_playing { icons.pause } else { icons.play }}/>
+    <Icon name={if is_playing { icons.pause } else { icons.play }}/>
   </button>
-  <button class="icon" aria-label="Back to the mirror" on.click={game.return_to_mirror()}>
+  <button class="icon" aria-label="Back to the mirror" on.click={game.show_mirror()}>
     <Icon name={icons.x}/>
   </button>
 }
@@ -41,11 +42,11 @@ pub view TakeUpButton() {
 }
 
 // What the master has to say, until the razor is handed back.
-pub view Verdict() {
+pub view Verdict(status: Status) {
   <div class="verdict" role="status">
-    if game.take_up.running {
+    if status is :rehearsing(_) {
       <section class="sheet"><p>"The master is rehearsing…"</p></section>
-    } else if game.offer is some(tick) {
+    } else if status is :offering(tick) {
       <section class="sheet">
         <p>"The master can't save the comet from here, but he can from {words.moment(tick)} s."</p>
         <button class="primary" on.click={game.take_up(tick)}>

@@ -2,7 +2,10 @@
 import browser
 import ../paint/ink
 import ../state/controls
+import ../state/frames
 import ../state/game
+import ../state/ice
+import ../state/scenery
 
 // A longer gap between frames counts as this long, so that a stall can't cost the neck.
 const longest_frame_ms = 250.0
@@ -25,20 +28,20 @@ fn run(canvas: HTMLCanvasElement) {
   var detail = 1.0
   loop {
     now = await Window.next_frame()
-    game.advance(min(now - last_frame, longest_frame_ms) / 1000.0)
+    frames.advance(min(now - last_frame, longest_frame_ms) / 1000.0)
     detail = adjusted(detail, now - last_frame)
     last_frame = now
-    if game.phase != :mirror { paint(pen, detail.round_to(1)) }
+    if game.phase is not :mirror { paint(pen, detail.round_to(1)) }
   }
 }
 
 fn paint(pen: ink.Pen, detail: F64) {
-  ice = game.ice else return
-  size = game.picture.window
+  sheet = ice.sheet else return
+  size = scenery.picture.window
   sharpness = detail * min(window.device_pixel_ratio, (most_pixels / (size.x * size.y)).sqrt())
   ink.fresh_sheet(pen, size * sharpness)
   pen.scale(sharpness, sharpness)
-  game.picture.paint(pen, game.shave, ice, game.is_folded)
+  scenery.picture.paint(pen, game.shave, sheet, game.is_folded)
 }
 
 pub view Stage() {

@@ -69,7 +69,7 @@ pub view Timeline() {
 // and the cuts have a row beneath that.
 view Graph() {
   // These don't change during a replay, so they aren't worked out on every frame.
-  var spins: List<Int> = game.playback?.spins else []
+  var spins: List<Int> = game.viewing?.replay.spins else []
   live fastest = max(@spins.map(it => it.abs()).max() else 0, neck.safe_spin * 3 / 2)
   live scale = 48.0 / F64(@fastest)
   live safe = F64(neck.safe_spin) * @scale
