@@ -1,64 +1,8 @@
-import test_tabs { BoundingBox, BrowserTab, css, open_blank_tab, wait }
-import ./rules/apprentice { Key }
-import ./rules/shave { Shave }
+import test_tabs { css, wait }
+import ./helpers/flying { choose, hold, reading, seat_tuft, start_over }
+import ./helpers/tabs { open_shop, reload }
 
 with test_tabs
-
-// Every frame has to be painted, so a small window and a low frame rate keep the tests quick.
-pub fn open_shop() -> BrowserTab {
-  tab = open_blank_tab()
-  tab.resize(800, 600)
-  tab.visit("/")
-  tab.set_frame_rate(4)
-  tab
-}
-
-pub fn open_phone(width: Int, height: Int) -> BrowserTab {
-  tab = open_blank_tab()
-  tab.add_touch_screen()
-  tab.resize(width, height)
-  tab.visit("/")
-  tab.set_frame_rate(4)
-  tab
-}
-
-pub fn choose(tab: BrowserTab, name: Str) {
-  tab.click(name)
-  expect tab.is_visible("Showing them in…")
-  wait(250ms)
-  expect tab.is_visible("{name} is in the chair")
-}
-
-pub fn hold(tab: BrowserTab, key: Str, time: Duration) {
-  tab.key_down(key)
-  wait(time)
-  tab.key_up(key)
-}
-
-// Holds the keys on the page, and flies the test's own shave as the apprentice would with them.
-pub fn fly(tab: BrowserTab, edit shave: Shave, keys: [Key], seconds: Int) {
-  fly_frames(tab, edit shave, keys, 4 * seconds)
-}
-
-pub fn fly_frames(tab: BrowserTab, edit shave: Shave, keys: [Key], frames: Int) {
-  start = shave.tick
-  for _ in 0..frames * 15 { shave.advance(apprentice.steering(keys, shave)) }
-  for key in keys { tab.key_down(key.name) }
-  wait(250ms * (shave.tick - start).ceil_div(15))
-  for key in keys { tab.key_up(key.name) }
-}
-
-// Half a pixel is allowed for rounding.
-pub fn is_inside(box: BoundingBox, outer: BoundingBox) -> Bool {
-  box.x > outer.x - 0.5
-    and box.y > outer.y - 0.5
-    and box.x + box.width < outer.x + outer.width + 0.5
-    and box.y + box.height < outer.y + outer.height + 0.5
-}
-
-pub fn is_in_window(box: BoundingBox, width: Int, height: Int) -> Bool {
-  is_inside(box, BoundingBox { x: 0, y: 0, width: F64(width), height: F64(height) })
-}
 
 test "the instructions stay until the player steers, even after a pause" {
   set_time_limit(120s)
@@ -73,14 +17,9 @@ test "the instructions stay until the player steers, even after a pause" {
   expect not tab.is_visible("Auntie Sleet is in the chair")
 }
 
-pub fn reading(tab: BrowserTab, gauge: Str) -> Text {
-  tab.texts(css("[data-name={gauge}] dd")).join("")
-}
-
 test "the fall waits for the player, and stops for a pause or a hidden tab" {
   set_time_limit(120s)
-  tab = open_shop()
-  choose(tab, "Little Tuft")
+  tab = seat_tuft()
   wait(2s)
   expect reading(tab, "Orbit") == "70 s to go"
   hold(tab, "up", 2500ms)
@@ -101,22 +40,19 @@ test "the fall waits for the player, and stops for a pause or a hidden tab" {
 
 test "a key that's held into a pause doesn't start the next shave" {
   set_time_limit(120s)
-  tab = open_shop()
-  choose(tab, "Little Tuft")
+  tab = seat_tuft()
   tab.key_down("left")
   wait(2s)
-  tab.click("Pause")
-  tab.click("Start over")
+  start_over(tab)
   wait(2s)
   expect reading(tab, "Orbit") == "70 s to go" and tab.is_visible("Little Tuft is in the chair")
 }
 
 test "the sound stays off after a reload" {
   set_time_limit(120s)
-  tab = open_shop()
-  choose(tab, "Little Tuft")
+  tab = seat_tuft()
   tab.click("Turn the sound off")
-  tab.reload()
+  reload(tab)
   choose(tab, "Little Tuft")
   tab.click("Turn the sound on")
   expect tab.is_visible("Turn the sound off")
@@ -135,8 +71,7 @@ test "on a phone, every customer is in view, and the instructions leave the butt
 
 test "the game stays paused if Escape is held a little too long" {
   set_time_limit(120s)
-  tab = open_shop()
-  choose(tab, "Little Tuft")
+  tab = seat_tuft()
   hold(tab, "up", 1s)
   tab.key_down("escape")
   tab.key_repeat("escape")
@@ -147,8 +82,7 @@ test "the game stays paused if Escape is held a little too long" {
 test "a key that pauses or carries on does so once, however long it's held" {
   set_time_limit(120s)
   key = each("enter", "escape")
-  tab = open_shop()
-  choose(tab, "Little Tuft")
+  tab = seat_tuft()
   hold(tab, "up", 1s)
   for repeats in 0..4 {
     tab.focus("Pause")
@@ -163,8 +97,7 @@ test "a key that pauses or carries on does so once, however long it's held" {
 
 test "Space doesn't press Pause, but it carries on, once, however long it's held" {
   set_time_limit(120s)
-  tab = open_shop()
-  choose(tab, "Little Tuft")
+  tab = seat_tuft()
   hold(tab, "up", 1s)
   for repeats in 0..4 {
     tab.focus("Pause")

@@ -1,4 +1,5 @@
 // The apprentice again, this time with only a finger on a small screen.
+import ../rules/apprentice { ticks_per_move }
 import ../rules/booking
 import ../rules/customers { everyone }
 import ../rules/geometry { limited }
@@ -17,7 +18,7 @@ fn fly_by_finger(start: Shave, caution: F64) -> Shave {
     barber = lens.on_screen(shave.razor.position, screen)
     glide = shave.razor.velocity * (caution / razor.top_speed)
     aim = barber + turned(limited(teacher.steer(shave), 1) - glide, -lens.angle) * 160.0
-    if shave.tick % 15 == 0 {
+    if shave.tick % ticks_per_move == 0 {
       finger = point(aim.x.clamp(0.0, screen.x), aim.y.clamp(0.0, screen.y))
     }
 

@@ -1,8 +1,8 @@
 // Checks a picture of a scroll against the shave that it should show.
 import test_tabs { TestColor }
+import ../helpers/picture { Picture }
 import ../rules/geometry { Rod, turned }
 import ../rules/hair { Role }
-import ../views/picture { Picture }
 import ./locks { Wisp, core_of, flyaway_of }
 
 pub fn role_shown(color: TestColor) -> Role {

@@ -9,7 +9,7 @@ import ./razor
 import ./shave { Shave }
 
 // He can only move his fingers four times a second.
-const ticks_per_move = 15
+pub const ticks_per_move = 15
 
 pub table Key | rightward: F64 | upward: F64 {
   left        | -1.0           | 0.0

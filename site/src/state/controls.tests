@@ -1,24 +1,19 @@
 import test_tabs { BrowserTab, becomes_true, css, wait }
-import ../app { choose, hold, open_phone, open_shop, reading }
+import ../helpers/albums { browse, open_entry, open_newest, stock }
+import ../helpers/flying {
+  choose, hold, is_folded, let_camera_settle, reading, seat_tuft, start_lesson, start_over,
+}
+import ../helpers/replays { take_up }
+import ../helpers/tabs { one_frame, open_phone, reload }
 import ../paint/camera
 import ../rules/booking
 import ../rules/chair { held }
 import ../rules/customers { Regular }
 import ../rules/entry { Entry, noon }
-import ../views/album
-import ../views/playback
 
 with test_tabs
 
-fn seat_tuft() -> BrowserTab {
-  tab = open_shop()
-  choose(tab, "Little Tuft")
-  tab
-}
-
 fn is_open(tab: BrowserTab) -> Bool { reading(tab, "Blade") is "In the sun" | "In the shade" }
-
-fn is_folded(tab: BrowserTab) -> Bool { reading(tab, "Blade") == "Folded" }
 
 // Waits from `now` for Little Tuft to come apart within that second, and reads the mirror's legend.
 fn see_split(tab: BrowserTab, now: Int, second: Int) -> List<Text> {
@@ -49,17 +44,16 @@ test "holding Space from 1.75 s to 6 s spares the blue, and the album replays it
   expect see_split(tab, 10, 67) == ["15 red", "0 blue", "0 gray"]
   for key in ["right", "down"] { tab.key_up(key) }
 
-  tab.reload()
-  tab.set_frame_rate(4)
-  expect album.browse(tab)
+  reload(tab)
+  expect browse(tab)
     == ["Little Tuft Neck 0% whole, 15 strokes", "Little Tuft Neck 0% whole, 33 strokes"]
-  album.open_entry(tab, 1)
+  open_entry(tab, 1)
 
   // Opening it took 30 ms of a frame.
-  wait(220ms)
+  wait(one_frame - 30ms)
   tab.click("Watch it again")
   for frame in 1..=28 {
-    wait(250ms)
+    wait(one_frame)
     expect is_folded(tab) == (7 < frame <= 24)
   }
 
@@ -75,7 +69,7 @@ test "holding Space from 1.75 s to 6 s spares the blue, and the album replays it
   // The razor comes back open, though it was folded at that moment.
   tab.press("left")
   expect is_folded(tab)
-  playback.take_up(tab)
+  take_up(tab)
   expect tab.is_visible("The razor is yours again") and is_open(tab)
   hold(tab, "space", 1s)
   expect reading(tab, "Orbit") == "65 s to go"
@@ -176,7 +170,7 @@ test "a second finger on Fold shuts the blade until it's lifted, and the first g
   // The second flight reaches the night just when the first, with one finger, did.
   var flights = List<List<Text>>()
   for folds in [false, true] {
-    wait(8s)
+    let_camera_settle()
     var lights = List<Text>()
     tab.finger_down(css("#stage"), 380, 250)
     wait(500ms)
@@ -190,13 +184,12 @@ test "a second finger on Fold shuts the blade until it's lifted, and the first g
     for _ in 0..32 {
       expect is_open(tab)
       lights.push(reading(tab, "Blade"))
-      wait(250ms)
+      wait(one_frame)
     }
 
     flights.push(lights)
     tab.finger_up()
-    tab.click("Pause")
-    tab.click("Start over")
+    start_over(tab)
   }
 
   expect flights[0] == flights[1] and flights[0].has("In the shade")
@@ -243,8 +236,7 @@ test "a lesson has no Fold button, and Space can't fold the master's blade" {
   set_time_limit(10m)
   tab = seat_tuft()
   expect tab.is_visible("Fold")
-  tab.click("Pause")
-  tab.click("Watch the master")
+  start_lesson(tab)
   tab.key_down("space")
   for _ in 0..14 {
     wait(5s)
@@ -260,7 +252,7 @@ test "a lesson has no Fold button, and Space can't fold the master's blade" {
 fn is_drawn_open(tab: BrowserTab) -> Bool {
   razor = booking.book(Regular.tuft.customer()).razor.position
   lens = camera.chasing(razor, 0, 0)
-  wait(250ms)
+  wait(one_frame)
   any depth in -14..=-8 {
     spot = lens.on_screen(razor + point(25, F64(depth)), point(800, 600))
     color = tab.color_at(css("#stage"), spot.x, spot.y)
@@ -271,7 +263,7 @@ fn is_drawn_open(tab: BrowserTab) -> Bool {
 test "the blade is drawn shut for as long as it's folded" {
   set_time_limit(120s)
   tab = seat_tuft()
-  wait(8s)
+  let_camera_settle()
   expect is_drawn_open(tab)
   tab.key_down("space")
   expect not is_drawn_open(tab)
@@ -294,14 +286,14 @@ test "a second finger turns the sound off and pauses, while the first steers or 
   set_time_limit(5m)
   is_steering = each(true, false)
   tab = seat_on_phone()
-  wait(8s)
+  let_camera_settle()
   if is_steering {
     tab.finger_down(css("#stage"), 380, 250)
   } else {
     tab.finger_down("Fold", 20, 20)
   }
 
-  wait(250ms)
+  wait(one_frame)
   tap_with_second(tab, "Turn the sound off")
   expect tab.is_visible("Turn the sound on")
   expect if is_steering {
@@ -345,7 +337,7 @@ fn tap_in(company: Company, tab: BrowserTab, button: Str) {
   if company != :never_there { tab.finger_move(stage, 100, 200) }
   if company is :at_its_start | :in_its_middle { tab.finger_up() }
   tab.finger_up(finger: 2)
-  wait(250ms)
+  wait(one_frame)
   if company is :throughout | :at_its_end { tab.finger_up() }
   wait(750ms)
 }
@@ -353,10 +345,9 @@ fn tap_in(company: Company, tab: BrowserTab, button: Str) {
 test "each button of a flight, a lesson or a replay answers a tap once, whatever another finger does" {
   set_time_limit(10m)
   tab = open_phone(390, 844)
-  album.stock(tab, [Entry(held(:tuft, [:up]), noon())])
+  stock(tab, [Entry(held(:tuft, [:up]), noon())])
   for company in Company.all {
-    _ = album.browse(tab)
-    album.open_entry(tab, 1)
+    open_newest(tab)
     tab.click("Watch it again")
 
     // Each step has a button, what then shows, and any button to click to go on.

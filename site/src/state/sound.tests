@@ -1,13 +1,14 @@
 import test_tabs { BrowserTab, css, wait }
-import ../app { choose, fly, hold, open_shop, reading }
+import ../helpers/albums { open_newest, stock }
+import ../helpers/flying { choose, fly, hold, reading, seat_tuft, start_over }
+import ../helpers/replays { go_to }
+import ../helpers/tabs { one_frame, open_shop, reload }
 import ../rules/apprentice { Key }
 import ../rules/booking
 import ../rules/chair { held }
 import ../rules/customers { Regular }
 import ../rules/entry { Entry, noon }
 import ../rules/neck
-import ../views/album
-import ../views/playback { go_to }
 
 // It plays nothing, and the tests read its calls.
 type Listener {}
@@ -34,11 +35,6 @@ fn cut_and_crack(tab: BrowserTab, should_sound: Bool) {
   expect (plucks, knocks) == (if should_sound { (cuts, 100 - whole) } else { (0, 0) })
 }
 
-fn start_over(tab: BrowserTab) {
-  tab.click("Pause")
-  tab.click("Start over")
-}
-
 test "cuts and cracks sound unless the sound is off, which outlasts a reload"
     with test_tabs, Speaker = Listener {} {
   set_time_limit(5m)
@@ -51,8 +47,7 @@ test "cuts and cracks sound unless the sound is off, which outlasts a reload"
   start_over(tab)
   cut_and_crack(tab, should_sound: false)
 
-  tab.reload()
-  tab.set_frame_rate(4)
+  reload(tab)
   choose(tab, "Old Sungrazer")
   cut_and_crack(tab, should_sound: false)
 
@@ -65,8 +60,7 @@ test "a replay sounds as the flight did, but its jumps are silent"
     with test_tabs, Speaker = Listener {} {
   set_time_limit(10m)
   var shave = booking.book(Regular.tuft.customer())
-  tab = open_shop()
-  choose(tab, "Little Tuft")
+  tab = seat_tuft()
   fly(tab, edit shave, [:down, :right], 70)
   wait(6s)
   flight = Speaker.play.calls.map(call => call.args.note)
@@ -86,20 +80,18 @@ test "a replay sounds as the flight did, but its jumps are silent"
   expect Speaker.play.calls[flight.size..].map(call => call.args.note) == flight
 }
 
-fn reopen_newest(tab: BrowserTab) {
-  tab.reload()
-  tab.set_frame_rate(4)
-  _ = album.browse(tab)
-  album.open_entry(tab, 1)
+fn reload_to_mirror(tab: BrowserTab) {
+  reload(tab)
+  open_newest(tab)
 
   // Opening it took 30 ms of a frame.
-  wait(220ms)
+  wait(one_frame - 30ms)
 }
 
 // The browser plays nothing until the speaker has been woken since the reload.
 fn begin_from_album(tab: BrowserTab, button: Str) {
   wakes = Speaker.wake.calls.size
-  reopen_newest(tab)
+  reload_to_mirror(tab)
   tab.click(button)
   expect Speaker.wake.calls.size > wakes
 }
@@ -115,8 +107,7 @@ fn notes_of_flight(tab: BrowserTab) -> List<Note> {
 test "a shave or a lesson that's begun from the album sounds as usual, unless the sound is off"
     with test_tabs, Speaker = Listener {} {
   set_time_limit(10m)
-  tab = open_shop()
-  choose(tab, "Little Tuft")
+  tab = seat_tuft()
   flight = notes_of_flight(tab)
   expect flight.size == 141
   for is_on in [true, false] {
@@ -137,11 +128,11 @@ test "whichever of a mirror's buttons is pressed first, and however, no note com
   (is_saved, buttons, sounding) = each((false, 5, 3), (true, 4, 2))
   keys: List<Key> = if is_saved { [:right] } else { [:right, :down] }
   tab = open_shop()
-  album.stock(tab, [Entry(held(:tuft, keys), noon())])
+  stock(tab, [Entry(held(:tuft, keys), noon())])
   var heard = 0
   for number in 1..=buttons {
     (wakes, notes) = (Speaker.wake.calls.size, Speaker.play.calls.size)
-    reopen_newest(tab)
+    reload_to_mirror(tab)
     expect tab.count(css(".mirror > .row button")) == buttons
     button = css(".mirror > .row button:nth-child({number})")
     match number % 3 {

@@ -1,38 +1,18 @@
-import test_tabs { BrowserTab, becomes_true, css, open_blank_tab, wait }
-import ../app { choose, fly, hold, open_shop, reading }
+import test_tabs { BrowserTab, becomes_true, css, wait }
+import ../helpers/albums {
+  browse, file_name, listed, open_entry, open_newest, prepare_to_lose, stock, unkept,
+}
+import ../helpers/flying { choose, fly, hold, start_over }
+import ../helpers/replays { neglected_ticks, retouch }
+import ../helpers/scrolls { check_mirror, save_scroll }
+import ../helpers/tabs { open_shop, reload }
 import ../rules/booking
-import ../rules/customers { Regular }
 import ../rules/chair { Chair, held, let_the_master_finish }
+import ../rules/customers { Regular }
 import ../rules/entry { Entry, Label, noon }
 import ../rules/neck
-import ./mirror { check_mirror, save_scroll }
-import ./playback { go_to, neglected_ticks, take_up }
 
 with test_tabs
-
-pub fn file_name(number: Int) -> Text { "album/{number.zero_pad(9)}-test" }
-
-// Puts these in the album, oldest first, as if from an earlier visit.
-pub fn stock(tab: BrowserTab, entries: [Entry]) {
-  for i, entry in entries { tab.store_file(file_name(i + 1), entry.to_file()) }
-}
-
-// Opens the album, and returns what its entries say, leaving out the dates.
-pub fn browse(tab: BrowserTab) -> List<Text> {
-  tab.click("The album")
-  expect becomes_true(5s, () => tab.count(css(".album ol")) == 1)
-  listed(tab)
-}
-
-pub fn listed(tab: BrowserTab) -> List<Text> {
-  tab.texts(css(".album li")).map(it => Text(it.cut_text(" Feb ").0.cut_text(" Mar ").0))
-}
-
-// The first entry is number 1.
-pub fn open_entry(tab: BrowserTab, number: Int) {
-  tab.click(css(".album li:nth-child({number}) button"))
-  expect becomes_true(5s, () => not tab.is_visible("Opening it…"))
-}
 
 test "a shave goes into the album as it ends, and opens again without adding an entry or a record" {
   set_time_limit(10m)
@@ -45,13 +25,11 @@ test "a shave goes into the album as it ends, and opens again without adding an 
   // The first try is abandoned, and the reload comes during the second's farewell.
   choose(tab, "Little Tuft")
   hold(tab, "down", 2s)
-  tab.click("Pause")
-  tab.click("Start over")
+  start_over(tab)
   fly(tab, edit shave, [:right], 70)
   wait(1s)
   tab.store(:local, "best-shaves", none)
-  tab.reload()
-  tab.set_frame_rate(4)
+  reload(tab)
   entries = browse(tab)
   expect entries == ["Little Tuft Neck 17% whole, {shave.hair.tail.size} strokes"]
   expect tab.has_text(css(".album small"), "Mar 1, 2027") and tab.count(css(".album img")) == 1
@@ -70,15 +48,6 @@ fn saved_by_master(regular: Regular) -> Chair {
   chair
 }
 
-// Takes up the shave in the mirror at this second.
-fn retouch(tab: BrowserTab, second: Int, last_tick: Int) {
-  tab.click("Watch it again")
-  tab.click("Pause")
-  go_to(tab, second, last_tick)
-  take_up(tab)
-  expect tab.is_visible("The razor is yours again")
-}
-
 test "a retouched shave is a new entry, and the old one keeps its strokes" {
   set_time_limit(10m)
   earlier = held(:tuft, [:right, :down])
@@ -87,14 +56,12 @@ test "a retouched shave is a new entry, and the old one keeps its strokes" {
   var shave = copy retouched.shave
   tab = open_shop()
   stock(tab, [Entry(earlier, noon())])
-  _ = browse(tab)
-  open_entry(tab, 1)
+  open_newest(tab)
   retouch(tab, 5, earlier.shave.tick)
   fly(tab, edit shave, [:left], 65)
   wait(5s)
 
-  tab.reload()
-  tab.set_frame_rate(4)
+  reload(tab)
   expect browse(tab) == [
     "Little Tuft Retouched Neck {neck.percent_sound(shave.damage)}% whole, {shave.hair.tail.size} strokes",
     "Little Tuft Neck 0% whole, 33 strokes",
@@ -113,8 +80,7 @@ test "a retouched shave sets no record, but one that's taken up at the very star
   tab = open_shop()
   tab.store(:local, "best-shaves", "\{\"percents\": \{\"Auntie Sleet\": 60}}")
   stock(tab, [Entry(saved_by_master(:sleet), noon())])
-  _ = browse(tab)
-  open_entry(tab, 1)
+  open_newest(tab)
   retouch(tab, 84, 85 * 60)
   hold(tab, "up", 7s)
   expect tab.is_visible("You saved Auntie Sleet") and tab.is_visible("Retouched")
@@ -122,8 +88,7 @@ test "a retouched shave sets no record, but one that's taken up at the very star
   tab.click("Next customer")
   expect tab.texts(css(".seal")) == ["60%"]
 
-  _ = browse(tab)
-  open_entry(tab, 1)
+  open_newest(tab)
   retouch(tab, 0, 85 * 60)
   var shave = booking.book(Regular.sleet.customer())
   fly(tab, edit shave, [:up], 5)
@@ -166,8 +131,7 @@ test "a stranger flown by keys and pointer is the same after a reload and any ju
   expect not tab.is_visible("Not one lock was cut, so there's no tail to see.")
   first = save_scroll(tab)
 
-  tab.reload()
-  tab.set_frame_rate(4)
+  reload(tab)
   expect browse(tab).size == 1
   open_entry(tab, 1)
   tab.click("Watch it again")
@@ -185,13 +149,6 @@ test "a stranger flown by keys and pointer is the same after a reload and any ju
   tab.click("Pause")
   tab.click("Back to the shop")
   expect browse(tab).size == 1
-}
-
-// Little Tuft's neglect is the newest entry, and this gets ready to lose him again from 55 s.
-pub fn prepare_to_lose(tab: BrowserTab) {
-  _ = browse(tab)
-  open_entry(tab, 1)
-  retouch(tab, 55, neglected_ticks)
 }
 
 // Two saves of Little Tuft with 80%, which have 1 and 2 strokes, and then 18 losses.
@@ -241,7 +198,6 @@ test "two tabs that finish at the same moment both keep their shaves, and a thir
 }
 
 const unopened = "This shave can't be opened."
-pub const unkept = "This shave wasn't kept, since the browser won't store it."
 
 test "an entry that's damaged, or plays out differently, says so, and the others still open" {
   set_time_limit(10m)
@@ -253,8 +209,7 @@ test "an entry that's damaged, or plays out differently, says so, and the others
   tab.store(:local, "best-shaves", "\{\"percents\": \{\"Auntie Sleet\": 60}}")
   stock(tab, [Entry(saved_by_master(:rime), noon()), lost, lost, altered])
   tab.store_file(file_name(2), damaged)
-  tab.reload()
-  tab.set_frame_rate(4)
+  reload(tab)
   expect browse(tab)[..3] == [loss, loss, unopened]
   open_entry(tab, 1)
   expect listed(tab)[..3] == [unopened, loss, unopened]
@@ -294,12 +249,7 @@ test "on an upright phone, a finger opens the oldest entry, and slides a scroll 
   set_time_limit(10m)
   (width, height, is_calm) = each((390, 800, false), (320, 568, true))
   lost = Entry(held(:tuft, [:up]), noon())
-  tab = open_blank_tab()
-  tab.add_touch_screen()
-  tab.resize(width, height)
-  tab.set_reduced_motion(is_calm)
-  tab.visit("/")
-  tab.set_frame_rate(4)
+  tab = open_shop(width: width, height: height, has_touch: true, is_calm: is_calm)
   stock(tab, [Entry(held(:hoarfrost, [:down, :left]), noon())] + List.filled(19, lost))
   tab.tap("The album")
   expect becomes_true(5s, () => listed(tab).size == 20)

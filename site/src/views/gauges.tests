@@ -1,6 +1,9 @@
-import math { pi }
-import test_tabs { BoundingBox, BrowserTab, TestColor, becomes_true, css, open_blank_tab, wait }
-import ../app { choose, fly, hold, open_shop, reading }
+import test_tabs { BoundingBox, BrowserTab, TestColor, becomes_true, css, wait }
+import ../helpers/albums { open_newest, stock }
+import ../helpers/flying { choose, fly, follow_lesson, hold, reading, seat_tuft, start_lesson }
+import ../helpers/layout { barber_boxes, check_barber_is_clear, windows }
+import ../helpers/replays { take_up }
+import ../helpers/tabs { frames_per_second, one_frame, open_shop }
 import ../paint/camera
 import ../paint/tail { role_shown }
 import ../rules/anatomy
@@ -8,12 +11,10 @@ import ../rules/booking
 import ../rules/chair { held }
 import ../rules/customers { Regular }
 import ../rules/entry { Entry, noon }
-import ../rules/geometry { Point, direction, point, turned }
+import ../rules/geometry { Point, point, turned }
 import ../rules/hair
 import ../rules/master { Master }
 import ../rules/shave { Shave }
-import ./album
-import ./playback
 
 with test_tabs
 
@@ -28,8 +29,7 @@ test "after 49 seconds of neglect, each gauge shows the state that the comet is 
   set_time_limit(5m)
   var shave = booking.book(Regular.tuft.customer())
   for _ in 0..49 * 60 { shave.advance(anatomy.up(shave.razor.position)) }
-  tab = open_shop()
-  choose(tab, "Little Tuft")
+  tab = seat_tuft()
   hold(tab, "up", 49s)
 
   expect reading(tab, "Neck") == "{100 - shave.damage / 1200}% whole"
@@ -42,13 +42,11 @@ test "after 49 seconds of neglect, each gauge shows the state that the comet is 
 test "the customer only asks for the red to be cut while some lock is red" {
   set_time_limit(5m)
   var shave = booking.book(Regular.tuft.customer()), barber = Master(), requests = 0, evens = 0
-  tab = open_shop()
-  choose(tab, "Little Tuft")
-  tab.click("Pause")
-  tab.click("Watch the master")
-  for _ in 0..4 * 30 {
-    wait(250ms)
-    for _ in 0..15 { shave.advance(barber.steer(shave)) }
+  tab = seat_tuft()
+  start_lesson(tab)
+  for _ in 0..frames_per_second * 30 {
+    wait(one_frame)
+    follow_lesson(edit shave, edit barber)
     has_red = shave.hair.locks.any(lock => lock.role(shave.hair.spin()) == :driving)
     if not has_red { evens += 1 }
     if tab.has_text(css(".customer"), "the red") {
@@ -72,35 +70,9 @@ test "on a phone that's held sideways, the customer's remark doesn't hide the ra
     .overlaps(BoundingBox { x: at.x, y: at.y, width: 1, height: 1 })
 }
 
-// Where the barber may be in the window: at any height, while the camera lags in any direction.
-fn barber_boxes(window: Point) -> List<BoundingBox> {
-  var boxes = List<BoundingBox>()
-  for altitude in -250..=750 by 50 {
-    for way in 0..8 {
-      at = anatomy.head.at(-pi / 2.0, F64(altitude))
-      lens = camera.chasing(at + direction(F64(way) * pi / 4.0) * 75.0, 0, 0)
-      (middle, size) = (lens.on_screen(at, window), 110.0 * lens.zoom(window))
-      boxes.push(BoundingBox {
-        x: middle.x - size / 2.0,
-        y: middle.y - size / 2.0,
-        width: size,
-        height: size,
-      })
-    }
-  }
-
-  boxes
-}
-
-const windows = [
-  (320, 568), (375, 550), (390, 800), (600, 900), (768, 1024), (568, 320), (667, 340), (844, 390),
-  (800, 600), (1280, 720),
-]
-
 test "in a window of any shape, the barber is in view, with nothing over him" {
   set_time_limit(5m)
-  tab = open_shop()
-  choose(tab, "Little Tuft")
+  tab = seat_tuft()
   tab.key_down("up")
 
   // This is the longest remark. The pause keeps it up.
@@ -111,17 +83,12 @@ test "in a window of any shape, the barber is in view, with nothing over him" {
 
 test "on a touch screen of any shape, Fold is clear of the barber and of the instructions" {
   set_time_limit(5m)
-  tab = open_blank_tab()
-  tab.add_touch_screen()
-  tab.resize(800, 600)
-  tab.visit("/")
-  tab.set_frame_rate(4)
-  album.stock(tab, [Entry(held(:tuft, [:up]), noon())])
+  tab = open_shop(has_touch: true)
+  stock(tab, [Entry(held(:tuft, [:up]), noon())])
   if each(false, true) {
-    _ = album.browse(tab)
-    album.open_entry(tab, 1)
+    open_newest(tab)
     tab.click("Watch it again")
-    playback.take_up(tab)
+    take_up(tab)
   } else {
     choose(tab, "Little Tuft")
     expect tab.is_visible("Hold Space or “Fold” to cut nothing.")
@@ -133,17 +100,6 @@ test "on a touch screen of any shape, Fold is clear of the barber and of the ins
     expect button.x + button.width <= F64(width) and button.y + button.height <= F64(height)
     expect not button.overlaps(tab.bounding_box(css(".briefing")))
     expect not barber_boxes(point(F64(width), F64(height))).any(box => button.overlaps(box))
-  }
-}
-
-pub fn check_barber_is_clear(tab: BrowserTab) {
-  for (width, height) in windows {
-    tab.resize(width, height)
-    covers = tab.bounding_boxes(css(".overlay :is(canvas, p, dl, button, .reel)"))
-    expect covers.all(it => it.x + it.width <= F64(width) and it.y + it.height <= F64(height))
-    for box in barber_boxes(point(F64(width), F64(height))) {
-      expect box.y >= 0.0 and not covers.any(cover => cover.overlaps(box))
-    }
   }
 }
 
@@ -232,19 +188,18 @@ test "on the chart, the red locks fade to gray over half a second once the hairc
   var barber = Master()
   var frames: List<Shave> = [shave]
   while not hair.is_even(shave.hair.spin()) {
-    for _ in 0..15 { shave.advance(barber.steer(shave)) }
+    follow_lesson(edit shave, edit barber)
     frames.push(shave)
   }
 
   tab = seat_calmly("Little Tuft")
-  tab.click("Pause")
-  tab.click("Watch the master")
-  wait(250ms * (frames.size - 2))
+  start_lesson(tab)
+  wait(one_frame * (frames.size - 2))
   full = redness(tab, frames[frames.size - 2])
-  wait(250ms)
+  wait(one_frame)
   half = redness(tab, shave)
   tab.press("escape")
-  wait(250ms)
+  wait(one_frame)
 
   // Vermilion has 152, but the chart's lines are too thin to cover a pixel exactly.
   expect full > 135.0 and (half / full).is_near(0.5, 0.05) and redness(tab, shave) < 20.0

@@ -1,70 +1,22 @@
 import test_tabs { BrowserTab, becomes_true, css, wait }
-import ../app { choose, fly, fly_frames, hold, is_in_window, is_inside, open_shop, reading }
+import ../helpers/albums { open_newest, prepare_to_lose, stock, unkept }
+import ../helpers/flying { choose, finish, fly, fly_frames, hold, reading, seat_tuft, start_lesson }
+import ../helpers/layout { is_in_window, is_inside }
+import ../helpers/scrolls { check_mirror, save_scroll }
+import ../helpers/tabs { one_frame, open_shop }
 import ../rules/apprentice { Key, keys_toward }
 import ../rules/booking
 import ../rules/chair { held }
 import ../rules/customers { Regular }
 import ../rules/entry { Entry, noon }
-import ../rules/hair { Clipping }
-import ../rules/shave { Shave }
-import ./album
-import ./picture { Picture }
 
 with test_tabs
-
-// Saves the scroll, and checks at 200 places that the file has the very pixels that are on show.
-pub fn save_scroll(tab: BrowserTab) -> Picture {
-  (canvas, earlier) = (css("#scroll"), tab.downloads().size)
-  tab.click("Save the scroll")
-  wait(1s)
-  saved = Picture(tab.downloads()[earlier].body)
-  expect tab.attribute(canvas, "width") == "{saved.width}"
-  expect tab.attribute(canvas, "height") == "{saved.height}"
-
-  box = tab.bounding_box(canvas)
-  (across, down) = (box.width / F64(saved.width), box.height / F64(saved.height))
-  for i in 1..=200 {
-    (x, y) = (i * saved.width / 201, i * 77 % 201 * saved.height / 201)
-    expect saved.color_at(x, y)
-      == tab.color_at(canvas, (F64(x) + 0.5) * across, (F64(y) + 0.5) * down)
-  }
-
-  saved
-}
-
-fn check_legend(tab: BrowserTab, cuts: [Clipping]) {
-  expect tab.texts(css("li")) == [
-    "{cuts.count(it => it.role == :driving)} red, which slowed the spin",
-    "{cuts.count(it => it.role == :braking)} blue, which sped it up",
-    "{cuts.count(it => it.role == :resting)} gray, from an even head",
-  ]
-}
-
-// The mirror shows this shave's tail and nothing else, in words and in the picture.
-pub fn check_mirror(tab: BrowserTab, shave: Shave, is_retouched: Bool = false) {
-  expect tab.name_of(css("#scroll")) == "A tail of {shave.hair.tail.size} strokes"
-  check_legend(tab, shave.hair.tail)
-  saved = save_scroll(tab)
-  tail.check_all_seen(saved, shave)
-  tail.check_strokes(saved, shave)
-  tail.check_no_stray_ink(saved, shave)
-  expect tab.is_visible("Retouched") == is_retouched
-  expect tail.is_marked_retouched(saved) == is_retouched
-}
-
-// Holds the keys until the shave is over, and then waits out the farewell and the scroll's tour.
-pub fn finish(tab: BrowserTab, edit shave: Shave, keys: [Key]) {
-  fly(tab, edit shave, keys, shave.comet.customer.seconds)
-  wait(16s)
-}
 
 test "the master saves a comet, and the scroll shows his cuts in order" {
   set_time_limit(5m)
   ending = booking.rehearse(booking.book(Regular.tuft.customer()))
-  tab = open_shop()
-  choose(tab, "Little Tuft")
-  tab.click("Pause")
-  tab.click("Watch the master")
+  tab = seat_tuft()
+  start_lesson(tab)
 
   // The player's keys can't jog his elbow.
   hold(tab, "left", 72s)
@@ -127,10 +79,8 @@ test "on the player's turn, during a lesson or after it, the tail has none of th
   set_time_limit(10m)
   (lesson, is_over) = each((20s, false), (76s, true))
   var shave = booking.book(Regular.tuft.customer())
-  tab = open_shop()
-  choose(tab, "Little Tuft")
-  tab.click("Pause")
-  tab.click("Watch the master")
+  tab = seat_tuft()
+  start_lesson(tab)
   wait(lesson)
   expect tab.is_visible("The master saved Little Tuft") == is_over
 
@@ -170,8 +120,7 @@ test "the strokes of a young cowlick show on the scroll, down to the shortest th
 
 test "a neglected comet comes apart, and can be tried again" {
   set_time_limit(5m)
-  tab = open_shop()
-  choose(tab, "Little Tuft")
+  tab = seat_tuft()
   hold(tab, "up", 55s)
   expect tab.count(css(".urgent[data-name=Spin]")) == 1 and reading(tab, "Neck") != "100% whole"
   hold(tab, "up", 15s)
@@ -200,8 +149,7 @@ fn check_show_all(tab: BrowserTab, width: Int, height: Int) {
 
 test "in a low, wide window the scroll rests wholly in view, and on an upright phone it rests tall" {
   set_time_limit(10m)
-  tab = open_shop()
-  choose(tab, "Little Tuft")
+  tab = seat_tuft()
   tab.key_down("right")
   hold(tab, "down", 64s)
   for (width, height) in [(568, 320), (844, 340), (844, 390), (1366, 657)] {
@@ -234,22 +182,21 @@ test "in a window of any shape, Show all shows all of a scroll, which is how it 
   tab = open_shop()
   tab.set_reduced_motion(true)
   chair = if is_short { held(:tuft, [:up]) } else { held(:hoarfrost, [:down, :left]) }
-  album.stock(tab, [Entry(chair, noon())])
+  stock(tab, [Entry(chair, noon())])
   if is_short {
     tab.set_storage_full(true)
-    album.prepare_to_lose(tab)
+    prepare_to_lose(tab)
     hold(tab, "up", 16s)
-    expect tab.is_visible("Retouched") and tab.is_visible(album.unkept)
+    expect tab.is_visible("Retouched") and tab.is_visible(unkept)
   } else {
-    _ = album.browse(tab)
-    album.open_entry(tab, 1)
+    open_newest(tab)
     expect tail.size_for(chair.shave).x > 3900.0
   }
 
   for width in widths {
     for height in heights {
       tab.resize(width, height)
-      wait(250ms)
+      wait(one_frame)
 
       // The mirror opens with the focus on this button, which scrolls it into view.
       tab.focus(css(".zoomable-frame"))
@@ -262,8 +209,7 @@ test "in a window of any shape, Show all shows all of a scroll, which is how it 
 
 test "the farewell can't be paused, and leads to a mirror whose scroll is as long as its tail" {
   set_time_limit(5m)
-  tab = open_shop()
-  choose(tab, "Little Tuft")
+  tab = seat_tuft()
   hold(tab, "up", 65s)
   expect not tab.is_disabled("Pause")
   hold(tab, "up", 1s)
@@ -287,8 +233,7 @@ test "the farewell can't be paused, and leads to a mirror whose scroll is as lon
 
 test "a click on the scroll stops its tour where it is" {
   set_time_limit(5m)
-  tab = open_shop()
-  choose(tab, "Little Tuft")
+  tab = seat_tuft()
   for key in ["right", "down"] { tab.key_down(key) }
   expect becomes_true(70s, () => tab.is_visible("Save the scroll"))
   wait(2s)

@@ -1,5 +1,7 @@
 import test_tabs { BrowserTab, css, wait }
-import ../app { choose, is_in_window, is_inside, open_phone }
+import ../helpers/flying { choose }
+import ../helpers/layout { is_in_window, is_inside }
+import ../helpers/tabs { open_phone }
 
 with test_tabs
 

@@ -1,5 +1,9 @@
 import test_tabs { BrowserTab, css, role, wait }
-import ../app { choose, fly, hold, open_shop, reading }
+import ../helpers/albums { browse }
+import ../helpers/flying { finish, fly, hold, reading, seat_tuft, start_lesson, start_over }
+import ../helpers/layout { check_barber_is_clear }
+import ../helpers/replays { go_to, neglected_ticks, now, take_up, x_of }
+import ../helpers/scrolls { check_mirror }
 import ../rules/apprentice
 import ../rules/booking
 import ../rules/customers { Regular }
@@ -7,19 +11,14 @@ import ../rules/hair { Role }
 import ../rules/master { Master }
 import ../rules/neck
 import ../rules/words
-import ./album { browse }
-import ./gauges { check_barber_is_clear }
-import ./mirror { check_mirror, finish }
 
 with test_tabs
 
 test "a lesson plays again as it was flown, can be paused or left, and ends at its mirror" {
   set_time_limit(10m)
   var shave = booking.book(Regular.tuft.customer()), barber = Master()
-  tab = open_shop()
-  choose(tab, "Little Tuft")
-  tab.click("Pause")
-  tab.click("Watch the master")
+  tab = seat_tuft()
+  start_lesson(tab)
   wait(76s)
   tab.click("Watch it again")
   wait(2s)
@@ -54,27 +53,9 @@ test "a lesson plays again as it was flown, can be paused or left, and ends at i
   expect browse(tab) == []
 }
 
-fn x_of(tab: BrowserTab, second: Int, last_tick: Int) -> F64 {
-  tab.bounding_box(css(".timeline")).width * F64(60 * second) / F64(last_tick)
-}
-
-fn now(tab: BrowserTab) -> Text { tab.texts(css(".now")).join("") }
-
-// Presses on the timeline of a shave that lasted this long.
-pub fn go_to(tab: BrowserTab, second: Int, last_tick: Int) {
-  tab.point_at(css(".timeline"), x_of(tab, second, last_tick) + 0.2, 20)
-  tab.pointer_down()
-  tab.pointer_up()
-  expect now(tab) == "{second} s"
-}
-
-// Little Tuft lasts this long if Up is held throughout.
-pub const neglected_ticks = 3908
-
-// Pauses the replay of that shave.
-pub fn replay_neglect() -> BrowserTab {
-  tab = open_shop()
-  choose(tab, "Little Tuft")
+// Holds Up all through Little Tuft's shave, and pauses its replay.
+fn replay_neglect() -> BrowserTab {
+  tab = seat_tuft()
   hold(tab, "up", 71s)
   expect tab.is_visible("Little Tuft came apart")
   tab.click("Watch it again")
@@ -143,8 +124,7 @@ test "the timeline has the spin against the safe spin, and each cut in its strok
     spins.push(shave.hair.spin())
   }
 
-  tab = open_shop()
-  choose(tab, "Little Tuft")
+  tab = seat_tuft()
   hold(tab, "right", 76s)
   tab.click("Watch it again")
   cuts = shave.hair.tail
@@ -165,12 +145,6 @@ test "the timeline has the spin against the safe spin, and each cut in its strok
     (tick, height) = (x.to_int() else 0, (y else "").to_float() else 99.0)
     expect (height / top).is_near(F64(spins[tick - 1]) / 4_400_000.0, 0.01) and height.abs() < 50.0
   }
-}
-
-pub fn take_up(tab: BrowserTab, button: Str = "Take it from here") {
-  tab.click(button)
-  expect tab.is_visible("The master is rehearsing…")
-  wait(250ms)
 }
 
 test "where the master can't save the comet, the page offers an earlier moment, and waits there" {
@@ -200,16 +174,14 @@ test "where the master can't save the comet, the page offers an earlier moment, 
   take_up(tab)
   expect tab.is_visible("The master would leave 32% of the neck.")
 
-  tab.click("Pause")
-  tab.click("Start over")
+  start_over(tab)
   expect tab.is_visible("Little Tuft is in the chair") and reading(tab, "Orbit") == "70 s to go"
 }
 
 test "a retouched scroll has the strokes up to the moment and then the new ones, and says so" {
   set_time_limit(10m)
   var shave = booking.book(Regular.tuft.customer())
-  tab = open_shop()
-  choose(tab, "Little Tuft")
+  tab = seat_tuft()
   fly(tab, edit shave, [:right, :down], 5)
   var given_up = copy shave
   fly(tab, edit given_up, [:right, :down], 65)
@@ -261,10 +233,8 @@ test "playing on or going back to the mirror withdraws the master's offer" {
 
 test "My turn, in a lesson's replay, seats the customer afresh" {
   set_time_limit(5m)
-  tab = open_shop()
-  choose(tab, "Little Tuft")
-  tab.click("Pause")
-  tab.click("Watch the master")
+  tab = seat_tuft()
+  start_lesson(tab)
   wait(76s)
   tab.click("Watch it again")
   wait(10s)

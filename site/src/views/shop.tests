@@ -1,5 +1,6 @@
 import test_tabs { css, wait }
-import ../app { choose, hold, open_shop, reading }
+import ../helpers/flying { choose, hold, reading }
+import ../helpers/tabs { open_shop, reload }
 
 with test_tabs
 
@@ -15,7 +16,7 @@ test "saving a customer earns a seal, which outlasts a reload, and only a better
   hold(tab, "right", 76s)
   expect tab.is_visible("You saved Little Tuft")
   expect tab.is_visible("Past the sun, with the neck 17% whole.")
-  tab.reload()
+  reload(tab)
   expect tab.texts(css("li:first-child .seal")) == [seal] and tab.count(css(".seal")) == 1
 }
 

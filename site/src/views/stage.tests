@@ -1,6 +1,10 @@
 import math { pi }
 import test_tabs { BrowserTab, TestColor, becomes_true, css, wait }
-import ../app { choose, fly_frames, hold, open_shop, reading }
+import ../helpers/flying {
+  choose, fly_frames, follow_lesson, hold, let_camera_settle, reading, seat_tuft, start_lesson,
+  start_over,
+}
+import ../helpers/tabs { one_frame, open_shop, ticks_per_frame }
 import ../paint/camera
 import ../paint/collar
 import ../paint/tail { role_shown }
@@ -17,19 +21,12 @@ with test_tabs
 
 fn color_at(tab: BrowserTab, at: Point) -> TestColor { tab.color_at(css("#stage"), at.x, at.y) }
 
-// Little Tuft turns clockwise, so the night comes to meet a razor that flies to the right.
-fn seat_tuft() -> BrowserTab {
-  tab = open_shop()
-  choose(tab, "Little Tuft")
-  wait(8s)
-  tab
-}
-
 test "the locks that push with the spin are red, the others are blue, and the gauge has their sum" {
   set_time_limit(120s)
   shave = booking.book(Regular.tuft.customer())
   spin = shave.hair.locks.sum(lock => lock.leverage * lock.length)
   tab = seat_tuft()
+  let_camera_settle()
   expect reading(tab, "Spin") == "A turn in {(32.0 * 4_400_000.0 / F64(spin)).round()} s"
 
   lens = camera.chasing(shave.razor.position, 0, 0)
@@ -52,7 +49,7 @@ test "Professor Rime's cowlicks, at 13 paces, can be seen as soon as he sits dow
   shave = booking.book(Regular.rime.customer())
   tab = open_shop()
   choose(tab, "Professor Rime")
-  wait(8s)
+  let_camera_settle()
   lens = camera.chasing(shave.razor.position, 0, 0)
   cowlicks = shave.comet.follicles.filter(it => it.is_cowlick)
   expect cowlicks.map(it => it.first_lock.length / 100) == [13, 13]
@@ -105,8 +102,8 @@ test "wherever the sun stands, the sky is dark where it's night and not where it
   far_out = List.filled_by(8, i => direction(F64(i) * pi / 4.0).times(point(1150, 1450)))
   var shave = booking.book(Regular.hoarfrost.customer()), barber = Master(), bearings = Set<Int>()
   while bearings.size < 48 {
-    wait(250ms)
-    for _ in 0..15 { shave.advance(barber.steer(shave)) }
+    wait(one_frame)
+    follow_lesson(edit shave, edit barber)
     expect shave.outcome() is none
     bearing = (angle_of(shave.sunward()) * 24.0 / pi).floor().to_int_clamped(-24, 23)
     if bearings.has(bearing) { continue }
@@ -151,6 +148,7 @@ test "a whole neck has no cracks, and they reach farther in from both sides as i
   set_time_limit(5m)
   var shave = booking.book(Regular.tuft.customer())
   tab = seat_tuft()
+  let_camera_settle()
   neglect_until(tab, edit shave, 100)
   expect cracked_places(tab, shave) == []
   neglect_until(tab, edit shave, 75)
@@ -167,10 +165,12 @@ test "a whole neck has no cracks, and they reach farther in from both sides as i
   expect not worse.has(0.0)
 }
 
+// Little Tuft turns clockwise, so the night comes to meet a razor that flies to the right.
 test "the keys fly right into the night, or left with the day" {
   set_time_limit(120s)
   (key, light) = each(("right", "In the shade"), ("d", "In the shade"), ("left", "In the sun"))
   tab = seat_tuft()
+  let_camera_settle()
   hold(tab, key, 7s)
   expect reading(tab, "Blade") == light
 }
@@ -178,6 +178,7 @@ test "the keys fly right into the night, or left with the day" {
 test "the razor follows the pointer, but only while it's pressed" {
   set_time_limit(120s)
   tab = seat_tuft()
+  let_camera_settle()
   tab.point_at(css("#stage"), 500, 170)
   wait(1s)
   expect tab.is_visible("Little Tuft is in the chair")
@@ -194,6 +195,7 @@ test "the razor follows the pointer, but only while it's pressed" {
 test "a finger steers too" {
   set_time_limit(120s)
   tab = seat_tuft()
+  let_camera_settle()
   tab.finger_down(css("#stage"), 770, 220)
   expect becomes_true(7s, () => reading(tab, "Blade") == "In the shade")
 }
@@ -201,6 +203,7 @@ test "a finger steers too" {
 test "a finger goes on steering after another has brushed the screen" {
   set_time_limit(120s)
   tab = seat_tuft()
+  let_camera_settle()
   tab.finger_down(css("#stage"), 770, 220)
   tab.finger_down(css("#stage"), 30, 220, finger: 2)
   tab.finger_up(finger: 2)
@@ -210,6 +213,7 @@ test "a finger goes on steering after another has brushed the screen" {
 test "whichever of three fingers are lifted, the latest that's left down steers" {
   set_time_limit(5m)
   tab = seat_tuft()
+  let_camera_settle()
   orders: List<List<Int>> = [[1], [2], [3], [1, 2], [3, 1], [2, 3], [2, 3, 1]]
   for lifted in orders {
     left_down = [1, 2, 3].filter(finger => not lifted.has(finger))
@@ -224,8 +228,7 @@ test "whichever of three fingers are lifted, the latest that's left down steers"
     expect becomes_true(7s, () => reading(tab, "Blade") == "In the shade")
       == not left_down.is_empty()
     for finger in left_down { tab.finger_up(finger: finger) }
-    tab.click("Pause")
-    tab.click("Start over")
+    start_over(tab)
     wait(2s)
   }
 }
@@ -261,14 +264,13 @@ test "gray locks stand out against the night" {
   var shave = booking.book(Regular.sleet.customer()), barber = Master()
   while gray_locks_at_night(shave).size < 6 {
     expect shave.outcome() is none
-    for _ in 0..15 { shave.advance(barber.steer(shave)) }
+    follow_lesson(edit shave, edit barber)
   }
 
   tab = open_shop()
   choose(tab, "Auntie Sleet")
-  tab.click("Pause")
-  tab.click("Watch the master")
-  wait(250ms * (shave.tick / 15))
+  start_lesson(tab)
+  wait(one_frame * (shave.tick / ticks_per_frame))
 
   // The pause lets the camera settle. The night has a lightness of about 60.
   tab.press("escape")
