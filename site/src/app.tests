@@ -1,5 +1,6 @@
 import test_tabs { css, wait }
 import ./helpers/flying { choose, hold, reading, seat_tuft, start_over }
+import ./helpers/layout { is_in_window }
 import ./helpers/tabs { open_shop, reload }
 
 with test_tabs
@@ -62,8 +63,7 @@ test "on a phone, every customer is in view, and the instructions leave the butt
   set_time_limit(120s)
   tab = open_shop()
   tab.resize(390, 800)
-  last = tab.bounding_box("A stranger")
-  expect last.y + last.height < 800.0 and last.x + last.width < 390.0
+  expect is_in_window(tab.bounding_box("A stranger"), 390, 800)
   choose(tab, "Little Tuft")
   briefing = tab.bounding_box(css(".briefing"))
   expect briefing.y + briefing.height < tab.bounding_box("Pause").y

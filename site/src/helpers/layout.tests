@@ -5,12 +5,14 @@ import ../paint/camera
 import ../rules/anatomy
 import ../rules/geometry { Point, direction, point }
 
-// Half a pixel is allowed for rounding.
-pub fn is_inside(box: BoundingBox, outer: BoundingBox) -> Bool {
-  box.x > outer.x - 0.5
-    and box.y > outer.y - 0.5
-    and box.x + box.width < outer.x + outer.width + 0.5
-    and box.y + box.height < outer.y + outer.height + 0.5
+// A box that just fills another may stick out by this many pixels.
+pub const rounding = 0.5
+
+pub fn is_inside(box: BoundingBox, outer: BoundingBox, slack: F64 = 0.0) -> Bool {
+  box.x >= outer.x - slack
+    and box.y >= outer.y - slack
+    and box.x + box.width <= outer.x + outer.width + slack
+    and box.y + box.height <= outer.y + outer.height + slack
 }
 
 pub fn is_in_window(box: BoundingBox, width: Int, height: Int) -> Bool {
@@ -46,9 +48,9 @@ pub fn check_barber_is_clear(tab: BrowserTab) {
   for (width, height) in windows {
     tab.resize(width, height)
     covers = tab.bounding_boxes(css(".overlay :is(canvas, p, dl, button, .reel)"))
-    expect covers.all(it => it.x + it.width <= F64(width) and it.y + it.height <= F64(height))
+    expect covers.all(it => is_in_window(it, width, height))
     for box in barber_boxes(point(F64(width), F64(height))) {
-      expect box.y >= 0.0 and not covers.any(cover => cover.overlaps(box))
+      expect is_in_window(box, width, height) and not covers.any(cover => cover.overlaps(box))
     }
   }
 }

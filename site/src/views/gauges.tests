@@ -1,7 +1,7 @@
 import test_tabs { BoundingBox, BrowserTab, TestColor, becomes_true, css, wait }
 import ../helpers/albums { open_newest, stock }
 import ../helpers/flying { choose, fly, follow_lesson, hold, reading, seat_tuft, start_lesson }
-import ../helpers/layout { barber_boxes, check_barber_is_clear, windows }
+import ../helpers/layout { barber_boxes, check_barber_is_clear, is_in_window, windows }
 import ../helpers/replays { take_up }
 import ../helpers/tabs { frames_per_second, one_frame, open_shop }
 import ../paint/camera
@@ -97,7 +97,7 @@ test "on a touch screen of any shape, Fold is clear of the barber and of the ins
   for (width, height) in windows[..] + [(901, 600), (1081, 600)] {
     tab.resize(width, height)
     button = tab.bounding_box("Fold")
-    expect button.x + button.width <= F64(width) and button.y + button.height <= F64(height)
+    expect is_in_window(button, width, height)
     expect not button.overlaps(tab.bounding_box(css(".briefing")))
     expect not barber_boxes(point(F64(width), F64(height))).any(box => button.overlaps(box))
   }

@@ -1,7 +1,7 @@
 import test_tabs { BrowserTab, becomes_true, css, wait }
 import ../helpers/albums { open_newest, prepare_to_lose, stock, unkept }
 import ../helpers/flying { choose, finish, fly, fly_frames, hold, reading, seat_tuft, start_lesson }
-import ../helpers/layout { is_in_window, is_inside }
+import ../helpers/layout { is_in_window, is_inside, rounding }
 import ../helpers/scrolls { check_mirror, save_scroll }
 import ../helpers/tabs { one_frame, open_shop }
 import ../rules/apprentice { Key, keys_toward }
@@ -26,8 +26,7 @@ test "the master saves a comet, and the scroll shows his cuts in order" {
   expect tab.is_visible("Past the sun, with the neck {100 - ending.damage / 1200}% whole.")
 
   // After the tour, the entire scroll is in the window.
-  box = tab.bounding_box(css("#scroll"))
-  expect box.x >= 0.0 and box.x + box.width <= 800.0
+  expect is_in_window(tab.bounding_box(css("#scroll")), 800, 600)
 
   check_mirror(tab, ending)
   expect tab.downloads().map(file => file.name) == ["The tail of Little Tuft.png"]
@@ -135,7 +134,7 @@ test "a neglected comet comes apart, and can be tried again" {
 fn is_scroll_whole(tab: BrowserTab, width: Int, height: Int) -> Bool {
   scroll = tab.bounding_box(css("#scroll"))
   scroll.height > 30.0
-    and is_inside(scroll, tab.bounding_box(css(".painting")))
+    and is_inside(scroll, tab.bounding_box(css(".painting")), slack: rounding)
     and is_in_window(scroll, width, height)
 }
 

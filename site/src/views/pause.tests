@@ -1,6 +1,6 @@
 import test_tabs { BrowserTab, css, wait }
 import ../helpers/flying { choose }
-import ../helpers/layout { is_in_window, is_inside }
+import ../helpers/layout { is_in_window, is_inside, rounding }
 import ../helpers/tabs { open_phone }
 
 with test_tabs
@@ -22,7 +22,7 @@ fn check_menu(tab: BrowserTab, width: Int, height: Int) {
   expect is_inside(advice, menu) and advice.height > 70.0
   expect is_inside(tab.bounding_box(css("dialog li:first-child")), advice)
   tab.scroll_by(css("dialog ul"), 0, 1000)
-  expect is_inside(tab.bounding_box(css("dialog li:last-child")), advice)
+  expect is_inside(tab.bounding_box(css("dialog li:last-child")), advice, slack: rounding)
   tab.tap("Carry on")
   wait(750ms)
 }

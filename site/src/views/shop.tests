@@ -1,5 +1,6 @@
 import test_tabs { css, wait }
 import ../helpers/flying { choose, hold, reading }
+import ../helpers/layout { is_inside }
 import ../helpers/tabs { open_shop, reload }
 
 with test_tabs
@@ -57,7 +58,6 @@ test "the album is in view in the shop, on a laptop and on a phone" {
   tab = open_shop()
   for (width, height) in [(1280, 720), (800, 600), (390, 800)] {
     tab.resize(width, height)
-    (shop, album) = (tab.bounding_box(css(".shop")), tab.bounding_box("The album"))
-    expect album.y + album.height < shop.y + shop.height
+    expect is_inside(tab.bounding_box("The album"), tab.bounding_box(css(".shop")))
   }
 }
