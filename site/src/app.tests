@@ -1,7 +1,7 @@
-import test_tabs { css, wait }
+// Waiting for the player, pausing and carrying on. Other page tests are beside what they test.
+import test_tabs { wait }
 import ./helpers/flying { choose, hold, reading, seat_tuft, start_over }
-import ./helpers/layout { is_in_window }
-import ./helpers/tabs { open_shop, reload }
+import ./helpers/tabs { open_shop }
 
 with test_tabs
 
@@ -47,26 +47,6 @@ test "a key that's held into a pause doesn't start the next shave" {
   start_over(tab)
   wait(2s)
   expect reading(tab, "Orbit") == "70 s to go" and tab.is_visible("Little Tuft is in the chair")
-}
-
-test "the sound stays off after a reload" {
-  set_time_limit(120s)
-  tab = seat_tuft()
-  tab.click("Turn the sound off")
-  reload(tab)
-  choose(tab, "Little Tuft")
-  tab.click("Turn the sound on")
-  expect tab.is_visible("Turn the sound off")
-}
-
-test "on a phone, every customer is in view, and the instructions leave the buttons clear" {
-  set_time_limit(120s)
-  tab = open_shop()
-  tab.resize(390, 800)
-  expect is_in_window(tab.bounding_box("A stranger"), 390, 800)
-  choose(tab, "Little Tuft")
-  briefing = tab.bounding_box(css(".briefing"))
-  expect briefing.y + briefing.height < tab.bounding_box("Pause").y
 }
 
 test "the game stays paused if Escape is held a little too long" {

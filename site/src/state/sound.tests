@@ -153,3 +153,13 @@ test "whichever of a mirror's buttons is pressed first, and however, no note com
 
   expect heard == sounding
 }
+
+test "the sound stays off after a reload" with test_tabs {
+  set_time_limit(120s)
+  tab = seat_tuft()
+  tab.click("Turn the sound off")
+  reload(tab)
+  choose(tab, "Little Tuft")
+  tab.click("Turn the sound on")
+  expect tab.is_visible("Turn the sound off")
+}

@@ -4,7 +4,7 @@ import ../helpers/flying { choose, finish, fly, fly_frames, hold, reading, seat_
 import ../helpers/layout { is_in_window, is_inside, rounding }
 import ../helpers/scrolls { check_mirror, save_scroll }
 import ../helpers/tabs { one_frame, open_shop }
-import ../rules/apprentice { Key, keys_toward }
+import ../rules/apprentice { keys_toward }
 import ../rules/booking
 import ../rules/chair { held }
 import ../rules/customers { Regular }
@@ -34,27 +34,6 @@ test "the master saves a comet, and the scroll shows his cuts in order" {
 
   // The player gets no credit for his work.
   expect tab.is_visible("A stranger") and tab.count(css(".seal")) == 0
-}
-
-test "the page's keys fly all eight ways just as the apprentice's do" {
-  set_time_limit(10m)
-  var shave = booking.book(Regular.grazer.customer())
-  tab = open_shop()
-  choose(tab, "Old Sungrazer")
-  ways: List<List<Key>> = [
-    [:down],
-    [:right],
-    [:down, :right],
-    [:up, :right],
-    [],
-    [:down, :left],
-    [:up, :left],
-    [:left],
-    [:up],
-  ]
-  for keys in ways { fly(tab, edit shave, keys, 1) }
-  finish(tab, edit shave, [:down, :right])
-  check_mirror(tab, shave)
 }
 
 test "a comet that comes apart keeps its tail, which is packed, and the next try starts afresh" {

@@ -1,6 +1,6 @@
 import test_tabs { css, wait }
 import ../helpers/flying { choose, hold, reading }
-import ../helpers/layout { is_inside }
+import ../helpers/layout { is_in_window, is_inside }
 import ../helpers/tabs { open_shop, reload }
 
 with test_tabs
@@ -60,4 +60,14 @@ test "the album is in view in the shop, on a laptop and on a phone" {
     tab.resize(width, height)
     expect is_inside(tab.bounding_box("The album"), tab.bounding_box(css(".shop")))
   }
+}
+
+test "on a phone, every customer is in view, and the instructions leave the buttons clear" {
+  set_time_limit(120s)
+  tab = open_shop()
+  tab.resize(390, 800)
+  expect is_in_window(tab.bounding_box("A stranger"), 390, 800)
+  choose(tab, "Little Tuft")
+  briefing = tab.bounding_box(css(".briefing"))
+  expect briefing.y + briefing.height < tab.bounding_box("Pause").y
 }

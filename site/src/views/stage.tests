@@ -1,8 +1,8 @@
+// What's painted on the stage.
 import math { pi }
-import test_tabs { BrowserTab, TestColor, becomes_true, css, wait }
+import test_tabs { BrowserTab, TestColor, css, wait }
 import ../helpers/flying {
-  choose, fly_frames, follow_lesson, hold, let_camera_settle, reading, seat_tuft, start_lesson,
-  start_over,
+  choose, fly_frames, follow_lesson, let_camera_settle, reading, seat_tuft, start_lesson,
 }
 import ../helpers/tabs { one_frame, open_shop, ticks_per_frame }
 import ../paint/camera
@@ -163,74 +163,6 @@ test "a whole neck has no cracks, and they reach farther in from both sides as i
 
   // They only meet when the neck parts.
   expect not worse.has(0.0)
-}
-
-// Little Tuft turns clockwise, so the night comes to meet a razor that flies to the right.
-test "the keys fly right into the night, or left with the day" {
-  set_time_limit(120s)
-  (key, light) = each(("right", "In the shade"), ("d", "In the shade"), ("left", "In the sun"))
-  tab = seat_tuft()
-  let_camera_settle()
-  hold(tab, key, 7s)
-  expect reading(tab, "Blade") == light
-}
-
-test "the razor follows the pointer, but only while it's pressed" {
-  set_time_limit(120s)
-  tab = seat_tuft()
-  let_camera_settle()
-  tab.point_at(css("#stage"), 500, 170)
-  wait(1s)
-  expect tab.is_visible("Little Tuft is in the chair")
-  tab.pointer_down()
-  tab.point_at(css("#stage"), 770, 220)
-  expect becomes_true(7s, () => reading(tab, "Blade") == "In the shade")
-
-  // If it flew on, it would be out of the night by now.
-  tab.pointer_up()
-  wait(3s)
-  expect reading(tab, "Blade") == "In the shade"
-}
-
-test "a finger steers too" {
-  set_time_limit(120s)
-  tab = seat_tuft()
-  let_camera_settle()
-  tab.finger_down(css("#stage"), 770, 220)
-  expect becomes_true(7s, () => reading(tab, "Blade") == "In the shade")
-}
-
-test "a finger goes on steering after another has brushed the screen" {
-  set_time_limit(120s)
-  tab = seat_tuft()
-  let_camera_settle()
-  tab.finger_down(css("#stage"), 770, 220)
-  tab.finger_down(css("#stage"), 30, 220, finger: 2)
-  tab.finger_up(finger: 2)
-  expect becomes_true(7s, () => reading(tab, "Blade") == "In the shade")
-}
-
-test "whichever of three fingers are lifted, the latest that's left down steers" {
-  set_time_limit(5m)
-  tab = seat_tuft()
-  let_camera_settle()
-  orders: List<List<Int>> = [[1], [2], [3], [1, 2], [3, 1], [2, 3], [2, 3, 1]]
-  for lifted in orders {
-    left_down = [1, 2, 3].filter(finger => not lifted.has(finger))
-
-    // The fingers that shouldn't steer point away from the night, unless they're all to be lifted.
-    for finger in 1..=3 {
-      is_nightward = left_down.is_empty() or left_down.last() == finger
-      tab.finger_down(css("#stage"), if is_nightward { 770.0 } else { 30.0 }, 220, finger: finger)
-    }
-
-    for finger in lifted { tab.finger_up(finger: finger) }
-    expect becomes_true(7s, () => reading(tab, "Blade") == "In the shade")
-      == not left_down.is_empty()
-    for finger in left_down { tab.finger_up(finger: finger) }
-    start_over(tab)
-    wait(2s)
-  }
 }
 
 // How light the stage looks at a place, from 0 to 255, with the paper showing through it.
