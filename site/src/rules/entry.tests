@@ -98,3 +98,9 @@ test "a file from before the blade could be folded still opens" {
   opened = from_file(file)?.open() else panic("it opens")
   expect opened.shave == flown.shave and opened.moves == flown.moves
 }
+
+// If this fails, the file's form has changed, and a tab with an older build may not read it.
+test "a file with folds has the bytes that it had when folding began" {
+  file = Entry { ..Entry(folded(105, 360), noon()), picture: [1, 2, 3] }.to_file()
+  expect (file.size, file.be32(0)) == (73_330, 1_892_833_370)
+}
