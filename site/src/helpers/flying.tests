@@ -2,6 +2,7 @@
 import test_tabs { BrowserTab, css, wait }
 import ../rules/apprentice { Key }
 import ../rules/master { Master }
+import ../rules/move { Move }
 import ../rules/shave { Shave }
 import ./tabs { frames_per_second, one_frame, open_shop, ticks_per_frame }
 
@@ -33,7 +34,7 @@ pub fn start_lesson(tab: BrowserTab) {
 
 // Flies the test's own shave as far as a lesson goes in one frame.
 pub fn follow_lesson(edit shave: Shave, edit barber: Master) {
-  for _ in 0..ticks_per_frame { shave.advance(barber.steer(shave)) }
+  for _ in 0..ticks_per_frame { shave.advance(Move(barber.steer(shave))) }
 }
 
 pub fn hold(tab: BrowserTab, key: Str, time: Duration) {
@@ -49,7 +50,7 @@ pub fn fly(tab: BrowserTab, edit shave: Shave, keys: [Key], seconds: Int) {
 
 pub fn fly_frames(tab: BrowserTab, edit shave: Shave, keys: [Key], frames: Int) {
   start = shave.tick
-  for _ in 0..frames * ticks_per_frame { shave.advance(apprentice.steering(keys, shave)) }
+  for _ in 0..frames * ticks_per_frame { shave.advance(Move(apprentice.steering(keys, shave))) }
   for key in keys { tab.key_down(key.name) }
   wait(one_frame * (shave.tick - start).ceil_div(ticks_per_frame))
   for key in keys { tab.key_up(key.name) }

@@ -4,6 +4,7 @@ import ../rules/booking
 import ../rules/customers { everyone }
 import ../rules/geometry { limited }
 import ../rules/master { Master }
+import ../rules/move { Move }
 import ../rules/neck
 import ../rules/razor
 import ../rules/shave { Shave }
@@ -22,7 +23,7 @@ fn fly_by_finger(start: Shave, caution: F64) -> Shave {
       finger = point(aim.x.clamp(0.0, screen.x), aim.y.clamp(0.0, screen.y))
     }
 
-    shave.advance(turned((finger - barber) / 110.0, lens.angle))
+    shave.advance(Move(turned((finger - barber) / 110.0, lens.angle)))
     goal = chasing(shave.razor.position, shave.dizziness(), shave.seconds())
     lens.ease_toward(goal, 1.0 / 60.0 / 0.16)
   }

@@ -4,6 +4,7 @@ import ./booking
 import ./customers { everyone }
 import ./geometry { Point, limited, point, to_the_right }
 import ./master { Master }
+import ./move { Move }
 import ./neck
 import ./razor
 import ./shave { Shave }
@@ -49,7 +50,7 @@ fn fly(start: Shave, reluctance: F64) -> Flight {
       moves.push(Key.all.filter(key => key.way(shave).dot(wanted) > reluctance))
     }
 
-    shave.advance(steering(moves[moves.size - 1], shave))
+    shave.advance(Move(steering(moves[moves.size - 1], shave)))
   }
 
   Flight { moves, ending: shave }

@@ -3,6 +3,7 @@ import ./anatomy
 import ./comet { Comet }
 import ./customers { Customer }
 import ./master { Master }
+import ./move { Move }
 import ./neck
 import ./shave { Shave }
 
@@ -30,13 +31,13 @@ pub fn rehearse(start: Shave) -> Shave {
   claim identical(result.comet, start.comet) and result.outcome() is not none
 
   var shave = start, barber = Master()
-  while shave.outcome() is none { shave.advance(barber.steer(shave)) }
+  while shave.outcome() is none { shave.advance(Move(barber.steer(shave))) }
   shave
 }
 
 // How the shave ends if the barber stays up out of the way.
 fn neglect(start: Shave) -> Shave {
   var shave = start
-  while shave.outcome() is none { shave.advance(anatomy.up(shave.razor.position)) }
+  while shave.outcome() is none { shave.advance(Move(anatomy.up(shave.razor.position))) }
   shave
 }

@@ -2,12 +2,9 @@
 import crc
 import ./booking { book, rehearse }
 import ./customers { Customer }
-import ./geometry { Point }
+import ./move { Move }
 import ./neck
 import ./shave { Shave }
-
-// What the barber did on one tick.
-pub data Move { steering: Point, is_folded: Bool }
 
 // There's a move for each tick so far. The moments are the shave as it has been, at the start and
 // after each of those ticks, and only proofs have them.
@@ -61,7 +58,7 @@ pub fn reflown(customer: Customer, moves: [Move], is_retouched: Bool) -> Chair {
     invariant chair.moves.size == tick
       or (chair.moves.size < tick and chair.shave.outcome() is not none)
 
-    chair.advance(move.steering, is_folded: move.is_folded)
+    chair.advance(move)
   }
 
   chair.is_retouched = is_retouched
@@ -78,9 +75,7 @@ pub fn Chair.start_over(edit self) {
   @moments = proof_only([@booked])
 }
 
-pub fn Chair.advance(edit self, steering: Point, is_folded: Bool = false) {
-  spec move = Move { steering, is_folded }
-
+pub fn Chair.advance(edit self, move: Move) {
   // The player gets the same ticks as the master did, one at a time, with their own moves.
   claim identical(@shave, after_a_tick(old @shave, move))
 
@@ -93,9 +88,9 @@ pub fn Chair.advance(edit self, steering: Point, is_folded: Bool = false) {
   claim @is_retouched == old @is_retouched
 
   if @shave.outcome() is not none { return }
-  @shave.advance(steering, is_folded: is_folded)
-  @moves.push(Move { steering, is_folded })
-  @fingerprint = stamp(@fingerprint, @shave, is_folded)
+  @shave.advance(move)
+  @moves.push(move)
+  @fingerprint = stamp(@fingerprint, @shave, move)
   @moments = proof_only(@moments + [@shave])
 }
 
@@ -131,8 +126,8 @@ pub fn Chair.take_up(edit self, tick: Int) -> Int? {
     invariant identical(moment, @moments[earlier])
 
     move = @moves[earlier]
-    moment.advance(move.steering, is_folded: move.is_folded)
-    fingerprint = stamp(fingerprint, moment, move.is_folded)
+    moment.advance(move)
+    fingerprint = stamp(fingerprint, moment, move)
   }
 
   percent = try forecast(moment)
@@ -164,10 +159,10 @@ pub fn Chair.score(self) -> Int? {
 
 // Adds a moment to a fingerprint. The album has these, so a change here would spoil all its
 // entries.
-fn stamp(fingerprint: u32, shave: Shave, is_folded: Bool) -> u32 {
+fn stamp(fingerprint: u32, shave: Shave, move: Move) -> u32 {
   at = shave.razor.position
   var facts = "{at.x} {at.y} {shave.hair.spin()} {shave.damage};"
-  if is_folded { facts.add("folded;") }
+  if move.is_folded { facts.add("folded;") }
   for cut in reverse shave.hair.tail {
     if cut.tick < shave.tick - 1 { break }
     facts.add("{cut.lock} {cut.length} {cut.stump} {Int(cut.role)};")
@@ -199,6 +194,6 @@ proof fn tail_only_grows(chair: Chair, earlier: Int, later: Int) {
 
 fn after_a_tick(shave: Shave, move: Move) -> Shave {
   var next = shave
-  next.advance(move.steering, is_folded: move.is_folded)
+  next.advance(move)
   next
 }

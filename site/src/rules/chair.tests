@@ -6,7 +6,9 @@ import ./shave { skimming }
 
 // Holds the keys until the shave is over.
 pub fn hold_to_the_end(edit chair: Chair, keys: [Key]) {
-  while chair.shave.outcome() is none { chair.advance(apprentice.steering(keys, chair.shave)) }
+  while chair.shave.outcome() is none {
+    chair.advance(Move(apprentice.steering(keys, chair.shave)))
+  }
 }
 
 pub fn held(regular: Regular, keys: [Key]) -> Chair {
@@ -20,7 +22,7 @@ pub fn folded(from: Int, to: Int) -> Chair {
   var chair = Chair(Regular.tuft.customer())
   while chair.shave.outcome() is none {
     steering = apprentice.steering([:right, :down], chair.shave)
-    chair.advance(steering, is_folded: from <= chair.shave.tick < to)
+    chair.advance(Move(steering, is_folded: from <= chair.shave.tick < to))
   }
 
   chair
@@ -47,7 +49,7 @@ test "a shave that's taken up in a fold keeps the folds so far, and goes on with
 
 test "a shave with folds scores like any other" {
   var chair = Chair(Regular.tuft.customer())
-  chair.advance(point(0, 1), is_folded: true)
+  chair.advance(Move(point(0, 1), is_folded: true))
   let_the_master_finish(edit chair)
   expect chair.score() == neck.percent_sound(chair.shave.damage)
 }
@@ -56,8 +58,8 @@ test "a chair runs its shave, and starting over puts back the one that was booke
   customer = Regular.sleet.customer()
   var chair = Chair(customer), shave = book(customer)
   for _ in 0..300 {
-    chair.advance(skimming(shave))
-    shave.advance(skimming(shave))
+    chair.advance(Move(skimming(shave)))
+    shave.advance(Move(skimming(shave)))
   }
 
   expect chair.shave == shave and not shave.hair.tail.is_empty()
@@ -82,7 +84,7 @@ test "a retouched tail has the strokes up to the moment, and then only the new f
   hold_to_the_end(edit chair, [:left])
   while straight.outcome() is none {
     keys: List<Key> = if straight.tick < 300 { [:right, :down] } else { [:left] }
-    straight.advance(apprentice.steering(keys, straight))
+    straight.advance(Move(apprentice.steering(keys, straight)))
   }
 
   expect chair.shave == straight and straight.hair.tail.size > 24
@@ -90,7 +92,7 @@ test "a retouched tail has the strokes up to the moment, and then only the new f
 
 pub fn let_the_master_finish(edit chair: Chair) {
   var barber = Master()
-  while chair.shave.outcome() is none { chair.advance(barber.steer(chair.shave)) }
+  while chair.shave.outcome() is none { chair.advance(Move(barber.steer(chair.shave))) }
 }
 
 test "a retouched shave scores nothing, unless it's taken up again at the very start" {

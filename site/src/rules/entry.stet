@@ -1,29 +1,33 @@
 // A finished shave, as the album keeps it.
 import bytes { Bytes }
 import crc
-import ./chair { Chair, Move, reflown }
+import ./chair { Chair, reflown }
 import ./customers
 import ./geometry { Point }
+import ./move { Move }
 import ./neck
 
 // What the album's list says of a shave. The percent is the neck's, so it's 0 if the comet split.
 pub data Label { customer: Text, ended_at: Moment, percent: Int, strokes: Int, is_retouched: Bool }
 
-// The moves are the steering, bit for bit, since the least difference would grow into another
-// shave. The folds are kept beside them, since older files have none. The picture is a small one of
-// the scroll, as the browser encoded it.
+// This is the file's form, and the only place where a move is in two parts. The first files had no
+// folds, and called the steering "moves", so the folds are kept beside it and that name stays on
+// disk. `Entry.new` takes the moves apart, and `Entry.moves` puts them back together.
+//
+// The steering is kept bit for bit, since the least difference would grow into another shave. The
+// picture is a small one of the scroll, as the browser encoded it.
 pub data Entry {
   label: Label,
-  moves: List<Point>,
+  steering: List<Point>,
   fingerprint: u32,
   picture: List<u8> = [],
   folded_ticks: Set<Int> = Set(),
 }
 
-Entry is Bytes
+Entry is Bytes { steering as "moves" }
 
 pub fn Entry.new(chair: Chair, ended_at: Moment) -> Entry {
-  claim identical(result.flight(), chair.moves) and result.fingerprint == chair.fingerprint
+  claim identical(result.moves(), chair.moves) and result.fingerprint == chair.fingerprint
   claim result.label == label_of(chair, ended_at)
 
   var folded_ticks = Set<Int>()
@@ -37,16 +41,15 @@ pub fn Entry.new(chair: Chair, ended_at: Moment) -> Entry {
 
   Entry {
     label: label_of(chair, ended_at),
-    moves: chair.moves.map(move => move.steering),
+    steering: chair.moves.map(move => move.steering),
     fingerprint: chair.fingerprint,
     folded_ticks,
   }
 }
 
-// The moves as a chair has them, each with its fold.
-fn Entry.flight(self) -> List<Move> {
-  List.filled_by(@moves.size, tick => Move {
-    steering: @moves[tick],
+fn Entry.moves(self) -> List<Move> {
+  List.filled_by(@steering.size, tick => Move {
+    steering: @steering[tick],
     is_folded: @folded_ticks.has(tick),
   })
 }
@@ -64,15 +67,16 @@ fn label_of(chair: Chair, ended_at: Moment) -> Label {
 // Returns none if the shave no longer plays out as it was flown.
 pub fn Entry.open(self) -> Chair? {
   claim if result is some(chair) {
-    identical(chair.moves, @flight())
+    identical(chair.moves, @moves())
       and chair.shave.outcome() is not none
       and chair.fingerprint == @fingerprint
       and label_of(chair, @label.ended_at) == @label
   }
 
   customer = try customers.everyone().first_where(it => it.name == @label.customer)
-  chair = reflown(customer, @flight(), @label.is_retouched)
-  if chair.shave.outcome() is none or chair.moves.size != @moves.size { return none }
+  moves = @moves()
+  chair = reflown(customer, moves, @label.is_retouched)
+  if chair.shave.outcome() is none or chair.moves.size != moves.size { return none }
   if chair.fingerprint != @fingerprint or label_of(chair, @label.ended_at) != @label { return none }
   chair
 }

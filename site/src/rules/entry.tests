@@ -11,7 +11,7 @@ pub fn noon() -> Moment {
 test "a kept shave opens as the very one that was flown, retouched or not" {
   var chair = Chair(each(Regular.grazer.customer(), customers.walk_in(99)))
   while chair.shave.outcome() is none {
-    chair.advance(skimming(chair.shave) + direction(F64(chair.shave.tick) / 7.0) / 3.0)
+    chair.advance(Move(skimming(chair.shave) + direction(F64(chair.shave.tick) / 7.0) / 3.0))
   }
 
   if each(false, true) {
@@ -38,7 +38,7 @@ test "an entry whose folds have changed won't open, even where there was nothing
 
 test "a file with any byte changed, or cut short anywhere, is damaged" {
   whole = Entry(held(:tuft, [:right]), noon())
-  entry = Entry { ..whole, moves: whole.moves[..9], picture: [1, 2, 3] }
+  entry = Entry { ..whole, steering: whole.steering[..9], picture: [1, 2, 3] }
   file = entry.to_file()
   expect from_file(file) == entry and from_file(file + [0]) is none
   for at in 0..file.size {
@@ -51,10 +51,10 @@ test "a file with any byte changed, or cut short anywhere, is damaged" {
 test "an entry that doesn't play out as it was flown won't open, even if it ends the same way" {
   var entry = Entry(held(:tuft, [:up]), noon())
   match each(0..8) {
-    0 => entry.moves[100] += point(0.000_001, 0)
-    1 => entry.moves.truncate(3000)
-    2 => entry.moves.push(point(0, 0))
-    3 => entry.moves.clear()
+    0 => entry.steering[100] += point(0.000_001, 0)
+    1 => entry.steering.truncate(3000)
+    2 => entry.steering.push(point(0, 0))
+    3 => entry.steering.clear()
     4 => entry.label.customer = "Auntie Sleet"
     5 => entry.label.customer = "Nobody"
     6 => entry.label.percent = 80
@@ -88,8 +88,8 @@ FirstEntry is Bytes
 
 test "a file from before the blade could be folded still opens" {
   flown = held(:tuft, [:right, :down])
-  Entry { label, moves, fingerprint, .. } = Entry(flown, noon())
-  body = bytes.encode(FirstEntry { label, moves, fingerprint, picture: [] })
+  Entry { label, steering, fingerprint, .. } = Entry(flown, noon())
+  body = bytes.encode(FirstEntry { label, moves: steering, fingerprint, picture: [] })
 
   // This is the checksum of the file that was written for this shave then.
   var file = List<u8>()

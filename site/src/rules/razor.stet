@@ -21,7 +21,7 @@ const seconds_to_cool = 3.0
 pub data Razor {
   position: Point,
   velocity: Point = point(0, 0),
-  // At a heat of 1 the blade folds shut, and it stays shut until half of that has gone.
+  // At a heat of 1 the blade overheats, and it stays so until half of that has gone.
   heat: F64 = 0.0,
   is_overheated: Bool = false,
 }

@@ -31,7 +31,7 @@ pub fn Replay.new(original: Chair) -> Replay {
   for tick, move in original.moves {
     invariant identical(shave, original.moments[tick])
 
-    shave.advance(move.steering, is_folded: move.is_folded)
+    shave.advance(move)
     spins.push(shave.hair.spin())
     if shave.tick % five_seconds == 0 { stills.push(shave) }
   }
@@ -56,8 +56,7 @@ pub fn Replay.go_to(edit self, tick: Int) {
   while @shave.tick < goal {
     invariant 0 <= @shave.tick <= goal and identical(@shave, @original.moments[@shave.tick])
 
-    move = @original.moves[@shave.tick]
-    @shave.advance(move.steering, is_folded: move.is_folded)
+    @shave.advance(@original.moves[@shave.tick])
   }
 }
 

@@ -1,6 +1,7 @@
 import ./chair { folded, held }
 import ./customers { Regular }
 import ./geometry { direction }
+import ./move { Move }
 import ./neck
 import ./shave { skimming }
 
@@ -30,7 +31,7 @@ test "after any jumps, a replay is just as the shave was at that moment" (jumps:
   var chair = Chair(Regular.tuft.customer()), moments: List<Shave> = [chair.shave]
   for tick in 0..1000 {
     steering = skimming(chair.shave) + direction(F64(tick) / 7.0) * 0.3
-    chair.advance(steering, is_folded: tick % 140 < 30)
+    chair.advance(Move(steering, is_folded: tick % 140 < 30))
     moments.push(chair.shave)
   }
 

@@ -4,6 +4,7 @@ import ./anatomy
 import ./comet { Comet, Follicle, Way, least_length, paces }
 import ./geometry { Point, direction, limited, point, to_the_right }
 import ./hair { Hair, Length, Lock, are_same_locks, per_pace }
+import ./move { Move }
 import ./neck { Damage }
 import ./orbit { sun_bearing, tick_seconds }
 import ./razor { Razor }
@@ -70,7 +71,7 @@ pub fn Shave.is_sheltered(self) -> Bool {
 }
 
 // The player holds the blade folded a tick at a time, so a shave has no memory of it.
-pub fn Shave.advance(edit self, steering: Point, is_folded: Bool = false) {
+pub fn Shave.advance(edit self, move: Move) {
   spec cuts = old @hair.tail.size
 
   // The tail only grows at its end, by what an open blade cut on this tick.
@@ -80,13 +81,13 @@ pub fn Shave.advance(edit self, steering: Point, is_folded: Bool = false) {
   }
 
   // A folded blade adds no stroke, and leaves every lock as if the razor had been nowhere near it.
-  claim if is_folded { @hair.tail == old @hair.tail }
-  claim if is_folded {
+  claim if move.is_folded { @hair.tail == old @hair.tail }
+  claim if move.is_folded {
     every index, lock in @hair.locks { lock.length == (old self).uncut_length(index) }
   }
 
   // The razor flies and heats the same, whether it's folded or not.
-  claim if old @outcome() is none { identical(@razor, (old self).razor_after(steering)) }
+  claim if old @outcome() is none { identical(@razor, (old self).razor_after(move.steering)) }
 
   // Each new clipping is just what its lock lost on this tick, down to the stump that stands.
   claim every i in cuts..@hair.tail.size {
@@ -120,10 +121,10 @@ pub fn Shave.advance(edit self, steering: Point, is_folded: Bool = false) {
 
   if @outcome() is not none { return }
 
-  @razor.fly(@comet.terrain, steering, @drift())
+  @razor.fly(@comet.terrain, move.steering, @drift())
   @razor.bask(if @is_sheltered() { 0.0 } else { @warmth() })
   grow(edit @hair, @comet.follicles, @sunward(), @comet.customer.vigor * @warmth())
-  if not is_folded and not @razor.is_overheated {
+  if not move.is_folded and not @razor.is_overheated {
     mow(edit @hair, @comet.follicles, @razor.position, @tick)
   }
 

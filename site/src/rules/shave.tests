@@ -77,8 +77,8 @@ test "flying through the root of a 15-pace cowlick cuts it to nothing, and takes
   var missed = copy shave
   missed.razor = seated(:rime).razor
   while shave.hair.tail.is_empty() and shave.tick < 60 {
-    shave.advance(toward(shave, shave.comet.follicles[cowlick].root))
-    missed.advance(point(0, 0))
+    shave.advance(Move(toward(shave, shave.comet.follicles[cowlick].root)))
+    missed.advance(Move(point(0, 0)))
   }
 
   uncut = missed.hair.locks[cowlick]
@@ -95,8 +95,8 @@ test "a folded blade passes through a cowlick, and cuts it on the tick that it's
   var chances = 0
   for _ in 0..60 {
     var opened = copy shave
-    opened.advance(toward(shave, root))
-    shave.advance(toward(shave, root), is_folded: true)
+    opened.advance(Move(toward(shave, root)))
+    shave.advance(Move(toward(shave, root), is_folded: true))
     expect shave.razor == opened.razor
     chances += opened.hair.tail.count(it => it.lock == cowlick)
   }
@@ -117,7 +117,7 @@ test "the razor can reach and cut every customer's cowlicks, at any length from 
         var shave = copy start
         enter_chamber(edit shave, cowlick, length * per_pace)
         while shave.tick < 60 and not shave.hair.tail.any(it => it.lock == cowlick) {
-          shave.advance(toward(shave, follicle.stem(aim * per_pace).to))
+          shave.advance(Move(toward(shave, follicle.stem(aim * per_pace).to)))
         }
 
         expect shave.hair.locks[cowlick].length < length * per_pace
@@ -129,7 +129,7 @@ test "the razor can reach and cut every customer's cowlicks, at any length from 
 test "locks grow by day and sink by night" {
   start = seated(:tuft)
   var shave = copy start
-  shave.advance(point(0, 0))
+  shave.advance(Move(point(0, 0)))
   for index, follicle in start.comet.follicles {
     change = shave.hair.locks[index].length - start.hair.locks[index].length
     expect change != 0
@@ -141,7 +141,7 @@ test "the comet turns by what its standing locks push, with nothing carried over
   var shave = seated(:sleet)
   for _ in 0..400 {
     before = shave.turn
-    shave.advance(skimming(shave))
+    shave.advance(Move(skimming(shave)))
     push = shave.hair.locks.sum(lock => lock.leverage * lock.length)
 
     // A push of 4,400,000 makes a whole turn in 1,920 ticks.
@@ -155,7 +155,7 @@ test "the sun crosses the sky against the spin, whichever way that is" {
   var shave = Shave(Frozen.of(Comet(customer, seed))), crossed = 0.0, pushed = 0
   while shave.outcome() is none {
     before = angle_of(shave.sunward())
-    shave.advance(anatomy.up(shave.razor.position))
+    shave.advance(Move(anatomy.up(shave.razor.position)))
     crossed += shortest_turn(angle_of(shave.sunward()) - before)
     pushed += shave.hair.locks.sum(lock => lock.leverage * lock.length)
   }
@@ -203,7 +203,7 @@ test "each clipping is a piece that a lock lost where the open blade was" {
   var shave = seated(:rime)
   for _ in 0..1200 {
     (before, cuts) = (copy shave.hair.locks, shave.hair.tail.size)
-    shave.advance(skimming(shave))
+    shave.advance(Move(skimming(shave)))
     fresh = shave.hair.tail[cuts..]
     for index, lock in shave.hair.locks {
       lost = before[index].length - lock.length
@@ -228,14 +228,14 @@ test "however it's flown, the razor stays out of the ice and under the ceiling" 
   for _ in 0..60 {
     steering = direction(between(edit rng, 0, tau)) - anatomy.up(shave.razor.position) * 0.4
     for _ in 0..40 {
-      shave.advance(steering * 3.0)
+      shave.advance(Move(steering * 3.0))
       expect shave.comet.terrain.clearance(shave.razor.position) > 0.0
       expect anatomy.distance_from_spine(shave.razor.position) < razor.ceiling + 1.0
     }
   }
 }
 
-test "the sun folds the blade, and shelter opens it again" {
+test "the sun overheats the blade, and shelter cools it again" {
   var blade = Razor { position: point(0, 0) }
   for _ in 0..650 { blade.bask(1) }
   expect not blade.is_overheated

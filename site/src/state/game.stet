@@ -4,6 +4,7 @@ import ../rules/chair { Chair }
 import ../rules/customers { Customer, Regular }
 import ../rules/geometry { Point, point }
 import ../rules/master { Master }
+import ../rules/move { Move }
 import ./controls
 import ./phases { Attempt, Handover, Phase }
 import ./records
@@ -76,7 +77,7 @@ pub fn run_tick() {
     player_steering()
   }
 
-  @chair.advance(steering, is_folded: @is_folded)
+  @chair.advance(Move(steering, is_folded: @is_folded))
 }
 
 fn player_steering() -> Point {

@@ -203,7 +203,7 @@ test "an entry that's damaged, or plays out differently, says so, and the others
   set_time_limit(10m)
   lost = Entry(held(:tuft, [:up]), noon())
   var altered = copy lost, damaged = lost.to_file()
-  altered.moves[100].x += 0.001
+  altered.steering[100].x += 0.001
   damaged[damaged.size / 2] ^= 1
   tab = open_shop()
   tab.store(:local, "best-shaves", "\{\"percents\": \{\"Auntie Sleet\": 60}}")

@@ -14,6 +14,7 @@ import ../rules/entry { Entry, noon }
 import ../rules/geometry { Point, point, turned }
 import ../rules/hair
 import ../rules/master { Master }
+import ../rules/move { Move }
 import ../rules/shave { Shave }
 
 with test_tabs
@@ -28,7 +29,7 @@ fn level(tab: BrowserTab, gauge: Str) -> F64 {
 test "after 49 seconds of neglect, each gauge shows the state that the comet is in" {
   set_time_limit(5m)
   var shave = booking.book(Regular.tuft.customer())
-  for _ in 0..49 * 60 { shave.advance(anatomy.up(shave.razor.position)) }
+  for _ in 0..49 * 60 { shave.advance(Move(anatomy.up(shave.razor.position))) }
   tab = seat_tuft()
   hold(tab, "up", 49s)
 

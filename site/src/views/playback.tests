@@ -9,6 +9,7 @@ import ../rules/booking
 import ../rules/customers { Regular }
 import ../rules/hair { Role }
 import ../rules/master { Master }
+import ../rules/move { Move }
 import ../rules/neck
 import ../rules/words
 
@@ -39,7 +40,7 @@ test "a lesson plays again as it was flown, can be paused or left, and ends at i
   for _ in 0..14 {
     // The player's keys can't jog it.
     hold(tab, "up", 5s)
-    for _ in 0..300 { shave.advance(barber.steer(shave)) }
+    for _ in 0..300 { shave.advance(Move(barber.steer(shave))) }
     expect reading(tab, "Spin") == words.day_length(shave.turning_speed())
     expect reading(tab, "Neck") == "{neck.percent_sound(shave.damage)}% whole"
     expect reading(tab, "Blade") == words.blade_state(shave, false)
@@ -120,7 +121,7 @@ test "the timeline has the spin against the safe spin, and each cut in its strok
   set_time_limit(10m)
   var shave = booking.book(Regular.tuft.customer()), spins = List<Int>()
   while shave.outcome() is none {
-    shave.advance(apprentice.steering([:right], shave))
+    shave.advance(Move(apprentice.steering([:right], shave)))
     spins.push(shave.hair.spin())
   }
 
