@@ -1,4 +1,5 @@
-// Which shaves the album holds. Labels are listed oldest first, with none for a damaged entry.
+// Which shaves the album holds. Labels are listed oldest first, with none for a damaged or
+// unread entry.
 import ./customers { Regular }
 import ./entry { Label }
 
@@ -12,8 +13,8 @@ fn merit(label: Label?, customer: Str) -> Int {
     result == 0
   }
 
-  shave = label else return 0
-  if shave.customer == customer and not shave.is_retouched { shave.percent } else { 0 }
+  known = label else return 0
+  if known.customer == customer and not known.is_retouched { known.percent } else { 0 }
 }
 
 // Whether an entry is a regular's best saved shave. Of two equally good, the earlier is.

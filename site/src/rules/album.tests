@@ -1,43 +1,43 @@
 import ./entry { noon }
 
-fn shave_of(customer: Str, percent: Int, is_retouched: Bool = false) -> Label? {
+fn label_for(customer: Str, percent: Int, is_retouched: Bool = false) -> Label? {
   Label { customer, ended_at: noon(), percent, strokes: 0, is_retouched }
 }
 
 // Which of these go, once enough lost shaves have followed them to make 21.
 fn going(first: [Label?]) -> List<Int> {
-  surplus(first + List.filled(21 - first.size, shave_of("Little Tuft", 0)))
+  surplus(first + List.filled(21 - first.size, label_for("Little Tuft", 0)))
 }
 
 test "of two equally good shaves, the later goes, though it isn't the oldest" {
-  expect going([shave_of("Little Tuft", 80), shave_of("Little Tuft", 80)]) == [1]
+  expect going([label_for("Little Tuft", 80), label_for("Little Tuft", 80)]) == [1]
 }
 
 test "a better shave takes a regular's place, unless it's retouched" {
-  expect going([shave_of("Little Tuft", 80), shave_of("Little Tuft", 81)]) == [0]
-  expect going([shave_of("Little Tuft", 80), shave_of("Little Tuft", 99, is_retouched: true)])
+  expect going([label_for("Little Tuft", 80), label_for("Little Tuft", 81)]) == [0]
+  expect going([label_for("Little Tuft", 80), label_for("Little Tuft", 99, is_retouched: true)])
     == [1]
 }
 
 test "nothing spares a lost shave, a stranger's, a retouched one or a damaged entry" {
   expect going([]) == [0]
     and going([none]) == [0]
-    and going([shave_of("Stranger No. 7", 99)]) == [0]
-  expect going([shave_of("Auntie Sleet", 99, is_retouched: true)]) == [0]
+    and going([label_for("Stranger No. 7", 99)]) == [0]
+  expect going([label_for("Auntie Sleet", 99, is_retouched: true)]) == [0]
 }
 
-expect going(Regular.all.map(it => shave_of(it.title, 1))) == [5]
+expect going(Regular.all.map(it => label_for(it.title, 1))) == [5]
 expect surplus([]) == [] and surplus(List.filled(20, none)) == []
 
 type Small = Int where 0 <= it <= 6
 data Visit { customer: Small, score: Small, is_retouched: Bool }
 
 // This follows the ticket's words, for an album that has just got its twenty-first shave.
-fn first_to_go(shaves: [Label]) -> Int {
-  for index, shave in shaves {
-    rivals = shaves.filter(it => it.customer == shave.customer and not it.is_retouched)
+fn first_to_go(labels: [Label]) -> Int {
+  for index, label in labels {
+    rivals = labels.filter(it => it.customer == label.customer and not it.is_retouched)
     best = rivals.sorted_by(it => (-it.percent, it.ended_at)).first()
-    if shave.customer.starts_with("Stranger") or shave.percent == 0 or best != shave {
+    if label.customer.starts_with("Stranger") or label.percent == 0 or best != label {
       return index
     }
   }

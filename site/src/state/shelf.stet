@@ -12,8 +12,9 @@ pub const folder = "album/"
 // The browser may never answer a read, so a file is given up on for now after this long.
 const patience = 5s
 
-// An entry as the list shows it. A damaged one has no label, and nor has one that couldn't be read.
-pub data Page { key name: Text, label: Label? = none, picture: File? = none, was_read: Bool = true }
+// One of the album's files, and what came of reading it. An unread one may be sound the next time.
+pub data Listing { key name: Text, condition: Condition }
+pub type Condition = sound(label: Label, picture: File?) | damaged | unread
 
 // When the latest shave that the browser wouldn't keep ended.
 pub var refused: Moment? = none
@@ -25,7 +26,7 @@ pub action keep(chair: Chair, ended_at: Moment, ice: HTMLCanvasElement?) {
   claim before discard(_) { store returned true }
 
   // A shave is worth keeping even if the browser won't give up its picture.
-  picture = (await encoded(chair, ice)) else []
+  picture = (await picture_bytes(chair, ice)) else []
   if not await store(Entry { ..Entry(chair, ended_at), picture }) {
     @refused = ended_at
     return
@@ -39,20 +40,20 @@ action tidy() {
   queue if running
 
   // A file that couldn't be read this time may be a regular's best.
-  claim before discard(going) { going.was_read }
+  claim before discard(going) { going.condition is not :unread }
 
-  pages = await read_pages() else return
-  for index in surplus_of(pages) {
-    if pages[index].was_read { await discard(pages[index]) }
+  listings = await read_listings() else return
+  for index in surplus_of(listings) {
+    if listings[index].condition is not :unread { await discard(listings[index]) }
   }
 }
 
-fn encoded(chair: Chair, ice: HTMLCanvasElement?) -> List<u8>? {
+fn picture_bytes(chair: Chair, ice: HTMLCanvasElement?) -> List<u8>? {
   blob = try await print.of_scroll(chair, try ice, :miniature)
   await Files.read_bytes(File([blob], "scroll"))
 }
 
-fn decoded(picture: [u8]) -> File? {
+fn picture_file(picture: [u8]) -> File? {
   if picture.is_empty() {
     none
   } else {
@@ -61,37 +62,39 @@ fn decoded(picture: [u8]) -> File? {
 }
 
 // Files are numbered, since the clock may be put back.
-fn store(shave: Entry) -> Bool {
+fn store(entry: Entry) -> Bool {
   files = await Storage.files(folder) else return false
   latest = files.filter_map(((name, _)) => name.strip_prefix(folder)?.cut('-').0.to_int()).max()
   name = "{folder}{((latest else 0) + 1).zero_pad(9)}-{page.uuid()}"
-  await Storage.set_file(name, Files.from_bytes("shave", "", shave.to_file()))
+  await Storage.set_file(name, Files.from_bytes("shave", "", entry.to_file()))
 }
 
 // If this fails, the list leaves the entry out, and the next shave's tidying tries again.
-fn discard(going: Page) { _ = await Storage.set_file(going.name, none) }
+fn discard(going: Listing) { _ = await Storage.set_file(going.name, none) }
 
-fn surplus_of(pages: [Page]) -> List<Int> { album.surplus(pages.map(it => it.label)) }
+fn surplus_of(listings: [Listing]) -> List<Int> {
+  album.surplus(listings.map(it => if it.condition is :sound(label, _) { label } else { none }))
+}
 
 // The album, newest first, or none if the browser won't let it be read.
-pub fn list() -> List<Page>? {
-  var pages = try await read_pages()
-  for index in reverse surplus_of(pages) { _ = pages.remove(index) }
-  pages.reversed()
+pub fn list() -> List<Listing>? {
+  var listings = try await read_listings()
+  for index in reverse surplus_of(listings) { _ = listings.remove(index) }
+  listings.reversed()
 }
 
 // These are oldest first. They're read side by side, so that their waits don't add up.
-fn read_pages() -> List<Page>? {
+fn read_listings() -> List<Listing>? {
   files = try await Storage.files(folder)
-  await all_of(files, ((name, file)) => page_of(name, await read_in_time(file)))
+  await all_of(files, ((name, file)) => listing_of(name, await read_in_time(file)))
 }
 
-fn page_of(name: Str, contents: List<u8>?) -> Page {
-  claim result.name == name and result.was_read == (contents is not none)
+fn listing_of(name: Str, contents: List<u8>?) -> Listing {
+  claim result.name == name and (result.condition is :unread) == (contents is none)
 
-  whole = contents else return Page { name, was_read: false }
-  shave = from_file(whole) else return Page { name }
-  Page { name, label: shave.label, picture: decoded(shave.picture) }
+  whole = contents else return Listing { name, condition: :unread }
+  entry = from_file(whole) else return Listing { name, condition: :damaged }
+  Listing { name, condition: :sound(entry.label, picture_file(entry.picture)) }
 }
 
 pub fn fetch(name: Str) -> Entry? {

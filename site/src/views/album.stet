@@ -5,9 +5,9 @@ import storage
 import widgets/dialog
 import ../rules/entry { Label }
 import ../state/game
-import ../state/shelf { Page }
+import ../state/shelf { Listing }
 
-type Contents = loading | refused | listed(List<Page>)
+type Contents = loading | refused | listed(List<Listing>)
 
 pub view Album(on.close) {
   var contents = Contents.loading
@@ -20,7 +20,7 @@ pub view Album(on.close) {
   task load {
     restart on @outside_changes
 
-    @contents = if await shelf.list() is some(pages) { :listed(pages) } else { :refused }
+    @contents = if await shelf.list() is some(listings) { :listed(listings) } else { :refused }
   }
 
   // Flying a shave again can take a second or so, so the page says so before it starts.
@@ -47,16 +47,16 @@ pub view Album(on.close) {
     match @contents {
       :loading => {}
       :refused => <p>"This browser won't let the album be read."</p>
-      :listed(pages) => {
-        if pages.is_empty() {
+      :listed(listings) => {
+        if listings.is_empty() {
           <p>"It's empty. Each shave that you fly to its end goes in here."</p>
         }
         <ol>
-          for page in pages {
+          for listing in listings {
             <li>
-              if page.label is some(label) and not @spoiled.has(page.name) {
-                <button class="plain" on.click={open(page.name)}>
-                  if page.picture is some(picture) { <img file={picture} alt=""/> }
+              if listing.condition is :sound(label, picture) and not @spoiled.has(listing.name) {
+                <button class="plain" on.click={open(listing.name)}>
+                  if picture is some(file) { <img file={file} alt=""/> }
                   <Caption label={label}/>
                 </button>
               } else {
