@@ -6,29 +6,32 @@ import ./land
 import ./tail
 
 pub table Format | media_type: Str | sharpness: F64 {
-  full           | "image/png"     | tail.full_sharpness
+  full           | "image/png"     | 1.5
   miniature      | "image/webp"    | 0.2
 }
 
-// `shown` is a canvas that has this scroll already. Returns none if the browser won't give up a
-// whole picture.
-pub fn of_scroll(
+pub fn paint_on(sheet: HTMLCanvasElement, chair: Chair, ice: HTMLCanvasElement, format: Format) {
+  pen = sheet.get_context("2d") else return
+  tail.paint(pen, chair.shave, ice, chair.is_retouched, format.sharpness)
+}
+
+pub fn new_sheet(chair: Chair, ice: HTMLCanvasElement, format: Format) -> HTMLCanvasElement? {
+  sheet = try document.create_element("canvas").as<HTMLCanvasElement>()
+  paint_on(sheet, chair, ice, format)
+  sheet
+}
+
+// Prints a sheet that this chair's scroll has been painted on. Returns none if the browser won't
+// give up a whole picture.
+pub fn of_sheet(
+  sheet: HTMLCanvasElement,
   chair: Chair,
   ice: HTMLCanvasElement,
   format: Format,
-  shown: HTMLCanvasElement? = none,
 ) -> Blob? {
-  sheet = if shown is none { painted(chair, ice, format) } else { shown }
-  if await checked(try sheet, ice, format) is some(picture) { return picture }
+  if await checked(sheet, ice, format) is some(picture) { return picture }
   fresh_ice = try land.prepare(chair.shave.comet.terrain)
-  await checked(try painted(chair, fresh_ice, format), fresh_ice, format)
-}
-
-fn painted(chair: Chair, ice: HTMLCanvasElement, format: Format) -> HTMLCanvasElement? {
-  sheet = try document.create_element("canvas").as<HTMLCanvasElement>()
-  pen = try sheet.get_context("2d")
-  tail.paint(pen, chair.shave, ice, chair.is_retouched, sharpness: format.sharpness)
-  sheet
+  await checked(try new_sheet(chair, fresh_ice, format), fresh_ice, format)
 }
 
 // Returns none if the sheet has been wiped, or the ice that was laid on it had been. It goes by a

@@ -13,7 +13,6 @@ import ./locks
 import ./sky
 
 const height = 640.0
-pub const full_sharpness = 1.5
 
 // The left margin holds the title and the tips of the first strokes, and the right the whole
 // of the mirror, whose rim could otherwise hide a young cowlick's stroke.
@@ -27,13 +26,7 @@ pub fn size_for(shave: Shave) -> Point {
 }
 
 // The canvas gets `sharpness` pixels across each of the scroll's.
-pub fn paint(
-  pen: Pen,
-  shave: Shave,
-  ice: HTMLCanvasElement,
-  is_retouched: Bool,
-  sharpness: F64 = full_sharpness,
-) {
+pub fn paint(pen: Pen, shave: Shave, ice: HTMLCanvasElement, is_retouched: Bool, sharpness: F64) {
   // The brush makes one stroke for each clipping, in the order of cutting, and no other. Each is
   // given the place that the layout has for it.
   claim paint_stroke.calls.size == shave.hair.tail.size

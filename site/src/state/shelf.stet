@@ -49,7 +49,8 @@ action tidy() {
 }
 
 fn picture_bytes(chair: Chair, ice: HTMLCanvasElement?) -> List<u8>? {
-  blob = try await print.of_scroll(chair, try ice, :miniature)
+  sheet = try print.new_sheet(chair, try ice, :miniature)
+  blob = try await print.of_sheet(sheet, chair, try ice, :miniature)
   await Files.read_bytes(File([blob], "scroll"))
 }
 

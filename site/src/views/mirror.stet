@@ -95,7 +95,7 @@ view Painting() {
     await next_draw()
     canvas = document.element("canvas#scroll")
     loop {
-      paint(canvas)
+      if ice.sheet is some(land) { print.paint_on(canvas, game.chair, land, :full) }
       _ = await canvas.next_contextrestored()
     }
   }
@@ -152,16 +152,10 @@ fn tour_stop(closest: F64, resting: F64, seconds: F64) -> Zoom {
   Zoom(scale: scale, x: mix(edge, 1.0 - edge, ease(0.5, 7.5, seconds)))
 }
 
-fn paint(canvas: HTMLCanvasElement) {
-  if canvas.get_context("2d") is some(pen) and ice.sheet is some(sheet) {
-    tail.paint(pen, game.chair.shave, sheet, game.chair.is_retouched)
-  }
-}
-
 fn save_painting() {
   name = "The tail of {game.chair.shave.comet.customer.name}.png"
-  (sheet, shown) = (ice.sheet else fail Unprinted {}, document.element("canvas#scroll"))
-  picture = await print.of_scroll(game.chair, sheet, :full, shown: shown) else fail Unprinted {}
+  (canvas, land) = (document.element("canvas#scroll"), ice.sheet else fail Unprinted {})
+  picture = await print.of_sheet(canvas, game.chair, land, :full) else fail Unprinted {}
   Files.download(File([picture], name))
 }
 
