@@ -3,8 +3,9 @@ import browser
 import ../rules/comet { Follicle, paces }
 import ../rules/geometry { Point, angle_of, direction, ease, point, shortest_turn }
 import ../rules/hair { Clipping, Length, Lock, per_pace }
+import ../rules/mowing { stump_after_cut }
 import ../rules/orbit { tick_seconds }
-import ../rules/shave { Shave, stump_after_cut }
+import ../rules/shave { Shave }
 import ./brush { scatter }
 import ./ink { Ink, Pen }
 import ./tint { Tint }

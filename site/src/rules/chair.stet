@@ -192,7 +192,8 @@ proof fn tail_only_grows(chair: Chair, earlier: Int, later: Int) {
   if later > 0 { tail_only_grows(chair, min(earlier, later - 1), later - 1) }
 }
 
-fn after_a_tick(shave: Shave, move: Move) -> Shave {
+// Only claims use this. It's kept apart from `Chair.advance`, so that one slip can't change both.
+spec fn after_a_tick(shave: Shave, move: Move) -> Shave {
   var next = shave
   next.advance(move)
   next
