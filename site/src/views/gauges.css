@@ -55,6 +55,7 @@ i { position: absolute; top: 0; bottom: 0 }
   .customer { font-size: 0.95rem }
 }
 
+/* An upright phone, whose 700 is `upright_width` in mirror.stet. */
 @media (max-width: 700px) and (orientation: portrait) {
   .overlay { grid-template: auto 1fr auto / 1fr auto }
   dl { grid-area: 1 / 1 / 2 / 3; grid-template-columns: 1fr 1fr; gap: 0.4rem 1rem; width: auto }

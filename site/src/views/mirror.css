@@ -4,7 +4,7 @@
   display: grid;
   grid-template: auto minmax(9rem, 1fr) auto auto / minmax(0, 1fr);
   gap: 2vh;
-  padding: 4vh 1rem;
+  padding: 4vh 1rem; /* The 1rem is `side_margin` in mirror.stet. */
   overflow-y: auto;
   color: var(--paper);
   background: radial-gradient(#2c3044, #15161f);
@@ -37,6 +37,7 @@ li::before {
 .role-driving::before { background: #e0553a }
 .role-braking::before { background: #5b92d8 }
 
+/* An upright phone. In mirror.stet, 700 is `upright_width`, and `upright_share` has to fit in 36vh. */
 @media (max-width: 700px) and (orientation: portrait) {
   .mirror { grid-template-rows: auto minmax(36vh, 1fr) auto auto; gap: 1.2vh; padding-block: 2vh }
   h1 { font-size: clamp(1.4rem, min(6vmin, 4vh), 3rem) }

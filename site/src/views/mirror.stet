@@ -12,6 +12,15 @@ import ../state/scenery
 
 const most_zoom = 8.0
 
+// A tall window up to this many pixels wide is an upright phone. A style sheet can't read this, so
+// gauges.css, mirror.css and pause.css each repeat it, and mirror.tests checks that they agree.
+const upright_width = 700
+
+// There the scroll rests at this share of the window's height, for which mirror.css has to leave
+// room. The margin is the padding that it gives each side of the mirror, in pixels.
+const upright_share = 0.35
+const side_margin = 16.0
+
 table caption(role: Role) -> Str {
   :driving => "red, which slowed the spin"
   :braking => "blue, which sped it up"
@@ -142,8 +151,11 @@ view Painting() {
 // A scale of 1 shows the whole scroll, which on an upright phone would be a thin strip. There it
 // rests a little over a third of the screen high, within the mirror's margins.
 fn resting_scale(size: Point, window: Point) -> F64 {
-  if window.x > 700.0 or window.x > window.y { return 1.0 }
-  (size.x / size.y * window.y * 0.35 / (window.x - 32.0)).clamp(1.0, most_zoom)
+  if window.x > F64(upright_width) or window.x > window.y { return 1.0 }
+  (size.x / size.y * window.y * upright_share / (window.x - 2.0 * side_margin)).clamp(
+    1.0,
+    most_zoom,
+  )
 }
 
 fn tour_stop(closest: F64, resting: F64, seconds: F64) -> Zoom {

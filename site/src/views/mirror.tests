@@ -223,3 +223,29 @@ test "a click on the scroll stops its tour where it is" {
   wait(10s)
   expect tab.bounding_box(css("#scroll")) == stop
 }
+
+const gauges_css: Str = embed "gauges.css"
+const mirror_css: Str = embed "mirror.css"
+const pause_css: Str = embed "pause.css"
+
+test "the style sheets and the scroll agree on what an upright phone is" {
+  for sheet in [gauges_css, mirror_css, pause_css] {
+    expect sheet.lines().filter(line => line.contains("portrait"))
+      == ["@media (max-width: {upright_width}px) and (orientation: portrait) \{"]
+  }
+}
+
+test "an upright phone's frame has the margins and the height that the scroll counts on" {
+  set_time_limit(120s)
+  tab = open_shop(is_calm: true)
+  stock(tab, [Entry(held(:tuft, [:right]), noon())])
+  open_newest(tab)
+  for (width, height) in [(320, 568), (upright_width, 1024)] {
+    tab.resize(width, height)
+    wait(one_frame)
+    (frame, scroll) = (tab.bounding_box(css(".painting")), tab.bounding_box(css("#scroll")))
+    expect frame.width == F64(width) - 2.0 * side_margin
+    expect scroll.height.is_near(upright_share * F64(height), rounding)
+    expect scroll.height <= frame.height
+  }
+}

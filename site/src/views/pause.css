@@ -40,7 +40,7 @@ li { margin: 0.2rem 0 }
   .row { margin-top: 0.5rem }
 }
 
-/* This one leaves the chart and the gauges in view. */
+/* This one leaves the chart and the gauges in view. The 700 is `upright_width` in mirror.stet. */
 @media (max-width: 700px) and (orientation: portrait) {
   .handover { bottom: 8.5rem }
 }
