@@ -44,7 +44,7 @@ pub fn paint_chart(pen: Pen, shave: Shave, picture: Scene, ice: HTMLCanvasElemen
   for index, follicle in shave.comet.follicles {
     lock = shave.hair.locks[index]
     if follicle.is_cowlick or lock.length == 0 { continue }
-    pen.stroke_style = locks.color_of(lock, spin, earlier: picture.tints.get(index)).at(1)
+    pen.stroke_style = locks.tint_of(lock, spin, faded: picture.tints.get(index)).color().at(1)
     line(pen, follicle.root, follicle.stem(lock.length).to, 22)
   }
 

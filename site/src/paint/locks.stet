@@ -18,7 +18,7 @@ pub data Wisp { length: F64, color: Ink, seed: Int, is_cowlick: Bool, phase: F64
 pub fn Wisp.paint(self, pen: Pen, grayness: F64) {
   @paint_vapour(pen)
   if grayness > 0.0 {
-    brush.wet(pen, @strand(1, 0), 5.0 + @width() * 0.55, ink.white.at(0.85 * grayness))
+    brush.wet(pen, @core(), 5.0 + @width() * 0.55, ink.white.at(0.85 * grayness))
   }
 
   @paint_strands(pen)
@@ -26,15 +26,15 @@ pub fn Wisp.paint(self, pen: Pen, grayness: F64) {
 
 pub fn Wisp.paint_vapour(self, pen: Pen) {
   (width, vapour) = (@width(), ink.white.toward(@color, 0.42).at(0.34))
-  brush.ribbon(pen, @strand(1, 0), vapour, along => 1.5 * width * billow(along))
-  brush.ribbon(pen, @strand(0.78, 2.2), vapour, along => 0.8 * width * billow(along))
+  brush.ribbon(pen, @core(), vapour, along => 1.5 * width * billow(along))
+  brush.ribbon(pen, @flyaway(), vapour, along => 0.8 * width * billow(along))
 }
 
 pub fn Wisp.paint_strands(self, pen: Pen) {
-  brush.wet(pen, @strand(0.78, 2.2), @width() * 0.11, @color.at(0.6))
+  brush.wet(pen, @flyaway(), @width() * 0.11, @color.at(0.6))
   brush.wet(
     pen,
-    @strand(1, 0),
+    @core(),
     @width() * (if @is_cowlick { 0.6 } else { 0.14 + 0.2 * scatter(@seed, 1) }),
     @color.toward(ink.black, 0.25 * scatter(@seed, 6)).at(0.85),
   )
@@ -48,7 +48,7 @@ fn Wisp.width(self) -> F64 {
 pub fn Wisp.paint_bristles(self, pen: Pen) {
   brush.dry(
     pen,
-    @strand(1, 0)[..12].reversed(),
+    @core()[..12].reversed(),
     6.0 + @length * 0.06,
     @color.toward(ink.black, 0.5).at(0.45),
     @seed,
@@ -58,6 +58,11 @@ pub fn Wisp.paint_bristles(self, pen: Pen) {
 // Vapour leaves the ground in a thin jet, and swells before it thins away.
 fn billow(along: F64) -> F64 { 0.12 + 2.2 * along * (1.0 - along).sqrt() }
 
+// A wisp has two strands. The core is its whole length, and the flyaway curls to the other side.
+fn Wisp.core(self) -> List<Point> { @strand(share: 1, lag: 0) }
+fn Wisp.flyaway(self) -> List<Point> { @strand(share: 0.78, lag: 2.2) }
+
+// It has this share of the wisp's length, and its swaying lags by this many radians.
 fn Wisp.strand(self, share: F64, lag: F64) -> List<Point> {
   length = @length * share
   side = (if scatter(@seed, 2) < 0.5 { 1.0 } else { -1.0 }) * lag.cos().sign()
@@ -84,13 +89,10 @@ fn Wisp.strand(self, share: F64, lag: F64) -> List<Point> {
   path
 }
 
-// `earlier` is the lock's tint on the last frame, if it was in one.
-pub fn color_of(lock: Lock, spin: Int, earlier: Tint? = none) -> Ink {
-  tint_of(lock, spin, earlier).color()
-}
-
-fn tint_of(lock: Lock, spin: Int, earlier: Tint?) -> Tint {
-  (earlier else Tint {}).after(lock.role(spin), 0)
+// `faded` is the tint that the scene has for the lock. A scroll has none, and nor has a scene that
+// has just started afresh.
+pub fn tint_of(lock: Lock, spin: Int, faded: Tint? = none) -> Tint {
+  faded else Tint {}.after(lock.role(spin), 0)
 }
 
 fn is_drawn(follicle: Follicle, length: Length) -> Bool {
@@ -118,17 +120,17 @@ pub fn paint_standing(
   for seed, follicle in shave.comet.follicles {
     lock = shave.hair.locks[seed]
     if not is_drawn(follicle, lock.length) or not is_wanted(follicle.root) { continue }
-    earlier = tints.get(seed)
+    lock_tint = tint_of(lock, spin, faded: tints.get(seed))
     wisp = Wisp {
       length: paces(lock.length),
-      color: color_of(lock, spin, earlier: earlier),
+      color: lock_tint.color(),
       seed,
       is_cowlick: follicle.is_cowlick,
       phase: clock * 3.0,
     }
 
     ink.placed(pen, follicle.root, angle_of(follicle.heading), () => {
-      wisp.paint(pen, tint_of(lock, spin, earlier).grayness())
+      wisp.paint(pen, lock_tint.grayness())
       paint_exhaust(pen, wisp, clock)
     })
   }

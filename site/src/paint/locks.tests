@@ -2,11 +2,14 @@ import ../rules/customers { Regular }
 import ../rules/shave { spinning }
 import ../rules/words
 
-// The line that a wisp's darkest ink follows, from its root to the end of its curl.
+// The line that a wisp's darkest ink follows, from its root to the end of its curl. The tests keep
+// their own numbers for both strands, so that they notice if the painter's change.
 pub fn core_of(wisp: Wisp) -> List<Point> { wisp.strand(1, 0) }
 
 // Its thinner strand, which curls to the other side.
 pub fn flyaway_of(wisp: Wisp) -> List<Point> { wisp.strand(0.78, 2.2) }
+
+fn color_of(lock: Lock, spin: Int) -> Ink { tint_of(lock, spin).color() }
 
 test "a wisp starts at its root, and is as long as its lock" (seed: u8, is_cowlick: Bool) {
   length = each(40.0, 160.0, 520.0)
