@@ -26,9 +26,7 @@ fn is_slow(customer: Customer) -> Bool {
 }
 
 fn main() -> u8 {
-  everyone =
-    Regular.all.map(it => it.customer()) + List.filled_by(99, i => customers.walk_in(i + 1))
-  slow = everyone.filter(customer => is_slow(customer))
+  slow = customers.everyone().filter(customer => is_slow(customer))
   for customer in slow { Log.line("{customer.name} is slow to seat") }
   if slow.is_empty() { 0 } else { 1 }
 }

@@ -1,7 +1,7 @@
 // Paints a comet's ice. That takes thousands of strokes, so it's done once, on a sheet of its own.
 import browser
 import ../rules/anatomy { Lobe, belly, head }
-import ../rules/geometry { Point, angle_of, direction, point, turned }
+import ../rules/geometry { Point, direction, point, turned }
 import ../rules/landforms { Cave }
 import ../rules/terrain { Terrain }
 import ./brush { scatter }

@@ -1,6 +1,6 @@
 // Puts together the picture that fills the window.
 import browser
-import ../rules/geometry { Point, ease, ease, point, turned }
+import ../rules/geometry { Point, ease, point, turned }
 import ../rules/hair { Hair }
 import ../rules/shave { Shave }
 import ./barber

@@ -32,7 +32,8 @@ expect surplus([]) == [] and surplus(List.filled(20, none)) == []
 type Small = Int where 0 <= it <= 6
 data Visit { customer: Small, score: Small, is_retouched: Bool }
 
-// This follows the ticket's words, for an album that has just got its twenty-first shave.
+// This follows README.md's rule, for an album that has just got its twenty-first shave. It's kept
+// apart from `surplus`, so that one slip can't change both.
 fn first_to_go(labels: [Label]) -> Int {
   for index, label in labels {
     rivals = labels.filter(it => it.customer == label.customer and not it.is_retouched)

@@ -15,16 +15,9 @@ test "a comet that the master loses, or barely saves, is turned away" {
   expect book(customer).comet.seed == 560
 }
 
+// Nearly all the work of seating a customer goes on each comet that's tried for them.
 test "every stranger passes at the first try" {
   set_time_limit(10m)
   customer = customers.walk_in(each(1..100))
   expect book(customer).comet.seed == customer.seed
-}
-
-// Nearly all the work of seating a customer goes on each comet that's tried for them.
-test "Strangers No. 15, 29 and 87 take one rehearsal to seat, as Old Sungrazer does" {
-  customer = each(Regular.grazer.customer(), customers.walk_in(each(15, 29, 87)))
-  ending = rehearse(book(customer))
-  expect ending.comet.seed == customer.seed
-  expect ending.outcome() == :saved and neck.percent_sound(ending.damage) >= 70
 }

@@ -2,7 +2,7 @@
 import ../paint/ink
 import ../rules/neck
 import ../rules/orbit
-import ../rules/replay { Replay }
+import ../rules/replay
 import ../rules/words
 import ../state/game
 
