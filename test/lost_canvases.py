@@ -2,7 +2,7 @@
 # Whenever the canvases are lost, and in whatever order they come back, all that's seen and saved is as
 # it would have been. The losses here are staged, and slow/graphics_reset.py causes real ones.
 from chromium import Chromium, expect
-from resets import visit
+from resets import differences, visit
 
 # As in Chromium, a lost canvas is blank, takes no paint, and comes back blank. New ones are sound.
 LOSSES = """
@@ -58,9 +58,10 @@ def visit_with(**scripts):
 
 undisturbed = visit_with()
 screens = ["shop", "flight", "mirror", "replay", "briefing", "pause"]
-expect(visit_with(**{screen: "lose(); restore(false)" for screen in screens}), undisturbed)
+seen = visit_with(**{screen: "lose(); restore(false)" for screen in screens})
+expect(differences(seen, undisturbed), [])
 
 # The shave ends and the scroll is saved while the canvases are lost, or as they're being lost.
 for loss in ["lose()", "isLostAtEncoding = true"]:
     seen = visit_with(last_second=loss, mirror="lose(); restore(true)", saving=loss, leaving="restore(true)")
-    expect(seen, undisturbed)
+    expect(differences(seen, undisturbed), [])
