@@ -152,10 +152,8 @@ view Painting() {
 // rests a little over a third of the screen high, within the mirror's margins.
 fn resting_scale(size: Point, window: Point) -> F64 {
   if window.x > F64(upright_width) or window.x > window.y { return 1.0 }
-  (size.x / size.y * window.y * upright_share / (window.x - 2.0 * side_margin)).clamp(
-    1.0,
-    most_zoom,
-  )
+  frame_width = window.x - 2.0 * side_margin
+  (size.x / size.y * window.y * upright_share / frame_width).clamp(1.0, most_zoom)
 }
 
 fn tour_stop(closest: F64, resting: F64, seconds: F64) -> Zoom {
